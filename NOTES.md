@@ -1,0 +1,44 @@
+# Notes
+
+## Open questions
+The brief leaves these open. Each says what the app does until the owner decides otherwise.
+
+- **What is "recent" mileage?** The miles between the newest reading and the last one that's at least 28 days older, or the oldest if there's none. Until the readings span 7 days, the manager's guess at the van's weekly miles stands in.
+- **How soon is "soon after"?** Up to 21 days after the visit. A manager can set 0 to 90, for the whole fleet.
+- **What does a job give up if its months run out before its miles?** The miles that the van is expected to cover between the visit and that date.
+- **May a reading be below one from the same day?** Yes, since two drivers may report out of order. The day's highest counts, so one that's too high has to be removed.
+- **Whose day is "today"?** The fleet's, in a time zone that a manager chooses. It's UTC until then.
+
+## Rules that must always hold
+Who may do what:
+- A **visitor** sees only the sign-in form. People get in by invitation.
+- A **driver** sees only the vans in service that they're assigned to, with their readings, jobs, next visit and service log. They never see what a visit cost, or the managers' note on it.
+- A driver enters readings only for their own vans, and removes only readings that they entered.
+- A **manager** sees every van, and can enter or remove its readings. Only managers change vans, drivers, jobs, visits and settings. They invite and disable drivers.
+- An **admin** is a manager who also gives out roles.
+
+Readings:
+- No reading is below an earlier day's reading of the same van. So one that's entered late can't be above a later day's.
+- No reading is entered for a day that hasn't come, or in someone else's name.
+- Every van has at least one reading.
+
+Visits:
+- A job falls due after its miles or its months, whichever comes first.
+- A proposed visit never puts a job past its estimated due date.
+- Overdue jobs are proposed for today, and no visit is proposed for a day that has passed.
+- Otherwise the visit is on the earliest due date, and has just the jobs that fall due by then or soon after.
+
+## Other rules
+- An estimate runs on from the newest reading, so a job can become overdue while nobody reports. Part of a day is rounded toward the earlier date.
+- A month after January 31 is the last day of February.
+- A job that goes only by miles has no due date while its van stands still, unless it has reached those miles.
+- A van is flagged once its newest reading is over 7 days old.
+- The page asks before it saves a reading that means over 1,000 miles a day.
+- When a job was last done has to fit the van's readings, and can't be above the newest one.
+- A visit's mileage is a reading too, and obeys the same rules. It's removed only by deleting the visit.
+- A visit may have any of the van's jobs, proposed or not, or only other work. Each job counts again from its latest visit, and goes back to the one before if that's deleted.
+- A visit is refused if the van's jobs have changed since the manager saw them, as when someone else has just recorded it.
+- The log keeps a job's name and the miles that it gave up as they were when the visit was recorded, even if the job is later changed or deleted.
+- No two vans have the same name, and nor do two jobs of one van.
+- A van is retired, and never deleted. It then keeps its log, gets no proposals, and takes no changes until it's put back in service.
+- Changing the currency relabels costs, and doesn't convert them.
