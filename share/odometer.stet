@@ -1,0 +1,71 @@
+// What a van's readings say: whether they fit together, and how much it's driven.
+import time { Date }
+
+pub type Miles = Int where 0 <= it <= 9_999_999, "Enter whole miles, from 0 to 9,999,999."
+pub type Day = Date where it.year >= 1980, "Enter a date in 1980 or later."
+
+// What an odometer showed on a day.
+pub data Mark { date: Day, miles: Miles }
+
+// Returns a mark that would make the odometer run backward, if `new` were true as well. It picks
+// the one that sets the limit, so that a refusal can say what would be accepted.
+pub fn contradiction(marks: [Mark], new: Mark) -> Mark? {
+  claim (result is none) == every mark in marks {
+    (if mark.date < new.date { mark.miles <= new.miles })
+      and (if mark.date > new.date { mark.miles >= new.miles })
+  }
+
+  higher_before = marks.filter(mark => mark.date < new.date and mark.miles > new.miles)
+  if higher_before.max_by(mark => mark.miles) is some(highest) { return highest }
+  lower_after = marks.filter(mark => mark.date > new.date and mark.miles < new.miles)
+  lower_after.min_by(mark => mark.miles)
+}
+
+// Of one day's marks, the highest counts.
+pub fn newest(marks: [Mark]) -> Mark? {
+  claim (result is none) == marks.is_empty()
+
+  marks.max_by(mark => (mark.date.day_number(), mark.miles))
+}
+
+pub fn days_between(earlier: Date, later: Date) -> Int { later.day_number() - earlier.day_number() }
+
+// Four whole weeks, so that weekends count as much as they should.
+pub const recent_days = 28
+
+// Over less than a week, one long day would set the pace.
+pub const least_days = 7
+
+pub type Span = Int where 1 <= it <= 3_652_425  // The calendar has no more days than this.
+
+// So many miles in so many days. It's kept as a fraction, so that rounding can't delay a due date.
+pub data Pace { miles: Miles, days: Span }
+
+pub fn Pace.weekly_miles(self) -> Int { (@miles * 7 + @days / 2) / @days }
+
+// Where an odometer was last seen, and how fast it's climbing.
+pub data Trend { newest: Mark, pace: Pace, is_measured: Bool = true }
+
+pub fn trend(marks: [Mark], weekly_guess: Miles) -> Trend? {
+  claim (result is none) == marks.is_empty()
+
+  last = try newest(marks)
+  match measured_pace(marks, last) {
+    some(pace) => Trend { newest: last, pace }
+    none => Trend { newest: last, pace: Pace { miles: weekly_guess, days: 7 }, is_measured: false }
+  }
+}
+
+fn measured_pace(marks: [Mark], last: Mark) -> Pace? {
+  old_enough = marks.filter(mark => days_between(mark.date, last.date) >= recent_days)
+  oldest = try marks.min_by(mark => (mark.date.day_number(), -mark.miles))
+  first = newest(old_enough) else oldest
+  days = days_between(first.date, last.date)
+  if days < least_days { return none }
+  Pace { miles: try Miles.of(last.miles - first.miles), days }
+}
+
+// Estimates the odometer. For a day before the newest reading, this gives that reading.
+pub fn Trend.miles_on(self, date: Date) -> Int {
+  @newest.miles + max(0, days_between(@newest.date, date)) * @pace.miles / @pace.days
+}

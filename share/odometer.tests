@@ -1,0 +1,36 @@
+// Day 0 is March 1, 2027, when a scene starts.
+pub fn day(offset: Int) -> Day {
+  Date { year: 2027, month: 3, day: 1 }.plus_days(offset) else never
+}
+
+pub fn mark(offset: Int, miles: Int) -> Mark { Mark { date: day(offset), miles } }
+
+test "a reading has to lie between the earlier days' and the later days'" {
+  marks = [mark(-5, 500), mark(-20, 200), mark(-10, 300), mark(-1, 600)]
+  expect contradiction(marks, mark(-7, each(300, 400, 500))) is none
+  expect contradiction(marks, mark(-7, each(0, 299))) == mark(-10, 300)
+  expect contradiction(marks, mark(-7, each(501, 900))) == mark(-5, 500)
+}
+
+test "one day's readings may come in any order, and the highest counts" {
+  expect contradiction([mark(0, 500)], mark(0, each(400, 600))) is none
+  expect newest([mark(0, 500), mark(0, 600), mark(0, 550), mark(-1, 400)]) == mark(0, 600)
+}
+
+test "the pace is measured from the last reading that's four weeks older than the newest" {
+  marks = [mark(-2, 9_400), mark(-90, 0), mark(-30, 8_000), mark(-31, 7_000), mark(-29, 8_900)]
+  expect trend(marks, 1) == Trend { newest: mark(-2, 9_400), pace: Pace { miles: 1_400, days: 28 } }
+}
+
+test "the guess stands in until the readings span a week" {
+  expect trend([], 350) is none
+  expect trend([mark(-6, 0), mark(0, 900)], 350)
+    == Trend { newest: mark(0, 900), pace: Pace { miles: 350, days: 7 }, is_measured: false }
+  expect trend([mark(-7, 0), mark(-7, 60), mark(0, 900)], 350)?.pace == Pace { miles: 840, days: 7 }
+}
+
+test "an estimate runs on from the newest reading" {
+  steady = Trend { newest: mark(-2, 1_000), pace: Pace { miles: 100, days: 3 } }
+  expect [-9, -2, 0, 1].map(offset => steady.miles_on(day(offset))) == [1_000, 1_000, 1_066, 1_100]
+  expect steady.pace.weekly_miles() == 233
+}
