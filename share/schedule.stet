@@ -1,0 +1,81 @@
+// When a recurring job falls due, and what's lost by doing it sooner.
+import time { Date }
+import ./odometer { Mark, Pace, Trend, days_between }
+
+pub type MileInterval = Int where 1 <= it <= 500_000, "Enter whole miles, from 1 to 500,000."
+pub type MonthInterval = Int where 1 <= it <= 240, "Enter whole months, from 1 to 240."
+
+pub data Schedule { every_miles: MileInterval?, every_months: MonthInterval?, last_done: Mark }
+
+// Which of a job's two limits runs out first.
+pub type Limit = miles | months
+
+pub data Due { date: Date, limit: Limit }
+
+// A due date that's past the calendar's end is brought forward to it.
+const last_date = Date { year: 9999, month: 12, day: 31 }
+
+pub fn Schedule.due_miles(self) -> Int? { @last_done.miles + (try @every_miles) }
+
+pub fn Schedule.calendar_date(self) -> Date? {
+  @last_done.date.plus_months(try @every_months) else last_date
+}
+
+// The last day on which the van is expected to be within the job's miles.
+fn Schedule.mileage_date(self, trend: Trend, today: Date) -> Date? {
+  Trend { newest, pace, .. } = trend
+  miles_left = (try @due_miles()) - newest.miles
+  if miles_left <= 0 { return min(@date_reached(trend, -miles_left), today) }
+  if pace.miles == 0 { return none }
+  newest.date.plus_days(miles_left * pace.days / pace.miles) else last_date
+}
+
+// Estimates when the van went past the job's miles, which says how long it has been overdue.
+fn Schedule.date_reached(self, trend: Trend, miles_over: odometer.Miles) -> Date {
+  Trend { newest, pace, .. } = trend
+  if pace.miles == 0 { return newest.date }
+  estimate =
+    newest.date.plus_days(-(miles_over * pace.days).ceil_div(pace.miles)) else @last_done.date
+  min(max(estimate, @last_done.date), newest.date)
+}
+
+// Returns none for a job that goes only by miles, on a van that isn't moving toward them.
+pub fn Schedule.due(self, trend: Trend, today: Date) -> Due? {
+  // It's never after the job's months have run out.
+  claim if @every_months is some(months) and @last_done.date.plus_months(months) is some(limit) {
+    result is some(due) and due.date <= limit
+  }
+
+  // It has come, if a reading has reached the job's miles. Otherwise a van that keeps its pace
+  // hasn't passed them by then.
+  claim if @every_miles is some(miles) {
+    left = @last_done.miles + miles - trend.newest.miles
+    match result {
+      some(due) if left <= 0 => due.date <= today
+      some(due) =>
+        days_between(trend.newest.date, due.date) * trend.pace.miles <= left * trend.pace.days
+      none => left > 0 and trend.pace.miles == 0
+    }
+  }
+
+  match (@mileage_date(trend, today), @calendar_date()) {
+    (some(by_miles), some(by_months)) if by_months <= by_miles => Due {
+      date: by_months,
+      limit: :months,
+    }
+    (some(date), _) => Due { date, limit: :miles }
+    (none, some(date)) => Due { date, limit: :months }
+    (none, none) => none
+  }
+}
+
+// How much further the van could have gone before the job fell due, if it's done on `date` at
+// `miles`. Less than a day's driving counts as nothing, since that's the day when it's due.
+pub fn Schedule.miles_given_up(self, pace: Pace, date: Date, miles: Int) -> Int {
+  claim result >= 0
+
+  by_miles = @due_miles().map(due => due - miles)
+  if by_miles is some(left) and left < pace.miles.ceil_div(pace.days) { return 0 }
+  by_months = @calendar_date().map(due => days_between(date, due) * pace.miles / pace.days)
+  max(0, [by_miles, by_months].filter_map(left => left).min() else 0)
+}
