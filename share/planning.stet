@@ -1,0 +1,85 @@
+// Gathers a van's jobs into one visit.
+import time { Date }
+import ./details { Name }
+import ./odometer { Trend, days_between }
+import ./schedule { Due, Schedule }
+
+// How long after a visit a job may fall due, and still be brought forward to it.
+pub type GatherDays = Int where 0 <= it <= 90, "Enter a whole number of days, from 0 to 90."
+
+pub data Job { key id: Text, name: Name, schedule: Schedule }
+pub data Forecast { job: Job, due: Due? }
+pub data Proposal { date: Date, jobs: List<Forecast> }
+
+// What lies ahead for a van. The forecasts are in the order that they fall due.
+pub data Plan { today: Date, trend: Trend, forecasts: List<Forecast>, visit: Proposal? }
+
+pub fn plan(jobs: [Job], trend: Trend, today: Date, gather_days: GatherDays) -> Plan {
+  // Every job gets its estimate, and none that has a date is left to go past it.
+  claim is_permutation(result.forecasts, jobs.map(job => Forecast {
+    job,
+    due: job.schedule.due(trend, today),
+  }))
+
+  claim every forecast in result.forecasts {
+    if forecast.due is some(due) {
+      result.visit is some(visit) and visit.date <= max(due.date, today)
+    }
+  }
+
+  var forecasts = jobs.map(job => Forecast { job, due: job.schedule.due(trend, today) })
+  forecasts.sort_by(forecast => forecast.days_after(today) else Int.max_value())
+  visit = propose(forecasts, today, gather_days)
+  Plan { today, trend, forecasts, visit }
+}
+
+fn propose(forecasts: [Forecast], today: Date, gather_days: GatherDays) -> Proposal? {
+  claim (result is none) == every forecast in forecasts { forecast.due is none }
+
+  // The visit is today or on a later due date.
+  claim if result is some(visit) {
+    visit.date == today
+      or (visit.date > today and any forecast in forecasts { forecast.due?.date == visit.date })
+  }
+
+  // An overdue job is proposed for today, and no other is put past its date.
+  claim every forecast in forecasts {
+    if result is some(visit) and forecast.due is some(due) {
+      if due.date < today {
+        visit.date == today and visit.jobs.has(forecast)
+      } else {
+        visit.date <= due.date
+      }
+    }
+  }
+
+  // It has just the jobs that fall due by then or soon after.
+  claim every forecast in forecasts {
+    if result is some(visit) {
+      visit.jobs.has(forecast)
+        == (forecast.due is some(due)
+          and due.date.day_number() <= visit.date.day_number() + gather_days)
+    }
+  }
+
+  earliest =
+    try forecasts.filter_map(forecast => forecast.due?.date).min_by(date => date.day_number())
+  date = max(earliest, today)
+  jobs =
+    forecasts.filter(forecast => forecast.days_after(date) is some(days) and days <= gather_days)
+  Proposal { date, jobs }
+}
+
+// How many days after `date` the job falls due. That's negative if it's overdue by then.
+pub fn Forecast.days_after(self, date: Date) -> Int? { days_between(date, (try @due).date) }
+
+// What a job gives up if it's done at the proposed visit.
+pub fn Plan.miles_given_up(self, forecast: Forecast) -> Int {
+  visit = @visit else return 0
+  if forecast.due is some(due) and due.date <= visit.date { return 0 }
+  forecast.job.schedule.miles_given_up(@trend.pace, visit.date, @trend.miles_on(visit.date))
+}
+
+pub fn Plan.overdue_count(self) -> Int {
+  @forecasts.count(forecast => forecast.due is some(due) and due.date < @today)
+}
