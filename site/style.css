@@ -2,6 +2,7 @@
 
 @palette { color: #1f4e9c; gray: cool }
 
+.field { display: grid; align-content: start; gap: .35rem }
 .short-form { max-width: 32rem }
 
 /* Signing in */

@@ -1,6 +1,7 @@
 // The server's routes.
 import server/backend
 import server/http
+import ./fleet_settings
 import ./account
 import ./account_mail
 import ./fleet
@@ -19,6 +20,7 @@ pub fn config() -> http.Config {
 pub fn add(edit router: backend.Router) {
   account.add_routes(edit router)
   fleet.add_routes(edit router)
+  fleet_settings.add_routes(edit router)
   people.add_routes(edit router)
   reset.add_routes(edit router)
   backend.add_sign_out(edit router, database)

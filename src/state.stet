@@ -1,8 +1,12 @@
 // What the server saves, and the rules that it follows. Rows are held in memory, and each change is
 // synced to a log on disk before the reply is sent.
+import json { Json }
+import time { Date }
+import tzdata
 import server/members
 import server/saved_state
 import server/store
+import ../share/planning { GatherDays }
 import ../share/details { VanDetails }
 import ./roles
 import ./roles { Role }
@@ -15,7 +19,16 @@ pub data Van { details: VanDetails, driver_ids: List<Text> = [], is_retired: Boo
 
 pub fn Van.is_driven_by(self, user_id: Str) -> Bool { not @is_retired and @driver_ids.has(user_id) }
 
+pub data Settings { gather_days: GatherDays = 21, zone: Text = "UTC" }
+
+pub Settings is Json
+
+pub fn Settings.today(self, now: Moment) -> Date {
+  tzdata.load(@zone)?.to_local(now).date else panic("a zone is checked before it's saved")
+}
+
 pub type State {
+  pub settings: Settings = Settings {},
   // By user id. Show these to others, and not email addresses.
   pub names: store.Table<Text, UserName> = store.Table(),
   pub vans: store.Table<Text, Van> = store.Table(),  // by id
@@ -45,13 +58,14 @@ pub State is saved_state.Stored {
   // nothing is saved. To add a rule, copy one of these, and test it in state.tests.
   fn rules(before: State, after: State, edit tx: saved_state.Tx) {
     // A new table won't compile until it's listed here. Give it a rule, or write `name: _`.
-    State { names, vans } = after
+    State { settings, names, vans } = after
     is_manager = roles.is_manager(tx.role)
 
     only_own_name = names.all_changes(before.names, (member_id, _, _) => member_id == tx.user_id)
     tx.guard_rule("only a manager sets someone else's name", only_own_name or is_manager)
 
-    fleet_is_unchanged = vans.all_changes(before.vans, (_, _, _) => false)
+    fleet_is_unchanged =
+      settings == before.settings and vans.all_changes(before.vans, (_, _, _) => false)
     kept_fleet = tx.keeps_rule("only a manager changes the fleet", is_manager or fleet_is_unchanged)
     proved require kept_fleet
   }

@@ -31,5 +31,6 @@ test "only a manager sets someone else's name" {
 
 test "only a manager changes the fleet" {
   role = each(0, manager)
+  expect is_allowed("ann", role, db => { db.settings.gather_days = 0 }) == (role == manager)
   expect is_allowed("ann", role, db => db.vans.put("blue", van_of("ann"))) == (role == manager)
 }

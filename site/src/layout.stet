@@ -40,6 +40,9 @@ pub view Shell(children: view()) in Layout {
           <a href="/people" aria-current={if @section == "people" { "page" }}>
             <Icon name={icons.users}/>"People"
           </a>
+          <a href="/settings" aria-current={if @section == "settings" { "page" }}>
+            <Icon name={icons.settings}/>"Settings"
+          </a>
         </nav>
       }
       <div class="row end"><AccountMenu name={@name}/></div>
@@ -75,4 +78,9 @@ pub view Forecourt(children: view()) in Layout {
 
 // An input and its label. If what's typed is refused, Stet puts the reason after the label, inside
 // the div.
-pub view Field(label: Str, ...input) {<div><label>{label} <input .../></label></div>}
+pub view Field(label: Str, hint: Str = "", ...input) {
+  <div class="field">
+    <label>{label} <input .../></label>
+    if not hint.is_empty() { <small class="muted">{hint}</small> }
+  </div>
+}

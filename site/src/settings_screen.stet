@@ -1,0 +1,55 @@
+// The choices that a manager makes for the whole fleet.
+import editing { Draft }
+import text_search
+import widgets/combobox
+import widgets/toasts
+import ../../src/fleet_settings
+import ./layout { Field, Shell }
+
+view SettingsScreen() at "/settings" in Shell {
+  live settings = await Server.fleet_settings.get()
+  live zones = await Server.fleet_settings.zones()
+  var draft = Draft.of(@settings)
+
+  <title>"Settings"</title>
+  <h1>"Settings"</h1>
+  <form
+    class="card short-form"
+    edits={edit @draft}
+    key={1}
+    on.submit={
+      await Server.fleet_settings.update(form)
+      toasts.show("Settings saved.", kind: :success)
+    }
+  >
+    <Field
+      label="Days to look ahead"
+      hint="A job joins a visit if it would fall due within this many days of it. More days mean fewer trips, and more miles given up."
+      inputmode="numeric"
+      value={edit @draft.gather_days}
+      required
+    />
+    <ZoneField zones={@zones} zone={edit @draft.zone}/>
+    <footer><button class="primary">"Save"</button></footer>
+  </form>
+}
+
+view ZoneField(zones: [Text], edit zone: Draft<Text>) {
+  live typed = @zone.text()
+  live matches = zones.filter(name => text_search.contains(name, @typed.replace(" ", "_")))
+
+  <div class="field">
+    <label for="zone">"Time zone"</label>
+    <combobox.Combobox
+      id="zone"
+      form-part={edit @zone}
+      text={@typed}
+      options={@matches}
+      on.input={@zone.set(value)}
+      on.pick={@zone.set(value)}
+    >
+      view row(name) { {name} }
+    </combobox.Combobox>
+    <small class="muted">"This says when the fleet's day begins. Type a city near you."</small>
+  </div>
+}

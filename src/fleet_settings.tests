@@ -1,0 +1,37 @@
+import test_tabs
+import server/scenarios { TestClient }
+import ./account { joined, signed_in }
+import ./main { play }
+
+with scenarios
+
+pub fn change_settings(manager: TestClient, settings: Settings) {
+  change = Edit.of(manager.send(Server.fleet_settings.get()), settings)
+  _ = manager.send(Server.fleet_settings.update(change))
+}
+
+test "a manager changes the settings, and is told of each mistake" with test_tabs {
+  play(() => {
+    manager = signed_in("admin")
+    tab = manager.open_tab("/settings")
+    tab.type("Days to look ahead", "91")
+    tab.click("Save")
+    expect tab.is_visible("Enter a whole number of days, from 0 to 90.")
+    tab.type("Days to look ahead", "30")
+    tab.type("Time zone", "new york")
+    tab.click("Save")
+    expect tab.is_visible("Choose a time zone from the list.")
+    tab.type("Time zone", "new yor")
+    tab.click("America/New_York")
+    tab.click("Save")
+    expect manager.send(Server.fleet_settings.get())
+      == Settings { gather_days: 30, zone: "America/New_York" }
+  })
+}
+
+test "a driver can't change the settings" {
+  play(() => {
+    change = Edit.of(Settings {}, Settings { gather_days: 0 })
+    expect joined("ann").send(Server.fleet_settings.update(change)) fails e and e.kind is :forbidden
+  })
+}
