@@ -1,6 +1,7 @@
 // Who may see and do what. Queries and mutations get their rows from these functions, and don't
 // test the user themselves.
-import server/backend { User }
+import calls
+import server/backend { Staff, User }
 import ./roles
 import ./state { State, Van }
 
@@ -24,4 +25,29 @@ pub fn vans(db: State, user: User) -> List<OpenVan> {
   }
 
   visible
+}
+
+// A driver gets the same answer for someone else's van as for one that doesn't exist.
+pub fn van(db: State, user: User, id: Str) -> OpenVan {
+  claim succeeds == (db.vans.row(id) is some(row) and may_see(user, row))
+
+  if db.vans.get(id) is some(saved) and may_see(user, saved) { return OpenVan { id, saved } }
+  fail calls.not_found("That isn't one of your vans.")
+}
+
+pub fn any_van(db: State, _: Staff, id: Str) -> OpenVan {
+  OpenVan { id, saved: db.vans.get(id) else fail calls.not_found("There's no such van.") }
+}
+
+// A van for a manager to change.
+pub fn managed_van(db: State, manager: Staff, id: Str) -> OpenVan {
+  in_service(any_van(db, manager, id))
+}
+
+fn in_service(take open: OpenVan) -> OpenVan {
+  if open.saved.is_retired {
+    fail calls.invalid("That van is retired. Put it back in service first.")
+  }
+
+  open
 }

@@ -1,6 +1,7 @@
 import server/access_test { Customer }
 import server/scenarios { anonymous }
 import server/two_worlds
+import ./vans { add_van }
 import ./account { joined, signed_in }
 import ./main { play }
 import ./people { invited }
@@ -45,10 +46,15 @@ fn set_up_users(name: Str) -> Customer {
   expect signed_out.post("/_calls/sign_out", "").status() == 204
   ((clerk, _), (leaver, leaver_id)) =
     (invited("clerk-{name}", :manager), invited("left-{name}", :manager))
+  van_id = add_van(admin, "{name}'s van")
+  for driver_id in [people.id_of(admin, name), copy leaver_id] {
+    admin.send(Server.vans.set_driver(van_id, driver_id, true))
+  }
+
   Customer {
     people: [user],
     staff: [copy admin, copy clerk],  // They may see every user's data.
-    staff_only: ["/_calls/people/*", "/_calls/fleet_settings/*"],
+    staff_only: ["/_calls/people/*", "/_calls/fleet_settings/*", "/_calls/vans/*"],
     refused: [(signed_out, "/_calls/account/my_name"), (clerk, only_for_admins)],
     leavers: [(leaver, admin.new_call(Server.people.set_disabled(leaver_id, true)))],
   }

@@ -14,6 +14,10 @@ export query list(user: User, db: State) -> List<VanSummary> {
   access.vans(db, user).map(van => summarize(db, van))
 }
 
+export query one(user: User, db: State, id: Text) -> VanSummary {
+  summarize(db, access.van(db, user, id))
+}
+
 fn summarize(db: State, van: OpenVan) -> VanSummary {
   VanSummary {
     id: van.id,

@@ -1,6 +1,7 @@
 // The server's routes.
 import server/backend
 import server/http
+import ./vans
 import ./fleet_settings
 import ./account
 import ./account_mail
@@ -23,6 +24,7 @@ pub fn add(edit router: backend.Router) {
   fleet_settings.add_routes(edit router)
   people.add_routes(edit router)
   reset.add_routes(edit router)
+  vans.add_routes(edit router)
   backend.add_sign_out(edit router, database)
   router.background(() => account_mail.send_codes(database))
   router.background(() => account_mail.send_links(database))

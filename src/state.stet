@@ -6,6 +6,7 @@ import tzdata
 import server/members
 import server/saved_state
 import server/store
+import ../share/odometer { Mark }
 import ../share/planning { GatherDays }
 import ../share/details { VanDetails }
 import ./roles
@@ -18,6 +19,8 @@ pub type UserName = Text
 pub data Van { details: VanDetails, driver_ids: List<Text> = [], is_retired: Bool = false }
 
 pub fn Van.is_driven_by(self, user_id: Str) -> Bool { not @is_retired and @driver_ids.has(user_id) }
+
+pub data Reading { mark: Mark, entered_by: Text }
 
 pub data Settings { gather_days: GatherDays = 21, zone: Text = "UTC" }
 
@@ -32,9 +35,16 @@ pub type State {
   // By user id. Show these to others, and not email addresses.
   pub names: store.Table<Text, UserName> = store.Table(),
   pub vans: store.Table<Text, Van> = store.Table(),  // by id
+
+  // The rest are keyed by their van's id and then their own, so a van's rows are together.
+  pub readings: store.Table<(Text, Text), Reading> = store.Table(),
 }
 
 pub State is store.Tables
+
+pub fn State.marks(self, van_id: Str) -> List<Mark> {
+  @readings.all().under(van_id).values().map(reading => reading.mark)
+}
 
 pub const database = saved_state.Database<State>.new()
 
@@ -58,7 +68,7 @@ pub State is saved_state.Stored {
   // nothing is saved. To add a rule, copy one of these, and test it in state.tests.
   fn rules(before: State, after: State, edit tx: saved_state.Tx) {
     // A new table won't compile until it's listed here. Give it a rule, or write `name: _`.
-    State { settings, names, vans } = after
+    State { settings, names, vans, readings: _ } = after
     is_manager = roles.is_manager(tx.role)
 
     only_own_name = names.all_changes(before.names, (member_id, _, _) => member_id == tx.user_id)
