@@ -5,6 +5,9 @@ import server/backend { Staff, User }
 import ./roles
 import ./state { State, Van }
 
+const retired: Literal = "That van is retired. Put it back in service first."
+pub const only_reading: Literal = "That's the van's only reading. Enter the right one first."
+
 // A van that the caller may see. Only this module can make one, so a function that takes one can't
 // be reached without the check.
 pub check OpenVan { pub readonly id: Text, pub readonly saved: Van }
@@ -35,6 +38,8 @@ pub fn van(db: State, user: User, id: Str) -> OpenVan {
   fail calls.not_found("That isn't one of your vans.")
 }
 
+pub fn van_to_report_on(db: State, user: User, id: Str) -> OpenVan { in_service(van(db, user, id)) }
+
 pub fn any_van(db: State, _: Staff, id: Str) -> OpenVan {
   OpenVan { id, saved: db.vans.get(id) else fail calls.not_found("There's no such van.") }
 }
@@ -45,9 +50,20 @@ pub fn managed_van(db: State, manager: Staff, id: Str) -> OpenVan {
 }
 
 fn in_service(take open: OpenVan) -> OpenVan {
-  if open.saved.is_retired {
-    fail calls.invalid("That van is retired. Put it back in service first.")
-  }
+  if open.saved.is_retired { fail calls.invalid(retired) }
 
   open
+}
+
+// Returns why `user` may not remove a reading, or none if they may. The list asks this too, so the
+// page offers only what the server would allow.
+pub fn removal_refusal(db: State, user: User, open: OpenVan, id: Str) -> Literal? {
+  reading = db.readings.get((open.id, id)) else return "That reading has already been removed."
+  if open.saved.is_retired { return retired }
+  if reading.entered_by != user.id and not roles.is_manager(user.role) {
+    return "Only a manager can remove someone else's reading."
+  }
+
+  if db.readings.count_under(open.id) <= 1 { return only_reading }
+  none
 }

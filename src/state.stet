@@ -6,6 +6,7 @@ import tzdata
 import server/members
 import server/saved_state
 import server/store
+import ../share/odometer
 import ../share/odometer { Mark }
 import ../share/planning { GatherDays }
 import ../share/details { VanDetails }
@@ -68,7 +69,7 @@ pub State is saved_state.Stored {
   // nothing is saved. To add a rule, copy one of these, and test it in state.tests.
   fn rules(before: State, after: State, edit tx: saved_state.Tx) {
     // A new table won't compile until it's listed here. Give it a rule, or write `name: _`.
-    State { settings, names, vans, readings: _ } = after
+    State { settings, names, vans, readings } = after
     is_manager = roles.is_manager(tx.role)
 
     only_own_name = names.all_changes(before.names, (member_id, _, _) => member_id == tx.user_id)
@@ -78,5 +79,47 @@ pub State is saved_state.Stored {
       settings == before.settings and vans.all_changes(before.vans, (_, _, _) => false)
     kept_fleet = tx.keeps_rule("only a manager changes the fleet", is_manager or fleet_is_unchanged)
     proved require kept_fleet
+
+    only_own_vans = readings.all_changes(before.readings, (key, _, _) => {
+      before.vans.get(key.0) is some(van) and van.is_driven_by(tx.user_id)
+    })
+
+    kept_own_vans =
+      tx.keeps_rule("a driver reports only on their own vans", is_manager or only_own_vans)
+    proved require kept_own_vans
+
+    is_signed = readings.all_changes(before.readings, (_, removed, added) => {
+      (added is none or added?.entered_by == tx.user_id)
+        and (removed is none or removed?.entered_by == tx.user_id or is_manager)
+    })
+
+    kept_signed = tx.keeps_rule("a reading belongs to whoever entered it", is_signed)
+    proved require kept_signed
+
+    runs_forward = readings.all_changes(before.readings, (key, _, added) => {
+      reading = added else return true
+      odometer.contradiction(after.marks(key.0), reading.mark) is none
+    })
+
+    kept_forward = tx.keeps_rule("no reading is below an earlier day's", runs_forward)
+    proved require kept_forward
+
+    has_come = readings.all_new_values(
+      before.readings,
+      reading => reading.mark.date,
+      date => date <= settings.today(tx.now),
+    )
+    kept_has_come = tx.keeps_rule("no reading is for a day that hasn't come", has_come)
+    proved require kept_has_come
+  }
+
+  fn invariants(before: State, after: State, edit checks: saved_state.Checks) {
+    State { vans, readings, .. } = after
+    has_reading = vans.all_changes(
+      before.vans,
+      (id, was, _) => was is not none or readings.count_under(id) > 0,
+    ) and readings.all_changes(before.readings, (key, _, _) => readings.count_under(key.0) > 0)
+    kept_has_reading = checks.keeps_rule("every van has a reading", has_reading)
+    proved require kept_has_reading
   }
 }

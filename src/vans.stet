@@ -2,14 +2,15 @@
 import calls { Edit }
 import unicode
 import server/backend { Staff, Tx }
+import ./readings
 import ../share/details { VanDetails }
 import ../share/odometer { Mark, Miles }
 import ./access
-import ./state { Reading, State, Van }
+import ./state { State, Van }
 
 // A van begins with today's reading, so that there's always one to estimate from.
 export mutation add(
-  manager: Staff,
+  _: Staff,
   edit db: State,
   edit tx: Tx,
   details: VanDetails,
@@ -18,8 +19,7 @@ export mutation add(
   id = tx.new_id()
   check_name_is_free(db, id, details.name)
   db.vans.insert(id, Van { details })
-  mark = Mark { date: db.settings.today(tx.now), miles }
-  db.readings.insert((id, tx.new_id()), Reading { mark, entered_by: manager.id })
+  _ = readings.enter(edit db, edit tx, id, Mark { date: db.settings.today(tx.now), miles })
   id
 }
 

@@ -1,0 +1,70 @@
+// Odometer readings. One is never edited: a wrong one is removed, and the right one entered.
+import calls
+import time { Date }
+import zone
+import server/backend { Tx, User }
+import ../share/odometer
+import ../share/odometer { Day, Mark, Miles }
+import ./access
+import ./account
+import ./state { Reading, State }
+
+pub data ListedReading { key id: Text, mark: Mark, entered_by: Text, may_remove: Bool }
+
+// Gives the newest first.
+export query list(user: User, db: State, van_id: Text) -> List<ListedReading> {
+  van = access.van(db, user, van_id)
+  var listed = db.readings.all().under(van.id).map(row => ListedReading {
+    id: row.key().1,
+    mark: row.value().mark,
+    entered_by: account.name_of(db, row.value().entered_by),
+    may_remove: access.removal_refusal(db, user, van, row.key().1) is none,
+  })
+
+  listed.sort_by(reading => (-reading.mark.date.day_number(), -reading.mark.miles))
+  listed
+}
+
+// With no date it's for today, which a page that was opened yesterday would get wrong.
+export mutation add(
+  user: User,
+  edit db: State,
+  edit tx: Tx,
+  van_id: Text,
+  miles: Miles,
+  date: Day?,
+) -> Text {
+  van = access.van_to_report_on(db, user, van_id)
+  enter(edit db, edit tx, van.id, Mark { date: date else db.settings.today(tx.now), miles })
+}
+
+export mutation remove(user: User, edit db: State, van_id: Text, id: Text) {
+  van = access.van(db, user, van_id)
+  if access.removal_refusal(db, user, van, id) is some(reason) { fail calls.forbidden(reason) }
+  db.readings.remove((van.id, id))
+}
+
+// Saves a reading and returns its id. A refusal undoes the whole change, including the insert.
+pub fn enter(edit db: State, edit tx: Tx, van_id: Str, mark: Mark) -> Text {
+  id = tx.new_id()
+  db.readings.insert((van_id, id), Reading { mark, entered_by: tx.user_id })
+  check_fits(db, van_id, mark, tx.now)
+  id
+}
+
+// Refuses a mark that can't be true of this van.
+pub fn check_fits(db: State, van_id: Str, mark: Mark, now: Moment) {
+  // The rules would hold if every reading were refused, so this says just when one is accepted.
+  claim succeeds
+    == (mark.date <= db.settings.today(now)
+      and odometer.contradiction(db.marks(van_id), mark) is none)
+
+  if mark.date > db.settings.today(now) { fail calls.invalid("That day hasn't come yet.") }
+  other = odometer.contradiction(db.marks(van_id), mark) else return
+  side = if other.date < mark.date { "below" } else { "above" }
+  fail calls.invalid(
+    "That's {side} the {other.miles.with_commas()} miles read on {spelled(other.date)}. If that reading is wrong, it has to be removed first."
+  )
+}
+
+fn spelled(date: Date) -> Text { zone.format("%b %-d, %Y", date.start_of_day()) }

@@ -1,0 +1,106 @@
+import tasks
+import server/scenarios { kill, start, wait }
+import ../share/odometer { day, mark }
+import ./fleet_settings { change_settings }
+import ./main { play }
+import ./people { invited }
+import ./vans { Depot, add_van, open_depot }
+
+with scenarios
+
+// Ann enters a reading, for today or for a day that's counted from the scene's first.
+pub fn report(depot: Depot, miles: Miles, on: Int? = none) -> Text {
+  depot.ann.send(Server.readings.add(depot.van_id, miles, on.map(offset => day(offset))))
+}
+
+pub fn saved_marks(depot: Depot) -> List<Mark> {
+  depot.manager.send(Server.readings.list(depot.van_id)).map(reading => reading.mark)
+}
+
+test "a reading that can't be true is refused, and the driver is told why" {
+  play(() => {
+    depot = open_depot()
+    wait(24h)
+    expect report(depot, 49_999) fails e
+      and e.message.starts_with("That's below the 50,000 miles read on Mar 1, 2027.")
+    expect report(depot, 50_001, on: -1) fails e
+      and e.message.starts_with("That's above the 50,000 miles")
+    expect report(depot, 50_100, on: 2) fails e and e.message == "That day hasn't come yet."
+    _ = report(depot, 50_000)
+    _ = report(depot, 49_000, on: -9)
+    expect saved_marks(depot) == [mark(1, 50_000), mark(0, 50_000), mark(-9, 49_000)]
+  })
+}
+
+test "a driver can't enter or list readings for a van that isn't theirs" {
+  play(() => {
+    Depot { manager, ann, .. } = open_depot()
+    blue = add_van(manager, "Blue")
+    expect ann.send(Server.readings.add(blue, 50_100, none)) fails e
+      and e.message == "That isn't one of your vans."
+    expect ann.send(Server.readings.list(blue)) fails e and e.kind is :not_found
+  })
+}
+
+test "a retired van takes no readings, even from a manager" {
+  play(() => {
+    Depot { manager, van_id, .. } = open_depot()
+    manager.send(Server.vans.set_retired(van_id, true))
+    expect manager.send(Server.readings.add(van_id, 50_100, none)) fails e
+      and e.message.contains("retired")
+  })
+}
+
+test "a driver removes only their own readings, and nobody removes a van's last" {
+  play(() => {
+    depot = open_depot()
+    Depot { manager, ann, van_id, .. } = depot
+    remove_first = Server.readings.remove(van_id, ann.send(Server.readings.list(van_id))[0].id)
+    slip = report(depot, 501_000)
+    expect ann.send(Server.readings.list(van_id)).map(it => it.may_remove) == [true, false]
+    expect ann.send(remove_first) fails e and e.message.contains("Only a manager")
+    ann.send(Server.readings.remove(van_id, slip))
+    expect manager.send(remove_first) fails e and e.message.contains("only reading")
+    expect saved_marks(depot) == [mark(0, 50_000)]
+  })
+}
+
+test "today is the date in the fleet's time zone" {
+  play(() => {
+    depot = open_depot()
+    change_settings(depot.manager, state.Settings { zone: "Pacific/Auckland" })
+    wait(3h)
+    _ = report(depot, 50_100)
+    expect saved_marks(depot)[0] == mark(1, 50_100)
+  })
+}
+
+test "of two contradicting readings that are sent at once, just one is saved" {
+  play(() => {
+    depot = open_depot()
+    (bo, bo_id) = invited("bo")
+    depot.manager.send(Server.vans.set_driver(depot.van_id, bo_id, true))
+    simulate(only: [], () => {
+      drivers = [copy depot.ann, copy bo]
+      replies = tasks.map_index(
+        2,
+        i => drivers[i].post_call(Server.readings.add(depot.van_id, 49_000 + i, day(-1 - i))),
+      )
+      expect replies.count(reply => reply.status() == 200) == 1
+      expect saved_marks(depot).size == 2
+    })
+  })
+}
+
+test "a reading is saved once, through crashes, retries and a restart" {
+  play(() => {
+    depot = open_depot()
+    same_call = depot.ann.with_header("idempotency-key", "k1")
+    adding = Server.readings.add(depot.van_id, 50_100, day(0))
+    _ = simulate(() => same_call.post_call(adding))
+    _ = same_call.send(adding)
+    kill()
+    start([])
+    expect saved_marks(depot) == [mark(0, 50_100), mark(0, 50_000)]
+  })
+}
