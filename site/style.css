@@ -4,6 +4,20 @@
 
 .field { display: grid; align-content: start; gap: .35rem }
 .short-form { max-width: 32rem }
+.form-dialog { width: 34rem }
+.pair { display: grid; grid-template-columns: repeat(2, minmax(0, 1fr)); gap: 1rem }
+@media print { .screen-only { display: none } }
+
+/* A plate is the same yellow in light and dark. */
+.plate {
+  padding: .1em .45em;
+  border: 1px solid #0003;
+  border-radius: .25rem;
+  background: #fbd534;
+  color: #1a1a1a;
+  font: 700 .75rem/1.4 ui-monospace, monospace;
+  text-transform: uppercase;
+}
 
 /* Signing in */
 .forecourt { max-width: 28rem; padding-top: 10vh }

@@ -1,3 +1,4 @@
+import test_tabs { css }
 import server/scenarios { TestClient }
 import ./account { signed_in }
 import ./fleet { VanSummary }
@@ -70,5 +71,39 @@ test "someone whose invitation is withdrawn is taken off their vans" {
     expect depot.van().drivers.map(driver => driver.name) == ["ann"]
     expect manager.send(Server.vans.set_driver(van_id, bo_id, true)) fails e
       and e.message == "That person has no account."
+  })
+}
+
+// ## Through the page
+
+test "a manager adds a van, gives it a driver, renames it and retires it" with test_tabs {
+  play(() => {
+    ((ann, _), tab) = (invited("ann"), signed_in("admin").open_tab("/"))
+    tab.click("Add a van")
+    tab.type("Name", "Red")
+    tab.type("Make and model", "Transit")
+    tab.type("Odometer today", "50000")
+    tab.click("Add van")
+    expect tab.is_visible("Transit · No driver yet")
+
+    tab.click("Drivers")
+    tab.type("Add a driver", "an")
+    tab.press("down")
+    tab.press("enter")
+    tab.click("Done")
+    expect tab.is_visible("Transit · ann")
+
+    tab.click("More")
+    tab.click("Edit van")
+    tab.type("Name", "Ruby")
+    tab.click("Save")
+    expect tab.texts(css("h1")) == ["Ruby"]
+
+    tab.click("More")
+    tab.click("Retire van")
+    tab.click("Retire")
+    expect names_seen_by(ann).is_empty()
+    tab.click("Put back in service")
+    expect names_seen_by(ann) == ["Ruby"]
   })
 }

@@ -2,6 +2,7 @@
 // import that file here.
 import calls { CallError }
 import site
+import ./van_screen
 import ./layout { Forecourt }
 import ./account_screen
 import ./fleet_screen

@@ -1,0 +1,63 @@
+// The top of a van's screen, with what a manager can do to the van itself.
+import icons { Icon }
+import locale
+import widgets/dialog
+import widgets/menus
+import ../../src/fleet { VanSummary }
+import ../../src/vans
+import ./van_forms { DriversDialog, EditVanDialog }
+
+pub view VanHeader(van: VanSummary, may_manage: Bool) {
+  <header>
+    <hgroup>
+      <div class="row"><h1>{van.details.name}</h1><Plate text={van.details.plate}/></div>
+      <p>{byline(van)}</p>
+    </hgroup>
+    if may_manage { <VanActions van={van}/> }
+  </header>
+  if van.is_retired {
+    <div class="alert row">
+      "This van is retired. Its log is kept, but its drivers can't see it."
+      <button class="end" on.click={await Server.vans.set_retired(van.id, false)}>
+        "Put back in service"
+      </button>
+    </div>
+  }
+}
+
+pub view Plate(text: Str) {
+  if not text.is_blank() { <span class="plate">{text}</span> }
+}
+
+pub fn byline(van: VanSummary) -> Text {
+  names = van.drivers.map(driver => driver.name)
+  drivers = if names.is_empty() { "No driver yet" } else { locale.list(names) }
+  if van.details.model.is_blank() { drivers } else { "{van.details.model} · {drivers}" }
+}
+
+view VanActions(van: VanSummary) {
+  var is_editing = false
+  var is_choosing_drivers = false
+
+  fn retire() {
+    detail = "It keeps its log, and you can put it back in service later."
+    if await dialog.confirm("Retire {van.details.name}?", detail: detail, accept: "Retire") {
+      await Server.vans.set_retired(van.id, true)
+    }
+  }
+
+  <div class="row screen-only">
+    <button on.click={@is_choosing_drivers = true}><Icon name={icons.users}/>"Drivers"</button>
+    <menus.Menu class="icon" aria-label="More">
+      view label() { <Icon name={icons.ellipsis}/> }
+      <menus.MenuItem on.click={@is_editing = true}>"Edit van"</menus.MenuItem>
+      <menus.MenuItem on.click={await retire()}>"Retire van"</menus.MenuItem>
+    </menus.Menu>
+  </div>
+  if @is_editing {
+    <EditVanDialog van={van} on.close={@is_editing = false}/>
+  }
+  if @is_choosing_drivers {
+    <DriversDialog van={van} on.close={@is_choosing_drivers = false}/>
+  }
+}
