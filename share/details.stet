@@ -1,4 +1,6 @@
-// What a manager says about a van. A form shows the message that follows each `where`.
+// What a manager says about a van and its jobs. A form shows the message that follows each `where`.
+import ./odometer { Mark }
+import ./schedule { MileInterval, MonthInterval }
 
 pub type Name = Text
   where not it.is_blank() and it.char_count() <= 60, "Enter a name of up to 60 characters."
@@ -11,4 +13,11 @@ pub data VanDetails {
   plate: Label = "",
   model: Label = "",
   weekly_miles: WeeklyMiles = 400,  // A guess, for use until there are enough readings.
+}
+
+pub data JobDetails {
+  name: Name,
+  every_miles: MileInterval?,
+  every_months: MonthInterval?,
+  last_done: Mark,  // The job counts from here until a later visit is recorded.
 }

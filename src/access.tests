@@ -1,6 +1,8 @@
 import server/access_test { Customer }
 import server/scenarios { anonymous }
 import server/two_worlds
+import ./jobs { job }
+import ../share/odometer { mark }
 import ./vans { add_van }
 import ./account { joined, signed_in }
 import ./main { play }
@@ -47,6 +49,7 @@ fn set_up_users(name: Str) -> Customer {
   ((clerk, _), (leaver, leaver_id)) =
     (invited("clerk-{name}", :manager), invited("left-{name}", :manager))
   van_id = add_van(admin, "{name}'s van")
+  _ = admin.send(Server.jobs.add(van_id, job("{name}'s oil", 6_000, 6, mark(-9, 45_000))))
   for driver_id in [people.id_of(admin, name), copy leaver_id] {
     admin.send(Server.vans.set_driver(van_id, driver_id, true))
   }
@@ -54,7 +57,12 @@ fn set_up_users(name: Str) -> Customer {
   Customer {
     people: [user],
     staff: [copy admin, copy clerk],  // They may see every user's data.
-    staff_only: ["/_calls/people/*", "/_calls/fleet_settings/*", "/_calls/vans/*"],
+    staff_only: [
+      "/_calls/people/*",
+      "/_calls/fleet_settings/*",
+      "/_calls/vans/*",
+      "/_calls/jobs/* except /_calls/jobs/list",
+    ],
     refused: [(signed_out, "/_calls/account/my_name"), (clerk, only_for_admins)],
     leavers: [(leaver, admin.new_call(Server.people.set_disabled(leaver_id, true)))],
   }

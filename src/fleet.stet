@@ -1,6 +1,11 @@
-// The overview of every van that someone may see.
-import server/backend { User }
-import ../share/details { VanDetails }
+// Each van that someone may see, with what lies ahead for it. A plan is never saved, so it can't
+// fall behind the readings or the calendar.
+import server/backend { Now, User }
+import ../share/details { JobDetails, VanDetails }
+import ../share/odometer
+import ../share/planning
+import ../share/planning { Job, Plan }
+import ../share/schedule { Schedule }
 import ./access
 import ./access { OpenVan }
 import ./account
@@ -8,21 +13,42 @@ import ./state { State }
 
 pub data Driver { key id: Text, name: Text }
 
-pub data VanSummary { key id: Text, details: VanDetails, drivers: List<Driver>, is_retired: Bool }
-
-export query list(user: User, db: State) -> List<VanSummary> {
-  access.vans(db, user).map(van => summarize(db, van))
+pub data VanSummary {
+  key id: Text,
+  details: VanDetails,
+  drivers: List<Driver>,
+  is_retired: Bool,
+  plan: Plan,
 }
 
-export query one(user: User, db: State, id: Text) -> VanSummary {
-  summarize(db, access.van(db, user, id))
+export query list(user: User, now: Now, db: State) -> List<VanSummary> {
+  access.vans(db, user).map(van => summarize(db, van, now))
 }
 
-fn summarize(db: State, van: OpenVan) -> VanSummary {
+export query one(user: User, now: Now, db: State, id: Text) -> VanSummary {
+  summarize(db, access.van(db, user, id), now)
+}
+
+fn summarize(db: State, van: OpenVan, now: Moment) -> VanSummary {
   VanSummary {
     id: van.id,
     details: van.saved.details,
     drivers: van.saved.driver_ids.map(id => Driver { id, name: account.name_of(db, id) }),
     is_retired: van.saved.is_retired,
+    plan: plan_for(db, van, now),
   }
+}
+
+pub fn plan_for(db: State, van: OpenVan, now: Moment) -> Plan {
+  trend = odometer.trend(db.marks(van.id), van.saved.details.weekly_miles)
+    else panic("every van has a reading")
+  jobs: List<Job> = if van.saved.is_retired { [] } else { jobs_of(db, van) }
+  planning.plan(jobs, trend, db.settings.today(now), db.settings.gather_days)
+}
+
+fn jobs_of(db: State, van: OpenVan) -> List<Job> {
+  db.jobs.all().under(van.id).map(row => {
+    JobDetails { name, every_miles, every_months, last_done } = row.value().details
+    Job { id: row.key().1, name, schedule: Schedule { every_miles, every_months, last_done } }
+  })
 }

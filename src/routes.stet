@@ -1,6 +1,7 @@
 // The server's routes.
 import server/backend
 import server/http
+import ./jobs
 import ./readings
 import ./vans
 import ./fleet_settings
@@ -23,6 +24,7 @@ pub fn add(edit router: backend.Router) {
   account.add_routes(edit router)
   fleet.add_routes(edit router)
   fleet_settings.add_routes(edit router)
+  jobs.add_routes(edit router)
   people.add_routes(edit router)
   readings.add_routes(edit router)
   reset.add_routes(edit router)

@@ -9,7 +9,7 @@ import server/store
 import ../share/odometer
 import ../share/odometer { Mark }
 import ../share/planning { GatherDays }
-import ../share/details { VanDetails }
+import ../share/details { JobDetails, VanDetails }
 import ./roles
 import ./roles { Role }
 
@@ -22,6 +22,7 @@ pub data Van { details: VanDetails, driver_ids: List<Text> = [], is_retired: Boo
 pub fn Van.is_driven_by(self, user_id: Str) -> Bool { not @is_retired and @driver_ids.has(user_id) }
 
 pub data Reading { mark: Mark, entered_by: Text }
+pub data SavedJob { details: JobDetails }
 
 pub data Settings { gather_days: GatherDays = 21, zone: Text = "UTC" }
 
@@ -39,6 +40,7 @@ pub type State {
 
   // The rest are keyed by their van's id and then their own, so a van's rows are together.
   pub readings: store.Table<(Text, Text), Reading> = store.Table(),
+  pub jobs: store.Table<(Text, Text), SavedJob> = store.Table(),
 }
 
 pub State is store.Tables
@@ -69,14 +71,15 @@ pub State is saved_state.Stored {
   // nothing is saved. To add a rule, copy one of these, and test it in state.tests.
   fn rules(before: State, after: State, edit tx: saved_state.Tx) {
     // A new table won't compile until it's listed here. Give it a rule, or write `name: _`.
-    State { settings, names, vans, readings } = after
+    State { settings, names, vans, readings, jobs } = after
     is_manager = roles.is_manager(tx.role)
 
     only_own_name = names.all_changes(before.names, (member_id, _, _) => member_id == tx.user_id)
     tx.guard_rule("only a manager sets someone else's name", only_own_name or is_manager)
 
-    fleet_is_unchanged =
-      settings == before.settings and vans.all_changes(before.vans, (_, _, _) => false)
+    fleet_is_unchanged = settings == before.settings
+      and vans.all_changes(before.vans, (_, _, _) => false)
+      and jobs.all_changes(before.jobs, (_, _, _) => false)
     kept_fleet = tx.keeps_rule("only a manager changes the fleet", is_manager or fleet_is_unchanged)
     proved require kept_fleet
 

@@ -1,5 +1,6 @@
 // These tests break each rule in `State.rules` on purpose. The mutations never do, so nothing else
 // would notice if a rule were weakened or removed. The same works for a rule that you add.
+import ./jobs { job }
 import ../share/odometer { day, mark }
 
 const manager = Role.manager.rank()
@@ -39,6 +40,8 @@ test "only a manager sets someone else's name" {
 
 test "only a manager changes the fleet" {
   role = each(0, manager)
+  oil = SavedJob { details: job("Oil", 6_000, 6, mark(-5, 500)) }
+  expect is_allowed("ann", role, db => db.jobs.put(("red", "1"), oil)) == (role == manager)
   expect is_allowed("ann", role, db => { db.settings.gather_days = 0 }) == (role == manager)
   expect is_allowed("ann", role, db => db.vans.put("blue", van_of("ann"))) == (role == manager)
 }

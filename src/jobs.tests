@@ -1,0 +1,93 @@
+import server/scenarios { wait }
+import ../share/odometer { day, mark }
+import ../share/schedule { MileInterval, MonthInterval }
+import ./fleet_settings { change_settings }
+import ./main { play }
+import ./readings { report }
+import ./vans { Depot, add_van, open_depot }
+
+with scenarios
+
+pub fn job(name: Str, miles: MileInterval?, months: MonthInterval?, last_done: Mark) -> JobDetails {
+  JobDetails { name, every_miles: miles, every_months: months, last_done }
+}
+
+pub fn add_job(depot: Depot, details: JobDetails) {
+  _ = depot.manager.send(Server.jobs.add(depot.van_id, details))
+}
+
+// At 100 miles a day from 50,000, Oil falls due on March 11, Tires on March 23, Inspection on
+// March 30, and Brakes on May 30.
+pub fn depot_with_jobs() -> Depot {
+  depot = open_depot()
+  add_job(depot, job("Brakes", 20_000, 24, mark(-200, 39_000)))
+  add_job(depot, job("Tires", 8_000, none, mark(-60, 44_250)))
+  add_job(depot, job("Oil", 6_000, 6, mark(-50, 45_000)))
+  add_job(depot, job("Inspection", none, 12, mark(-336, 20_000)))
+  depot
+}
+
+pub fn proposed(depot: Depot) -> Text {
+  visit = depot.van().plan.visit else return "nothing"
+  "{visit.date}: {visit.jobs.map(it => Text(it.job.name)).join(", ")}"
+}
+
+test "the proposal follows the readings, the settings and the calendar" {
+  play(() => {
+    depot = depot_with_jobs()
+    expect proposed(depot) == "2027-03-11: Oil, Tires, Inspection"
+    _ = report(depot, 48_000, on: -10)
+    expect proposed(depot) == "2027-03-06: Oil, Tires"
+    change_settings(depot.manager, state.Settings { gather_days: 5 })
+    expect proposed(depot) == "2027-03-06: Oil"
+    wait(24h * 6)
+    expect proposed(depot) == "2027-03-07: Oil, Tires"
+    depot.manager.send(Server.vans.set_retired(depot.van_id, true))
+    expect proposed(depot) == "nothing"
+  })
+}
+
+test "one van's readings and jobs don't affect another's" {
+  play(() => {
+    depot = depot_with_jobs()
+    blue = add_van(depot.manager, "Blue")
+    _ = depot.manager.send(Server.readings.add(blue, 90_000, none))
+    _ = depot.manager.send(Server.jobs.add(blue, job("Oil", 100, none, mark(-9, 0))))
+    expect proposed(depot) == "2027-03-11: Oil, Tires, Inspection"
+  })
+}
+
+test "a job that makes no sense is refused with the reason" {
+  play(() => {
+    depot = depot_with_jobs()
+    expect add_job(depot, job("Belt", none, none, mark(0, 0))) fails e
+      and e.message.contains("how often")
+    expect add_job(depot, job("oil", 9, 9, mark(0, 0))) fails e
+      and e.message.contains("already has")
+    expect add_job(depot, job("Belt", 9, 9, mark(0, 50_001))) fails e
+      and e.message.contains("only done 50,000")
+    expect add_job(depot, job("Belt", 9, 9, mark(1, 50_000))) fails e
+      and e.message.contains("hasn't come")
+  })
+}
+
+test "a job can't be changed by a driver, or from a screen that's out of date" {
+  play(() => {
+    Depot { manager, ann, van_id, .. } = depot_with_jobs()
+    seen = copy ann.send(Server.jobs.list(van_id))[0]
+    editing = Server.jobs.update(van_id, seen.id, Edit.of(seen.details, JobDetails {
+      ..seen.details,
+      name: "Pads",
+    }))
+
+    deleting = Server.jobs.delete(van_id, Seen.of(seen))
+    expect ann.send(Server.jobs.add(van_id, seen.details)) fails e and e.kind is :forbidden
+    expect ann.send(editing) fails e and e.kind is :forbidden
+    expect ann.send(deleting) fails e and e.kind is :forbidden
+
+    renamed = JobDetails { ..seen.details, name: "Discs" }
+    _ = manager.send(Server.jobs.update(van_id, seen.id, Edit.of(seen.details, renamed)))
+    expect manager.send(editing) fails e and e.code == "changed_elsewhere"
+    expect manager.send(deleting) fails e and e.code == "changed_elsewhere"
+  })
+}
