@@ -83,3 +83,5 @@ pub fn Plan.miles_given_up(self, forecast: Forecast) -> Int {
 pub fn Plan.overdue_count(self) -> Int {
   @forecasts.count(forecast => forecast.due is some(due) and due.date < @today)
 }
+
+pub fn Plan.needs_reading(self) -> Bool { days_between(@trend.newest.date, @today) > 7 }

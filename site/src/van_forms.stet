@@ -71,10 +71,12 @@ pub view DriversDialog(van: VanSummary, on.close) {
     .map(person => Option { value: person.id, label: person.name })
 
   fn choose(wanted: [Option]) {
-    for option in @chosen + wanted {
-      if wanted.has(option) != @chosen.has(option) {
-        Server.vans.set_driver(van.id, option.value, wanted.has(option))
-      }
+    for added in wanted.filter(it => not @chosen.has(it)) {
+      Server.vans.set_driver(van.id, added.value, true)
+    }
+
+    for removed in @chosen.filter(it => not wanted.has(it)) {
+      Server.vans.set_driver(van.id, removed.value, false)
     }
   }
 

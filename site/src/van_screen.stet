@@ -1,8 +1,12 @@
 // All about one van.
+import icons { Icon }
+import ../../share/planning { Plan }
 import ../../src/account
-import ../../src/fleet
+import ../../src/fleet { VanSummary }
 import ./layout { Shell }
 import ./van_header { VanHeader }
+import ./visit_card { VisitCard }
+import ./wording
 
 view VanScreen(id: Text) at "/vans/{id}" in Shell {
   live van = await Server.fleet.one(id)
@@ -11,4 +15,53 @@ view VanScreen(id: Text) at "/vans/{id}" in Shell {
 
   <title>{@van.details.name}</title>
   <VanHeader van={@van} may_manage={@may_manage}/>
+  <Figures plan={@van.plan}/>
+  <NextVisit van={@van}/>
+}
+
+view Figures(plan: Plan) {
+  live trend = plan.trend
+  live overdue = plan.overdue_count()
+
+  <dl class="stats">
+    <div>
+      <dt>"Odometer"</dt>
+      <dd>{wording.miles(@trend.newest.miles)}</dd>
+      <dd class.warning={plan.needs_reading()}>
+        "Read {wording.from_today(@trend.newest.date, plan.today)}"
+      </dd>
+    </div>
+    <div>
+      <dt>"Each week"</dt>
+      <dd>{wording.miles(@trend.pace.weekly_miles())}</dd>
+      <dd>
+        if @trend.is_measured {
+          "From {@trend.pace.days} days of readings"
+        } else {
+          "A guess, until there's a week of readings"
+        }
+      </dd>
+    </div>
+    <div class="wide-only">
+      <dt>"Recurring jobs"</dt>
+      <dd>{plan.forecasts.size}</dd>
+      if @overdue > 0 {
+        <dd class="danger">"{@overdue} overdue"</dd>
+      } else {
+        <dd>"None overdue"</dd>
+      }
+    </div>
+  </dl>
+}
+
+view NextVisit(van: VanSummary) {
+  if van.plan.visit is some(visit) {
+    <VisitCard plan={van.plan} visit={visit}>
+      <button class="ghost wide-only" on.click={Window.print()}>
+        <Icon name={icons.printer}/>"Print"
+      </button>
+    </VisitCard>
+  } else if not van.plan.forecasts.is_empty() {
+    <p class="alert">"No visit is needed while this van stays parked."</p>
+  }
 }

@@ -1,0 +1,24 @@
+hgroup { flex: 1 1 12rem }
+.early { display: grid; justify-items: end; white-space: nowrap; font-variant-numeric: tabular-nums }
+.total { padding: .65rem .9rem; border-radius: var(--radius); background: var(--muted); font-weight: 600 }
+
+.date-tile {
+  display: grid;
+  flex: none;
+  width: 3.25rem;
+  overflow: hidden;
+  border: 1px solid var(--border);
+  border-radius: .6rem;
+  background: var(--card);
+  text-align: center;
+}
+.date-tile span {
+  padding: .1rem;
+  background: var(--primary);
+  color: var(--primary-foreground);
+  font-size: .7rem;
+  font-weight: 700;
+  text-transform: uppercase;
+}
+.date-tile.urgent span { background: #c42b2b; color: white }
+.date-tile b { font-size: 1.4rem; line-height: 1.5 }

@@ -1,0 +1,60 @@
+// A van's proposed visit, and what each of its jobs gives up.
+import locale
+import time { Date }
+import ../../share/odometer { days_between }
+import ../../share/planning { Forecast, Plan, Proposal }
+import ./wording
+
+// The children are its buttons.
+pub view VisitCard(plan: Plan, visit: Proposal, children: view()) {
+  live given_up = visit.jobs.sum(forecast => plan.miles_given_up(forecast))
+
+  <article class="card stack visit" aria-label="Proposed visit">
+    <div class="row">
+      <DateTile date={visit.date} is_urgent={plan.overdue_count() > 0}/>
+      <hgroup>
+        <h2>"Garage visit {wording.from_today(visit.date, plan.today)}"</h2>
+        <p>
+          "Proposed for {locale.date(visit.date, :full)}, at about {wording.miles(plan.trend.miles_on(visit.date))}"
+        </p>
+      </hgroup>
+      <div class="row end screen-only">children()</div>
+    </div>
+    <ul class="list">
+      for forecast in visit.jobs key forecast.job.id {
+        <VisitJob plan={plan} date={visit.date} forecast={forecast}/>
+      }
+    </ul>
+    <p class="row total">
+      <span>"{visit.jobs.size.with_noun("job", "jobs")} in one trip"</span>
+      <span class="end">"{wording.miles(@given_up)} given up in all"</span>
+    </p>
+  </article>
+}
+
+view VisitJob(plan: Plan, date: Date, forecast: Forecast) {
+  days_early = days_between(date, (forecast.due else return).date)
+
+  <li>
+    <div>
+      <strong>{forecast.job.name}</strong><small>{wording.due(forecast, plan.today)}</small>
+    </div>
+    if days_early < 0 {
+      <span class="badge danger timing">"{wording.days(-days_early)} overdue"</span>
+    } else if days_early == 0 {
+      <span class="badge primary timing">"Due that day"</span>
+    } else {
+      <span class="early">
+        <strong class="timing">"Gives up {wording.miles(plan.miles_given_up(forecast))}"</strong>
+        <small>"{wording.days(days_early)} early"</small>
+      </span>
+    }
+  </li>
+}
+
+pub view DateTile(date: Date, is_urgent: Bool) {
+  <div class="date-tile" class.urgent={is_urgent}>
+    <span>{locale.date(date, :short_month)}</span>
+    <b>{date.day}</b>
+  </div>
+}
