@@ -6,6 +6,9 @@
 .short-form { max-width: 32rem }
 .form-dialog { width: 34rem }
 .pair { display: grid; grid-template-columns: repeat(2, minmax(0, 1fr)); gap: 1rem }
+.chips { --gap: .4rem }
+.two-lines { display: grid; padding-block: .25rem }
+.two-lines small { color: var(--muted-foreground); font-weight: 400 }
 @media print { .screen-only { display: none } }
 
 /* A plate is the same yellow in light and dark. */

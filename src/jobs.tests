@@ -1,3 +1,4 @@
+import test_tabs { css }
 import server/scenarios { wait }
 import ../share/odometer { day, mark }
 import ../share/schedule { MileInterval, MonthInterval }
@@ -89,5 +90,48 @@ test "a job can't be changed by a driver, or from a screen that's out of date" {
     _ = manager.send(Server.jobs.update(van_id, seen.id, Edit.of(seen.details, renamed)))
     expect manager.send(editing) fails e and e.code == "changed_elsewhere"
     expect manager.send(deleting) fails e and e.code == "changed_elsewhere"
+  })
+}
+
+// ## Through the page
+
+test "a manager adds a usual job, changes its interval and deletes it" with test_tabs {
+  play(() => {
+    depot = open_depot()
+    tab = depot.manager.open_tab("/vans/{depot.van_id}")
+    tab.click("Add a job")
+    tab.click("Oil change")
+    tab.type("Last done on", "2027-01-10")
+    tab.type("Odometer then", "45000")
+    tab.click("Add job")
+    expect tab.texts(css(".jobs .two-lines > *")) == [
+      "Oil change",
+      "Every 6,000 mi or 6 months",
+      "Jan 10, 2027",
+      "At 45,000 mi",
+      "Due in 10 days",
+      "About Mar 11, at 51,000 mi",
+    ]
+
+    tab.click("Change Oil change")
+    tab.click("Edit job")
+    tab.type("Miles between", "")
+    tab.click("Save")
+    expect proposed(depot) == "2027-07-10: Oil change" and tab.is_visible("Due in 4 months")
+
+    tab.click("Change Oil change")
+    tab.click("Delete job")
+    tab.click("Delete")
+    expect proposed(depot) == "nothing" and tab.has_text(css(".jobs"), "No jobs yet.")
+  })
+}
+
+test "a driver sees the jobs in the order that they fall due, with nothing to change"
+    with test_tabs {
+  play(() => {
+    depot = depot_with_jobs()
+    tab = depot.ann.open_tab("/vans/{depot.van_id}")
+    expect tab.texts(css(".jobs strong")) == ["Oil", "Tires", "Inspection", "Brakes"]
+    expect ["Add a job", "Change Oil", "Drivers", "More"].all(button => not tab.is_visible(button))
   })
 }

@@ -1,5 +1,7 @@
 // All about one van.
 import icons { Icon }
+import ../../src/jobs
+import ./jobs_table { JobsTable }
 import ../../share/planning { Plan }
 import ../../src/account
 import ../../src/fleet { VanSummary }
@@ -10,6 +12,7 @@ import ./wording
 
 view VanScreen(id: Text) at "/vans/{id}" in Shell {
   live van = await Server.fleet.one(id)
+  live saved_jobs = await Server.jobs.list(id)
   live is_manager = await Server.account.is_manager()
   live may_manage = @is_manager and not @van.is_retired
 
@@ -17,6 +20,7 @@ view VanScreen(id: Text) at "/vans/{id}" in Shell {
   <VanHeader van={@van} may_manage={@may_manage}/>
   <Figures plan={@van.plan}/>
   <NextVisit van={@van}/>
+  <JobsTable van={@van} saved_jobs={@saved_jobs} may_manage={@may_manage}/>
 }
 
 view Figures(plan: Plan) {

@@ -1,0 +1,108 @@
+// Every recurring job of a van, in the order that they fall due.
+import calls
+import fields
+import icons { Icon }
+import locale
+import time { Date }
+import extra/data_table
+import widgets/dialog
+import widgets/menus
+import ../../share/planning { Forecast }
+import ../../src/fleet { VanSummary }
+import ../../src/jobs { ListedJob }
+import ./job_forms { EditJobDialog, NewJobDialog }
+import ./wording
+
+data JobRow { id: Text, name: Text, last_done: Date, due: Date? }
+
+JobRow is fields.Fields
+
+pub view JobsTable(van: VanSummary, saved_jobs: [ListedJob], may_manage: Bool) {
+  var is_adding = false
+  live rows = van.plan.forecasts.map(it => JobRow {
+    id: it.job.id,
+    name: it.job.name,
+    last_done: it.job.schedule.last_done.date,
+    due: it.due?.date,
+  })
+
+  live columns = [
+    data_table.column("name", "Job"),
+    data_table.column("last_done", "Last done"),
+    data_table.column("due", "Due"),
+    data_table.actions_column("Actions"),
+  ]
+  live table = data_table.table(@rows, row => row.id, @columns, default_sort: "due")
+
+  <section class="stack jobs screen-only">
+    <div class="row">
+      <h2>"Recurring jobs"</h2>
+      if may_manage {
+        <button class="end" on.click={@is_adding = true}>
+          <Icon name={icons.plus}/>"Add a job"
+        </button>
+      }
+    </div>
+    <data_table.Table
+      table={@table}
+      label="Recurring jobs"
+      empty="No jobs yet. Once there's one, a visit will be proposed here."
+    >
+      view cell(row, field) {
+        if field != "actions"
+            and van.plan.forecasts.first_where(it => it.job.id == row.id) is some(forecast) {
+          <JobCell forecast={forecast} field={field} today={van.plan.today}/>
+        } else if may_manage and saved_jobs.first_where(it => it.id == row.id) is some(job) {
+          <JobActions van_id={van.id} job={job}/>
+        }
+      }
+    </data_table.Table>
+    if @table.page_count > 1 { <data_table.Footer table={@table}/> }
+    if @is_adding { <NewJobDialog van={van} on.close={@is_adding = false}/> }
+  </section>
+}
+
+view JobCell(forecast: Forecast, field: Str, today: Date) {
+  live schedule = forecast.job.schedule
+
+  <div class="two-lines">
+    match field {
+      "name" => {
+        <strong>{forecast.job.name}</strong>
+        <small>"Every {wording.interval(@schedule)}"</small>
+      }
+      "last_done" => {
+        <span>{locale.date(@schedule.last_done.date)}</span>
+        <small>"At {wording.miles(@schedule.last_done.miles)}"</small>
+      }
+      else => {
+        if forecast.due is some(due) {
+          <span class.danger={due.date < today}>"Due {wording.from_today(due.date, today)}"</span>
+        }
+        <small>{wording.due(forecast, today)}</small>
+      }
+    }
+  </div>
+}
+
+view JobActions(van_id: Text, job: ListedJob) {
+  live decision = calls.deciding_on(job)
+  var is_editing = false
+
+  fn delete() {
+    question = "Delete {job.details.name}?"
+    detail = "It won't be proposed again. Past visits stay in the log."
+    if await dialog.confirm(question, detail: detail, accept: "Delete", is_destructive: true) {
+      await Server.jobs.delete(van_id, @decision.seen)
+    }
+  }
+
+  <menus.Menu class="icon ghost" aria-label="Change {job.details.name}">
+    view label() { <Icon name={icons.ellipsis}/> }
+    <menus.MenuItem on.click={@is_editing = true}>"Edit job"</menus.MenuItem>
+    <menus.MenuItem on.click={await delete()}>"Delete job"</menus.MenuItem>
+  </menus.Menu>
+  if @is_editing {
+    <EditJobDialog van_id={van_id} job={job} on.close={@is_editing = false}/>
+  }
+}
