@@ -30,6 +30,11 @@ pub fn newest(marks: [Mark]) -> Mark? {
 
 pub fn days_between(earlier: Date, later: Date) -> Int { later.day_number() - earlier.day_number() }
 
+// Whether getting here from `earlier` would take over 1,000 miles a day.
+pub fn Mark.is_far_beyond(self, earlier: Mark) -> Bool {
+  @miles - earlier.miles > 1_000 * max(1, days_between(earlier.date, @date))
+}
+
 // Four whole weeks, so that weekends count as much as they should.
 pub const recent_days = 28
 

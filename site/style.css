@@ -11,6 +11,10 @@
 .two-lines small { color: var(--muted-foreground); font-weight: 400 }
 @media print { .screen-only { display: none } }
 
+.van-panel { gap: 2rem }
+.reading-form fieldset { display: contents }
+input.odometer { height: 3.25rem; font: 600 1.6rem ui-monospace, monospace; letter-spacing: .12em }
+
 /* A plate is the same yellow in light and dark. */
 .plate {
   padding: .1em .45em;

@@ -44,3 +44,13 @@ test "a van's screen shows its pace, and that an overdue job is for today"
     expect tab.texts(css(".timing")) == ["3 days overdue", "Gives up 650 mi", "Gives up 4,200 mi"]
   })
 }
+
+test "an open screen moves on at midnight, though nothing was saved" with scenarios, test_tabs {
+  play(() => {
+    depot = depot_with_jobs()
+    wait(14h + 55m)
+    tab = depot.manager.open_tab("/vans/{depot.van_id}")
+    wait(20m)
+    expect tab.is_visible("Garage visit in 9 days")
+  })
+}

@@ -1,4 +1,5 @@
 import tasks
+import test_tabs { css }
 import server/scenarios { kill, start, wait }
 import ../share/odometer { day, mark }
 import ./fleet_settings { change_settings }
@@ -102,5 +103,51 @@ test "a reading is saved once, through crashes, retries and a restart" {
     kill()
     start([])
     expect saved_marks(depot) == [mark(0, 50_100), mark(0, 50_000)]
+  })
+}
+
+// ## Through the page
+
+test "a driver enters readings, and is stopped at each mistake" with test_tabs {
+  play(() => {
+    depot = open_depot()
+    wait(24h)
+    tab = depot.ann.open_tab("/vans/{depot.van_id}?tab=readings")
+    tab.type("Odometer reading", "49900")
+    tab.click("Save reading")
+    expect tab.has_text(css("form"), "That's below the 50,000 miles read on Mar 1, 2027.")
+
+    tab.type("Odometer reading", "501200")
+    tab.click("Save reading")
+    expect tab.is_visible("That's 451,200 mi more than was read yesterday.")
+    tab.click("Let me check")
+    tab.type("Odometer reading", "50,120")
+    tab.click("Save reading")
+
+    tab.type("Odometer reading", "49900")
+    tab.click("It's for an earlier day")
+    tab.type("Read on", "2027-02-27")
+    tab.click("Save reading")
+    expect tab.texts(css("td")).filter(text => text != "").join(" | ")
+      == "Mar 2, 2027 | ann | 50,120 mi | Mar 1, 2027 | Admin | 50,000 mi | Feb 27, 2027 | ann | 49,900 mi"
+
+    expect not tab.is_visible("Remove 50,000 mi")
+    tab.click("Remove 50,120 mi")
+    tab.click("Remove it")
+    expect saved_marks(depot) == [mark(0, 50_000), mark(-2, 49_900)]
+  })
+}
+
+test "a page left open overnight saves one reading for the new day, on any network" with test_tabs {
+  play(() => {
+    depot = open_depot()
+    wait(14h + 55m)
+    tab = depot.ann.open_tab("/vans/{depot.van_id}?tab=readings")
+    wait(10m)
+    tab.type("Odometer reading", "50120")
+    tab.set_network(each(:lost_request(1), :lost_reply(1), :repeat(5s)))
+    tab.click("Save reading")
+    wait(45s)
+    expect saved_marks(depot) == [mark(1, 50_120), mark(0, 50_000)]
   })
 }

@@ -57,7 +57,7 @@ pub view JobsTable(van: VanSummary, saved_jobs: [ListedJob], may_manage: Bool) {
         }
       }
     </data_table.Table>
-    if @table.page_count > 1 { <data_table.Footer table={@table}/> }
+    if @rows.size > 10 { <data_table.Footer table={@table}/> }
     if @is_adding { <NewJobDialog van={van} on.close={@is_adding = false}/> }
   </section>
 }

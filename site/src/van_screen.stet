@@ -1,5 +1,9 @@
 // All about one van.
 import icons { Icon }
+import widgets/tabs
+import ../../src/readings
+import ./reading_form { ReadingForm }
+import ./readings_table { ReadingsTable }
 import ../../src/jobs
 import ./jobs_table { JobsTable }
 import ../../share/planning { Plan }
@@ -10,17 +14,46 @@ import ./van_header { VanHeader }
 import ./visit_card { VisitCard }
 import ./wording
 
-view VanScreen(id: Text) at "/vans/{id}" in Shell {
+table Tab  | label: Str {
+  plan     | "Plan"
+  readings | "Readings"
+}
+
+view VanScreen(id: Text, edit tab: Tab = :plan) at "/vans/{id}" in Shell {
   live van = await Server.fleet.one(id)
   live saved_jobs = await Server.jobs.list(id)
+  live listed_readings = await Server.readings.list(id)
   live is_manager = await Server.account.is_manager()
   live may_manage = @is_manager and not @van.is_retired
 
   <title>{@van.details.name}</title>
   <VanHeader van={@van} may_manage={@may_manage}/>
   <Figures plan={@van.plan}/>
-  <NextVisit van={@van}/>
-  <JobsTable van={@van} saved_jobs={@saved_jobs} may_manage={@may_manage}/>
+  <tabs.Tabs
+    id="van"
+    class="screen-only"
+    aria-label="About this van"
+    items={Tab.all}
+    selected={@tab}
+    on.select={@tab = value}
+  >
+    view label(item) { {item.label} }
+  </tabs.Tabs>
+  <tabs.Panel id="van" class="stack van-panel">
+    match @tab {
+      :plan if @van.is_retired => <p class="empty">"Nothing is planned for a retired van."</p>
+      :plan => {
+        <NextVisit van={@van}/>
+        <JobsTable van={@van} saved_jobs={@saved_jobs} may_manage={@may_manage}/>
+      }
+      :readings => {
+        if not @van.is_retired {
+          <div class="card"><ReadingForm van={@van}/></div>
+        }
+        <ReadingsTable van_id={id} listed={@listed_readings}/>
+      }
+    }
+  </tabs.Panel>
 }
 
 view Figures(plan: Plan) {
