@@ -6,6 +6,9 @@ pub type Name = Text
   where not it.is_blank() and it.char_count() <= 60, "Enter a name of up to 60 characters."
 
 pub type Label = Text where it.char_count() <= 60, "Keep this to 60 characters."
+pub type Note = Text where it.char_count() <= 500, "Keep this to 500 characters."
+pub type Money = Decimal(2)
+pub type Cost = Money where 0 <= it.units <= 100_000_000, "Enter a cost from 0 to 1,000,000."
 pub type WeeklyMiles = Int where 0 <= it <= 10_000, "Enter a whole number from 0 to 10,000."
 
 pub data VanDetails {

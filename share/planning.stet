@@ -1,7 +1,7 @@
 // Gathers a van's jobs into one visit.
 import time { Date }
 import ./details { Name }
-import ./odometer { Trend, days_between }
+import ./odometer { Mark, Trend, days_between }
 import ./schedule { Due, Schedule }
 
 // How long after a visit a job may fall due, and still be brought forward to it.
@@ -78,6 +78,17 @@ pub fn Plan.miles_given_up(self, forecast: Forecast) -> Int {
   visit = @visit else return 0
   if forecast.due is some(due) and due.date <= visit.date { return 0 }
   forecast.job.schedule.miles_given_up(@trend.pace, visit.date, @trend.miles_on(visit.date))
+}
+
+// What a job gives up at a real visit. That isn't known for one from before it was last done.
+pub fn Plan.miles_given_up_at(self, job: Job, visit: Mark) -> Int? {
+  if visit.date < job.schedule.last_done.date { return none }
+  job.schedule.miles_given_up(@trend.pace, visit.date, visit.miles)
+}
+
+// The jobs, in an order that a new reading can't change.
+pub fn Plan.jobs(self) -> List<Job> {
+  @forecasts.map(forecast => forecast.job).sorted_by(job => job.id[..])
 }
 
 pub fn Plan.overdue_count(self) -> Int {

@@ -2,8 +2,9 @@
 // test the user themselves.
 import calls
 import server/backend { Staff, User }
+import server/private_rows
 import ./roles
-import ./state { State, Van }
+import ./state { Bill, State, Van }
 
 const retired: Literal = "That van is retired. Put it back in service first."
 pub const only_reading: Literal = "That's the van's only reading. Enter the right one first."
@@ -64,6 +65,19 @@ pub fn removal_refusal(db: State, user: User, open: OpenVan, id: Str) -> Literal
     return "Only a manager can remove someone else's reading."
   }
 
+  if db.visits.has((open.id, id)) {
+    return "That reading is from a garage visit. Delete the visit instead."
+  }
+
   if db.readings.count_under(open.id) <= 1 { return only_reading }
   none
+}
+
+// This is the only way to look inside a bill.
+pub fn bill(db: State, user: User, open: OpenVan, visit_id: Str) -> Bill? {
+  claim if user.role < 1 { result is none }
+
+  if not roles.is_manager(user.role) { return none }
+  stored = try db.bills.get((open.id, visit_id))
+  copy (try stored.read(private_rows.read_as(open.id)))
 }

@@ -1,9 +1,10 @@
 import server/access_test { Customer }
 import server/scenarios { anonymous }
 import server/two_worlds
-import ./jobs { job }
+import ./visits { recording }
+import ./jobs { add_job, depot_with_jobs, job }
 import ../share/odometer { mark }
-import ./vans { add_van }
+import ./vans { Depot, add_van }
 import ./account { joined, signed_in }
 import ./main { play }
 import ./people { invited }
@@ -35,6 +36,21 @@ test "only managers can tell what a driver's email address is" with scenarios {
   })
 }
 
+test "a van's driver can't tell what a visit cost, or what was noted" with scenarios {
+  set_time_limit(5m)
+  two_worlds.run(play, worlds => {
+    depot = depot_with_jobs()
+    cheap = recording(depot, mark(0, 50_000), ["Oil"], cost: 80.00, note: "fair")
+    dear = recording(depot, mark(0, 50_000), ["Oil"], cost: 950.00, note: "robbery")
+    _ = worlds.secretly_either(
+      owner: depot.manager,
+      outsiders: [depot.ann, anonymous()],
+      () => depot.manager.post_call(cheap),
+      () => depot.manager.post_call(dear),
+    )
+  })
+}
+
 // List what a lower role may use after `except`, so that a route that's added later is refused too.
 const only_for_admins = """
   /_calls/people/* except /_calls/people/list /_calls/people/invite /_calls/people/withdraw
@@ -49,8 +65,12 @@ fn set_up_users(name: Str) -> Customer {
   ((clerk, _), (leaver, leaver_id)) =
     (invited("clerk-{name}", :manager), invited("left-{name}", :manager))
   van_id = add_van(admin, "{name}'s van")
-  _ = admin.send(Server.jobs.add(van_id, job("{name}'s oil", 6_000, 6, mark(-9, 45_000))))
-  for driver_id in [people.id_of(admin, name), copy leaver_id] {
+  depot = Depot { manager: copy admin, ann: copy user, ann_id: people.id_of(admin, name), van_id }
+  (oil, tires) = ("{name}'s oil", "{name}'s tires")
+  add_job(depot, job(oil, 6_000, 6, mark(-9, 45_000)))
+  add_job(depot, job(tires, 8_000, none, mark(-9, 45_000)))
+  _ = admin.send(recording(depot, mark(0, 50_000), [oil, tires], cost: 9.50, note: "{name}'s bill"))
+  for driver_id in [depot.ann_id, copy leaver_id] {
     admin.send(Server.vans.set_driver(van_id, driver_id, true))
   }
 
@@ -61,6 +81,7 @@ fn set_up_users(name: Str) -> Customer {
       "/_calls/people/*",
       "/_calls/fleet_settings/*",
       "/_calls/vans/*",
+      "/_calls/visits/* except /_calls/visits/log",
       "/_calls/jobs/* except /_calls/jobs/list",
     ],
     refused: [(signed_out, "/_calls/account/my_name"), (clerk, only_for_admins)],

@@ -46,9 +46,14 @@ pub fn plan_for(db: State, van: OpenVan, now: Moment) -> Plan {
   planning.plan(jobs, trend, db.settings.today(now), db.settings.gather_days)
 }
 
+// Each job counts from its latest visit, so deleting a visit puts its jobs back as they were.
 fn jobs_of(db: State, van: OpenVan) -> List<Job> {
+  visits = db.visits.all().under(van.id).values()
   db.jobs.all().under(van.id).map(row => {
-    JobDetails { name, every_miles, every_months, last_done } = row.value().details
-    Job { id: row.key().1, name, schedule: Schedule { every_miles, every_months, last_done } }
+    id = row.key().1
+    JobDetails { name, every_miles, every_months, last_done: start } = row.value().details
+    times_done = visits.filter(visit => visit.includes(id)).map(visit => visit.mark)
+    last_done = odometer.newest(times_done + [start]) else never
+    Job { id, name, schedule: Schedule { every_miles, every_months, last_done } }
   })
 }

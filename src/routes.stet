@@ -1,6 +1,7 @@
 // The server's routes.
 import server/backend
 import server/http
+import ./visits
 import ./jobs
 import ./readings
 import ./vans
@@ -29,6 +30,7 @@ pub fn add(edit router: backend.Router) {
   readings.add_routes(edit router)
   reset.add_routes(edit router)
   vans.add_routes(edit router)
+  visits.add_routes(edit router)
   backend.add_sign_out(edit router, database)
   router.background(() => account_mail.send_codes(database))
   router.background(() => account_mail.send_links(database))

@@ -4,12 +4,13 @@ import json { Json }
 import time { Date }
 import tzdata
 import server/members
+import server/private_rows { Private }
 import server/saved_state
 import server/store
 import ../share/odometer
 import ../share/odometer { Mark }
 import ../share/planning { GatherDays }
-import ../share/details { JobDetails, VanDetails }
+import ../share/details { Cost, JobDetails, Label, Name, Note, VanDetails }
 import ./roles
 import ./roles { Role }
 
@@ -24,8 +25,28 @@ pub fn Van.is_driven_by(self, user_id: Str) -> Bool { not @is_retired and @drive
 pub data Reading { mark: Mark, entered_by: Text }
 pub data SavedJob { details: JobDetails }
 
-pub data Settings { gather_days: GatherDays = 21, zone: Text = "UTC" }
+// A job that was done. The name is copied, so the log still makes sense if the job is deleted.
+pub data Work { job_id: Text, name: Name, miles_given_up: Int? }
+pub data Visit { mark: Mark, work: List<Work>, other_work: Note = "", garage: Label = "" }
 
+pub fn Visit.includes(self, job_id: Str) -> Bool { @work.any(done => done.job_id == job_id) }
+
+// The part of a visit that only managers may see.
+pub data Bill { cost: Cost?, note: Note }
+
+pub table Currency | code: Str {
+  dollars          | "USD"
+  pounds           | "GBP"
+  euros            | "EUR"
+}
+
+pub data Settings {
+  gather_days: GatherDays = 21,
+  zone: Text = "UTC",
+  currency: Currency = :dollars,
+}
+
+pub Currency is Json
 pub Settings is Json
 
 pub fn Settings.today(self, now: Moment) -> Date {
@@ -41,6 +62,10 @@ pub type State {
   // The rest are keyed by their van's id and then their own, so a van's rows are together.
   pub readings: store.Table<(Text, Text), Reading> = store.Table(),
   pub jobs: store.Table<(Text, Text), SavedJob> = store.Table(),
+
+  // A visit, its bill and its reading all have the same key.
+  pub visits: store.Table<(Text, Text), Visit> = store.Table(),
+  pub bills: store.Table<(Text, Text), Private<Bill>> = store.Table(),
 }
 
 pub State is store.Tables
@@ -71,7 +96,7 @@ pub State is saved_state.Stored {
   // nothing is saved. To add a rule, copy one of these, and test it in state.tests.
   fn rules(before: State, after: State, edit tx: saved_state.Tx) {
     // A new table won't compile until it's listed here. Give it a rule, or write `name: _`.
-    State { settings, names, vans, readings, jobs } = after
+    State { settings, names, vans, readings, jobs, visits, bills } = after
     is_manager = roles.is_manager(tx.role)
 
     only_own_name = names.all_changes(before.names, (member_id, _, _) => member_id == tx.user_id)
@@ -80,6 +105,8 @@ pub State is saved_state.Stored {
     fleet_is_unchanged = settings == before.settings
       and vans.all_changes(before.vans, (_, _, _) => false)
       and jobs.all_changes(before.jobs, (_, _, _) => false)
+      and visits.all_changes(before.visits, (_, _, _) => false)
+      and bills.all_changes(before.bills, (_, _, _) => false)
     kept_fleet = tx.keeps_rule("only a manager changes the fleet", is_manager or fleet_is_unchanged)
     proved require kept_fleet
 

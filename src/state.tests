@@ -46,6 +46,14 @@ test "only a manager changes the fleet" {
   expect is_allowed("ann", role, db => db.vans.put("blue", van_of("ann"))) == (role == manager)
 }
 
+test "only a manager changes the log" {
+  role = each(0, manager)
+  (visit, bill) = (Visit { mark: mark(-5, 500), work: [] }, Bill { cost: none, note: "" })
+  expect is_allowed("ann", role, db => db.visits.put(("red", "500"), visit)) == (role == manager)
+  expect is_allowed("ann", role, db => db.bills.put(("red", "500"), Private("red", bill)))
+    == (role == manager)
+}
+
 test "a driver reports only on their own vans" {
   expect is_allowed("ann", db => put_reading(edit db, "red", "ann", mark(0, 700)))
   expect not is_allowed("ann", db => put_reading(edit db, "blue", "ann", mark(0, 700)))

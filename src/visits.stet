@@ -1,0 +1,129 @@
+// The service log: what was done at the garage.
+import calls { Seen }
+import server/backend { Staff, Tx, User }
+import server/private_rows { Private }
+import ../share/details { Cost, Label, Note }
+import ../share/odometer { Day, Mark, Miles }
+import ../share/planning { Job, Plan }
+import ./access
+import ./account
+import ./fleet
+import ./readings
+import ./state { Bill, State, Visit, Work }
+
+// What a manager fills in after a visit.
+pub data Report {
+  date: Day,
+  miles: Miles,
+  job_ids: List<Text>,
+  other_work: Note = "",
+  garage: Label = "",
+  cost: Cost? = none,
+  note: Note = "",
+}
+
+pub data ListedWork { name: Text, miles_given_up: Int? }
+
+// A driver gets no cost and no note.
+pub data ListedVisit {
+  key id: Text,
+  mark: Mark,
+  work: List<ListedWork>,
+  other_work: Text,
+  garage: Text,
+  cost: Cost?,
+  note: Text,
+}
+
+pub data ServiceLog { visits: List<ListedVisit>, currency: Text }
+
+// Gives the newest first.
+export query log(user: User, db: State, van_id: Text) -> ServiceLog {
+  van = access.van(db, user, van_id)
+  var visits = db.visits.all().under(van.id).map(row => {
+    listed(row.key().1, row.value(), access.bill(db, user, van, row.key().1))
+  })
+
+  visits.sort_by(visit => (-visit.mark.date.day_number(), -visit.mark.miles))
+  ServiceLog { visits, currency: db.settings.currency.code }
+}
+
+fn listed(id: Str, visit: Visit, bill: Bill?) -> ListedVisit {
+  ListedVisit {
+    id,
+    mark: visit.mark,
+    work: visit.work.map(it => ListedWork { name: it.name, miles_given_up: it.miles_given_up }),
+    other_work: visit.other_work,
+    garage: visit.garage,
+    cost: bill?.cost,
+    note: bill?.note else "",
+  }
+}
+
+// Recording a visit changes when its jobs were last done, so `seen` stops a second manager from
+// recording it again unawares.
+export mutation record(
+  manager: Staff,
+  edit db: State,
+  edit tx: Tx,
+  van_id: Text,
+  seen: Seen<List<Job>>,
+  report: Report,
+) -> Text {
+  van = access.managed_van(db, manager, van_id)
+  plan = fleet.plan_for(db, van, tx.now)
+  seen.check_unchanged(
+    plan.jobs(),
+    message: "This van's jobs have changed. Check that nobody else has recorded this visit.",
+  )
+
+  Report { date, miles, job_ids, other_work, garage, cost, note } = report
+  mark = Mark { date, miles }
+  visit = Visit { mark, work: work_done(plan, job_ids, mark), other_work, garage }
+  check_is_news(db, van.id, visit)
+
+  id = readings.enter(edit db, edit tx, van.id, mark)
+  db.visits.insert((van.id, id), visit)
+  db.bills.insert((van.id, id), Private(van.id, Bill { cost, note }))
+  id
+}
+
+// A visit is never edited, so its id is enough to say which one the manager saw.
+export mutation delete(manager: Staff, edit db: State, van_id: Text, id: Text) {
+  van = access.managed_van(db, manager, van_id)
+  if not db.visits.has((van.id, id)) {
+    fail calls.not_found("That visit has already been deleted.")
+  }
+
+  if db.readings.count_under(van.id) <= 1 { fail calls.invalid(access.only_reading) }
+  db.visits.remove((van.id, id))
+  db.bills.remove((van.id, id))
+  db.readings.remove((van.id, id))
+}
+
+fn work_done(plan: Plan, job_ids: [Text], mark: Mark) -> List<Work> {
+  done = plan.jobs().filter(job => job_ids.has(job.id))
+  if done.size != job_ids.size {
+    fail calls.invalid("One of those jobs isn't this van's any more.")
+  }
+
+  done.map(job => Work {
+    job_id: job.id,
+    name: job.name,
+    miles_given_up: plan.miles_given_up_at(job, mark),
+  })
+}
+
+fn check_is_news(db: State, van_id: Str, visit: Visit) {
+  if visit.work.is_empty() and visit.other_work.is_blank() {
+    fail calls.invalid("Tick a job, or say what other work was done.")
+  }
+
+  for other in db.visits.all().under(van_id).values() {
+    is_same_work =
+      other.other_work == visit.other_work and visit.work.all(it => other.includes(it.job_id))
+    if other.mark == visit.mark and is_same_work {
+      fail calls.invalid("That visit is already in the log.")
+    }
+  }
+}
