@@ -1,4 +1,5 @@
 // What a manager says about a van and its jobs. A form shows the message that follows each `where`.
+import json { Json }
 import ./odometer { Mark }
 import ./schedule { MileInterval, MonthInterval }
 
@@ -10,6 +11,14 @@ pub type Note = Text where it.char_count() <= 500, "Keep this to 500 characters.
 pub type Money = Decimal(2)
 pub type Cost = Money where 0 <= it.units <= 100_000_000, "Enter a cost from 0 to 1,000,000."
 pub type WeeklyMiles = Int where 0 <= it <= 10_000, "Enter a whole number from 0 to 10,000."
+
+pub table Currency | code: Str {
+  dollars          | "USD"
+  pounds           | "GBP"
+  euros            | "EUR"
+}
+
+pub Currency is Json
 
 pub data VanDetails {
   name: Name,

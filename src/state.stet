@@ -10,7 +10,7 @@ import server/store
 import ../share/odometer
 import ../share/odometer { Mark }
 import ../share/planning { GatherDays }
-import ../share/details { Cost, JobDetails, Label, Name, Note, VanDetails }
+import ../share/details { Cost, Currency, JobDetails, Label, Name, Note, VanDetails }
 import ./roles
 import ./roles { Role }
 
@@ -34,19 +34,12 @@ pub fn Visit.includes(self, job_id: Str) -> Bool { @work.any(done => done.job_id
 // The part of a visit that only managers may see.
 pub data Bill { cost: Cost?, note: Note }
 
-pub table Currency | code: Str {
-  dollars          | "USD"
-  pounds           | "GBP"
-  euros            | "EUR"
-}
-
 pub data Settings {
   gather_days: GatherDays = 21,
   zone: Text = "UTC",
   currency: Currency = :dollars,
 }
 
-pub Currency is Json
 pub Settings is Json
 
 pub fn Settings.today(self, now: Moment) -> Date {

@@ -1,4 +1,5 @@
 import tasks
+import test_tabs { css }
 import server/scenarios { kill, start, wait }
 import ../share/odometer { day, mark }
 import ./jobs { depot_with_jobs, proposed }
@@ -102,5 +103,57 @@ test "a driver reads the log, but can't record or delete a visit" {
     id = manager.send(oil_change)
     expect ann.send(Server.visits.delete(van_id, id)) fails e and e.kind is :forbidden
     expect ann.send(Server.visits.log(van_id)).visits[0].cost is none
+  })
+}
+
+// ## Through the page
+
+test "a manager records what was really done, reads it in the log, and deletes it" with test_tabs {
+  play(() => {
+    depot = depot_with_jobs()
+    _ = depot.manager.send(recording(depot, mark(-100, 40_000), ["Oil"], cost: 70.25))
+    tab = depot.manager.open_tab("/vans/{depot.van_id}")
+    tab.click("Record a visit")
+    tab.type("Odometer then", "50100")
+    tab.click(css("label", text: "Inspection"))
+    expect tab.texts(css(".given-up")) == [
+      "Gives up 900 mi",
+      "Gives up 2,150 mi",
+      "Would give up 2,900 mi",
+      "Would give up 8,900 mi",
+    ]
+    tab.type("Other work", "New wipers")
+    tab.type("Cost", "189.50")
+    tab.set_network(each(:ok, :lost_reply(1)))
+    tab.click("Save visit")
+    wait(45s)
+    expect tab.is_visible("Garage visit in 29 days")
+
+    tab.click("Service log")
+    expect tab.is_visible("3 jobs in 2 visits, for $259.75")
+    expect tab.texts(css(".log .number")) == ["$189.50", "$70.25"]
+    expect tab.texts(css(".work li"))
+      == ["Tires gave up 2,150 mi", "Oil gave up 900 mi", "New wipers", "Oil"]
+
+    drivers_tab = depot.ann.open_tab("/vans/{depot.van_id}?tab=log")
+    expect drivers_tab.is_visible("3 jobs in 2 visits")
+      and not drivers_tab.is_visible("Record a visit")
+
+    tab.click("Delete the visit of Mar 1, 2027")
+    tab.click("Delete")
+    expect tab.is_visible("1 job in 1 visit, for $70.25")
+  })
+}
+
+test "a manager is stopped if a visit is recorded while their form is open" with test_tabs {
+  play(() => {
+    depot = depot_with_jobs()
+    tab = people.invited("mo", :manager).0.open_tab("/vans/{depot.van_id}")
+    tab.click("Record a visit")
+    tab.type("Odometer then", "50101")
+    _ = depot.manager.send(recording(depot, mark(0, 50_100), ["Oil", "Tires", "Inspection"]))
+    wait(each(0s, 1m))
+    tab.click("Save visit")
+    expect logged(depot).size == 1 and tab.has_text(css("body"), "changed")
   })
 }

@@ -3,6 +3,7 @@ import editing { Draft }
 import text_search
 import widgets/combobox
 import widgets/toasts
+import ../../share/details { Currency }
 import ../../src/fleet_settings
 import ./layout { Field, Shell }
 
@@ -30,6 +31,12 @@ view SettingsScreen() at "/settings" in Shell {
       required
     />
     <ZoneField zones={@zones} zone={edit @draft.zone}/>
+    <label>
+      "Currency"
+      <select value={edit @draft.currency}>
+        for currency in Currency.all { <option value={currency.name}>{currency.code}</option> }
+      </select>
+    </label>
     <footer><button class="primary">"Save"</button></footer>
   </form>
 }

@@ -3,6 +3,7 @@ import icons { Icon }
 import locale
 import widgets/dialog
 import widgets/menus
+import ./visit_form { RecordVisitDialog }
 import ../../src/fleet { VanSummary }
 import ../../src/vans
 import ./van_forms { DriversDialog, EditVanDialog }
@@ -36,6 +37,7 @@ pub fn byline(van: VanSummary) -> Text {
 }
 
 view VanActions(van: VanSummary) {
+  var is_recording = false
   var is_editing = false
   var is_choosing_drivers = false
 
@@ -47,6 +49,9 @@ view VanActions(van: VanSummary) {
   }
 
   <div class="row screen-only">
+    <button class="primary" on.click={@is_recording = true}>
+      <Icon name={icons.clipboard_check}/>"Record a visit"
+    </button>
     <button on.click={@is_choosing_drivers = true}><Icon name={icons.users}/>"Drivers"</button>
     <menus.Menu class="icon" aria-label="More">
       view label() { <Icon name={icons.ellipsis}/> }
@@ -54,6 +59,9 @@ view VanActions(van: VanSummary) {
       <menus.MenuItem on.click={await retire()}>"Retire van"</menus.MenuItem>
     </menus.Menu>
   </div>
+  if @is_recording {
+    <RecordVisitDialog van={van} on.close={@is_recording = false}/>
+  }
   if @is_editing {
     <EditVanDialog van={van} on.close={@is_editing = false}/>
   }

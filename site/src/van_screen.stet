@@ -1,6 +1,8 @@
 // All about one van.
 import icons { Icon }
 import widgets/tabs
+import ../../src/visits
+import ./service_log { PastVisits }
 import ../../src/readings
 import ./reading_form { ReadingForm }
 import ./readings_table { ReadingsTable }
@@ -17,12 +19,14 @@ import ./wording
 table Tab  | label: Str {
   plan     | "Plan"
   readings | "Readings"
+  log      | "Service log"
 }
 
 view VanScreen(id: Text, edit tab: Tab = :plan) at "/vans/{id}" in Shell {
   live van = await Server.fleet.one(id)
   live saved_jobs = await Server.jobs.list(id)
   live listed_readings = await Server.readings.list(id)
+  live log = await Server.visits.log(id)
   live is_manager = await Server.account.is_manager()
   live may_manage = @is_manager and not @van.is_retired
 
@@ -46,6 +50,7 @@ view VanScreen(id: Text, edit tab: Tab = :plan) at "/vans/{id}" in Shell {
         <NextVisit van={@van}/>
         <JobsTable van={@van} saved_jobs={@saved_jobs} may_manage={@may_manage}/>
       }
+      :log => <PastVisits van_id={id} log={@log} may_manage={@may_manage}/>
       :readings => {
         if not @van.is_retired {
           <div class="card"><ReadingForm van={@van}/></div>

@@ -1,0 +1,82 @@
+// Recording what was done at the garage.
+import calls
+import editing { Draft }
+import widgets/toasts
+import ../../share/odometer { Mark }
+import ../../share/planning { Job, Plan }
+import ../../src/fleet { VanSummary }
+import ../../src/visits { Report }
+import ./forms { FormButtons, FormDialog }
+import ./layout { Field }
+import ./reading_form
+import ./wording
+
+// The proposed jobs start out ticked. The mileage starts out blank, so that an estimate can't be
+// saved as if it had been read.
+pub view RecordVisitDialog(van: VanSummary, on.close) {
+  live decision = calls.deciding_on(van.plan.jobs())
+  var draft = Draft<Report>.blank().preset((edit new) => {
+    if odometer.Day.of(van.plan.today) is some(today) { new.date.set(today) }
+    if van.plan.visit is some(visit) { new.job_ids.set(visit.jobs.map(it => it.job.id)) }
+  })
+
+  fn save(report: Report) {
+    seen = copy @decision.seen
+    mark = Mark { date: report.date, miles: report.miles }
+    if not await reading_form.is_meant(van.plan, mark) { return }
+    _ = await Server.visits.record(van.id, seen, report)
+    toasts.show("The visit is in the log.", kind: :success)
+    await on.close()
+  }
+
+  <FormDialog title="Record a visit" on.close={on.close()}>
+    <form edits={edit @draft} key={van.id} on.submit={await save(form)}>
+      <div class="pair">
+        <Field label="Day" type="date" value={edit @draft.date} required/>
+        <Field
+          label="Odometer then"
+          hint="Last read at {wording.miles(van.plan.trend.newest.miles)}"
+          inputmode="numeric"
+          value={edit @draft.miles}
+          required
+          autofocus
+        />
+      </div>
+      <fieldset>
+        <legend>"What was done"</legend>
+        for forecast in van.plan.forecasts key forecast.job.id {
+          <div class="row">
+            <label>
+              <input type="checkbox" value={forecast.job.id} checked={edit @draft.job_ids}/>
+              {forecast.job.name}
+            </label>
+            if @draft.date.value() is some(date) and @draft.miles.value() is some(miles) {
+              <GivenUp
+                plan={van.plan}
+                job={forecast.job}
+                visit={Mark { date, miles }}
+                is_ticked={(@draft.job_ids.value() else []).has(forecast.job.id)}
+              />
+            }
+          </div>
+        }
+      </fieldset>
+      <Field label="Other work" value={edit @draft.other_work}/>
+      <div class="pair">
+        <Field label="Garage" value={edit @draft.garage}/>
+        <Field label="Cost" inputmode="decimal" value={edit @draft.cost}/>
+      </div>
+      <Field label="Note" hint="Drivers don't see the cost or the note." value={edit @draft.note}/>
+      <FormButtons submit="Save visit" on.cancel={on.close()}/>
+    </form>
+  </FormDialog>
+}
+
+view GivenUp(plan: Plan, job: Job, visit: Mark, is_ticked: Bool) {
+  if plan.miles_given_up_at(job, visit) is some(miles) and miles > 0 {
+    verb = if is_ticked { "Gives" } else { "Would give" }
+    <small class="end given-up" class.muted={not is_ticked}>
+      "{verb} up {wording.miles(miles)}"
+    </small>
+  }
+}
