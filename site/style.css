@@ -11,6 +11,8 @@
 .two-lines small { color: var(--muted-foreground); font-weight: 400 }
 @media print { .screen-only { display: none } }
 
+.own-vans { display: grid; grid-template-columns: repeat(auto-fill, minmax(min(100%, 24rem), 1fr)); align-items: start; gap: 1.25rem }
+.coming-up { display: flex; align-items: center; gap: 1rem; padding-top: 1rem; border-top: 1px solid var(--border) }
 .van-panel { gap: 2rem }
 .reading-form fieldset { display: contents }
 input.odometer { height: 3.25rem; font: 600 1.6rem ui-monospace, monospace; letter-spacing: .12em }

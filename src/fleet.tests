@@ -1,6 +1,8 @@
 import test_tabs { css }
 import server/scenarios { anonymous, wait }
-import ./jobs { depot_with_jobs }
+import ../share/odometer { mark }
+import ./vans { Depot, add_van }
+import ./jobs { add_job, depot_with_jobs, job }
 import ./readings { report }
 import ./account { signed_in }
 import ./main { play }
@@ -52,5 +54,77 @@ test "an open screen moves on at midnight, though nothing was saved" with scenar
     tab = depot.manager.open_tab("/vans/{depot.van_id}")
     wait(20m)
     expect tab.is_visible("Garage visit in 9 days")
+  })
+}
+
+// Beside Red, Blue has two overdue jobs, Green has one in 42 days, White has none, and Old is
+// retired.
+fn whole_fleet() -> Depot {
+  depot = depot_with_jobs()
+  [_, green, blue, old_van] = ["White", "Green", "Blue", "Old"].map(name => Depot {
+    ..depot,
+    van_id: add_van(depot.manager, name),
+  }) else never
+
+  add_job(green, job("Belt", 4_200, none, mark(0, 50_000)))
+  add_job(blue, job("Oil", 5_000, none, mark(-60, 44_000)))
+  add_job(blue, job("Wipers", none, 1, mark(-30, 47_000)))
+  add_job(old_van, job("Oil", 5_000, none, mark(-60, 44_000)))
+  depot.manager.send(Server.vans.set_retired(old_van.van_id, true))
+  depot
+}
+
+test "the fleet is listed by urgency, with its totals" with scenarios, test_tabs {
+  play(() => {
+    tab = whole_fleet().manager.open_tab("/")
+    expect tab.texts(css(".van a")) == ["Blue", "Red", "Green", "White"]
+    expect tab.texts(css(".next")) == [
+      "Garage today: Oil, Wipers",
+      "Garage in 10 days: Oil, Tires, Inspection",
+      "Garage in 42 days: Belt",
+      "No jobs yet",
+    ]
+    expect tab.texts(css(".date-tile > *")) == ["Mar", "1", "Mar", "11", "Apr", "12"]
+    expect tab.texts(css(".stats dd")) == ["2", "2", "3", "0"]
+    expect tab.texts(css(".van .badge")) == ["2 overdue"] and tab.is_visible("1 retired van")
+  })
+}
+
+test "a van needs a reading once its newest is over a week old" with scenarios, test_tabs {
+  play(() => {
+    _ = depot_with_jobs()
+    days = each(7, 8)
+    wait(24h * days)
+    tab = signed_in("admin").open_tab("/")
+    expect tab.is_visible("Needs a reading") == (days == 8)
+    expect tab.texts(css(".stats dd"))[3] == "{days - 7}"
+  })
+}
+
+test "the timeline puts each job on its day, and shades those in the visit"
+    with scenarios, test_tabs {
+  play(() => {
+    depot = vans.open_depot()
+    for days in [21, 42, 63, 85] {
+      add_job(depot, job("In {days}", days * 100, none, mark(0, 50_000)))
+    }
+
+    tab = depot.manager.open_tab("/")
+    expect tab.count(css(".dot")) == 3 and tab.count(css(".dot.gathered")) == 2
+    expect tab.attribute(css(".band"), "style") == "left: 25%; width: 25%;"
+    expect tab.attribute(css(".dot:not(.gathered)"), "style") == "left: 75%;"
+  })
+}
+
+test "a driver's reading moves the visit, on the manager's screen too" with scenarios, test_tabs {
+  play(() => {
+    depot = whole_fleet()
+    (phone, office) = (depot.ann.open_tab("/"), depot.manager.open_tab("/"))
+    expect phone.texts(css("main h2")) == ["Red"] and not phone.is_visible("Add a van")
+    phone.type("Odometer reading", "50400")
+    phone.click("Save reading")
+    expect phone.is_visible("50,400 mi, read today")
+    expect phone.is_visible("Garage in 6 days: Oil, Tires")
+    expect scenarios.becomes_true(10s, () => office.is_visible("Garage in 6 days: Oil, Tires"))
   })
 }

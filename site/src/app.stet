@@ -5,7 +5,7 @@ import site
 import ./van_screen
 import ./layout { Forecourt }
 import ./account_screen
-import ./fleet_screen
+import ./home_screen
 import ./people_screen
 import ./reset_screens
 import ./settings_screen

@@ -12,7 +12,10 @@ pub view VanHeader(van: VanSummary, may_manage: Bool) {
   <header>
     <hgroup>
       <div class="row"><h1>{van.details.name}</h1><Plate text={van.details.plate}/></div>
-      <p>{byline(van)}</p>
+      <p>
+        if not van.details.model.is_blank() { "{van.details.model} · " }
+        {drivers(van)}
+      </p>
     </hgroup>
     if may_manage { <VanActions van={van}/> }
   </header>
@@ -30,10 +33,9 @@ pub view Plate(text: Str) {
   if not text.is_blank() { <span class="plate">{text}</span> }
 }
 
-pub fn byline(van: VanSummary) -> Text {
-  names = van.drivers.map(driver => driver.name)
-  drivers = if names.is_empty() { "No driver yet" } else { locale.list(names) }
-  if van.details.model.is_blank() { drivers } else { "{van.details.model} · {drivers}" }
+pub fn drivers(van: VanSummary) -> Text {
+  if van.drivers.is_empty() { return "No driver yet" }
+  locale.list(van.drivers.map(driver => driver.name))
 }
 
 view VanActions(van: VanSummary) {

@@ -2,7 +2,7 @@
 import locale
 import time { Date }
 import ../../share/odometer { days_between }
-import ../../share/planning { Forecast }
+import ../../share/planning { Forecast, Plan }
 import ../../share/schedule { Schedule }
 
 pub fn miles(count: Int) -> Text { "{locale.number(count)} mi" }
@@ -47,4 +47,14 @@ pub fn due(forecast: Forecast, today: Date) -> Text {
     (:miles, some(limit)) => "About {date(when.date, today)}, at {miles(limit)}"
     else => "{date(when.date, today)}, by the calendar"
   }
+}
+
+pub fn next_visit(plan: Plan) -> Text {
+  if plan.forecasts.is_empty() { return "No jobs yet" }
+  visit = plan.visit else return "Nothing is due while it's parked"
+  "Garage {from_today(visit.date, plan.today)}: {visit.jobs.map(it => Text(it.job.name)).join(", ")}"
+}
+
+pub fn newest_reading(plan: Plan) -> Text {
+  "{miles(plan.trend.newest.miles)}, read {from_today(plan.trend.newest.date, plan.today)}"
 }

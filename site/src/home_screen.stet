@@ -1,0 +1,53 @@
+// The first screen. A manager gets the whole fleet, and a driver gets a form for each of their
+// vans.
+import icons { Icon }
+import ../../src/account
+import ../../src/fleet { VanSummary }
+import ./fleet_overview { FleetOverview }
+import ./layout { Shell }
+import ./reading_form { ReadingForm }
+import ./van_header { Plate }
+import ./visit_card { DateTile }
+import ./wording
+
+view Home() at "/" in Shell {
+  live vans = await Server.fleet.list()
+  live is_manager = await Server.account.is_manager()
+
+  if @is_manager { <FleetOverview vans={@vans}/> } else { <OwnVans vans={@vans}/> }
+}
+
+view OwnVans(vans: [VanSummary]) {
+  <title>"Your vans"</title>
+  <h1>
+    if vans.size == 1 { "Your van" } else { "Your vans" }
+  </h1>
+  if vans.is_empty() {
+    <div class="empty">
+      <Icon name={icons.truck}/>
+      <p>"You don't have a van yet. Ask your fleet manager to assign you one."</p>
+    </div>
+  }
+  <div class="own-vans">
+    for van in vans { <OwnVan van={van}/> }
+  </div>
+}
+
+view OwnVan(van: VanSummary) {
+  <div class="card stack">
+    <hgroup>
+      <div class="row"><h2>{van.details.name}</h2><Plate text={van.details.plate}/></div>
+      <p class.warning={van.plan.needs_reading()}>{wording.newest_reading(van.plan)}</p>
+    </hgroup>
+    <ReadingForm van={van}/>
+    <div class="coming-up">
+      if van.plan.visit is some(visit) {
+        <DateTile date={visit.date} is_urgent={van.plan.overdue_count() > 0}/>
+      }
+      <div>
+        <p class="next">{wording.next_visit(van.plan)}</p>
+        <a href="/vans/{van.id}?tab=readings">"Past readings and jobs"</a>
+      </div>
+    </div>
+  </div>
+}
