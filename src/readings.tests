@@ -151,3 +151,17 @@ test "a page left open overnight saves one reading for the new day, on any netwo
     expect saved_marks(depot) == [mark(1, 50_120), mark(0, 50_000)]
   })
 }
+
+test "the chart plots the recent readings, and the estimate after them" with test_tabs {
+  play(() => {
+    depot = open_depot()
+    _ = report(depot, 48_500, on: -28)
+    _ = report(depot, 30_000, on: -85)
+    tab = depot.ann.open_tab("/vans/{depot.van_id}?tab=readings")
+    expect tab.count(css("figure circle")) == 2
+    expect tab.count(css(`circle[cx="50%"][cy="87.5%"]`)) == 1
+    expect tab.texts(css("figure text"))
+      == ["48,000", "50,000", "52,000", "Dec 7", "Today", "Mar 29"]
+    expect tab.count(css(`.estimate[x1="75%"][y1="50%"][y2="12.5%"]`)) == 1
+  })
+}

@@ -1,4 +1,5 @@
 // All about one van.
+import ./mileage_chart { MileageChart }
 import icons { Icon }
 import widgets/tabs
 import ../../src/visits
@@ -53,7 +54,10 @@ view VanScreen(id: Text, edit tab: Tab = :plan) at "/vans/{id}" in Shell {
       :log => <PastVisits van_id={id} log={@log} may_manage={@may_manage}/>
       :readings => {
         if not @van.is_retired {
-          <div class="card"><ReadingForm van={@van}/></div>
+          <div class="columns">
+            <div class="card"><ReadingForm van={@van}/></div>
+            <MileageChart plan={@van.plan} marks={@listed_readings.map(it => it.mark)}/>
+          </div>
         }
         <ReadingsTable van_id={id} listed={@listed_readings}/>
       }
