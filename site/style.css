@@ -4,7 +4,7 @@
 
 .field { display: grid; align-content: start; gap: .35rem }
 .short-form { max-width: 32rem }
-.form-dialog { width: 34rem }
+.form-dialog { width: 34rem; text-align: start; white-space: normal }
 .pair { display: grid; grid-template-columns: repeat(2, minmax(0, 1fr)); gap: 1rem }
 .chips { --gap: .4rem }
 .two-lines { display: grid; padding-block: .25rem }
@@ -13,7 +13,9 @@
 
 .own-vans { display: grid; grid-template-columns: repeat(auto-fill, minmax(min(100%, 24rem), 1fr)); align-items: start; gap: 1.25rem }
 .coming-up { display: flex; align-items: center; gap: 1rem; padding-top: 1rem; border-top: 1px solid var(--border) }
-.van-panel { gap: 2rem }
+.van-panel { gap: 2rem; --column-width: 21rem }
+.van-panel > section { margin-top: 0 }
+.next { margin: 0 }
 .reading-form fieldset { display: contents }
 input.odometer { height: 3.25rem; font: 600 1.6rem ui-monospace, monospace; letter-spacing: .12em }
 

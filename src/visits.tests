@@ -129,6 +129,11 @@ test "a manager records what was really done, reads it in the log, and deletes i
     wait(45s)
     expect tab.is_visible("Garage visit in 29 days")
 
+    tab.click("Change Oil")
+    tab.click("Edit job")
+    expect not tab.is_visible("Last done on")
+    tab.click("Cancel")
+
     tab.click("Service log")
     expect tab.is_visible("3 jobs in 2 visits, for $259.75")
     expect tab.texts(css(".log .number")) == ["$189.50", "$70.25"]

@@ -3,7 +3,7 @@
 import calls { CallError }
 import site
 import ./van_screen
-import ./layout { Forecourt }
+import ./layout { Forecourt, Layout }
 import ./account_screen
 import ./home_screen
 import ./people_screen
@@ -16,12 +16,14 @@ const config = site.Config {}
 
 // This takes a screen's place if there's no such address, or if a query that the screen awaits is
 // refused.
-view ErrorPage(error: CallError) at else in Forecourt {
-  // If a session has just ended, the layout is already offering a sign-in.
-  if error.kind is :signed_out and not Server.session_ended {
-    <SignInForm/>
-  } else {
-    <h1>{error.message}</h1>
-    <a href="/">"Go to your vans"</a>
-  }
+view ErrorPage(error: CallError) at else in Layout {
+  <Forecourt>
+    // If a session has just ended, the layout is already offering a sign-in.
+    if error.kind is :signed_out and not Server.session_ended {
+      <SignInForm/>
+    } else {
+      <h1>{error.message}</h1>
+      <a href="/">"Go to your vans"</a>
+    }
+  </Forecourt>
 }

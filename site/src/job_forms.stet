@@ -43,12 +43,14 @@ pub view NewJobDialog(van: VanSummary, on.close) {
         }
       </div>
       <JobFields job={edit @draft}/>
+      <LastDoneFields job={edit @draft}/>
       <FormButtons submit="Add job" on.cancel={on.close()}/>
     </form>
   </FormDialog>
 }
 
-pub view EditJobDialog(van_id: Text, job: ListedJob, on.close) {
+// Once a visit has restarted the job, the log says when it was last done, and this form doesn't.
+pub view EditJobDialog(van_id: Text, job: ListedJob, counts_from_visit: Bool, on.close) {
   var draft = Draft.of(job.details)
 
   <FormDialog title="Edit a job" on.close={on.close()}>
@@ -61,9 +63,7 @@ pub view EditJobDialog(van_id: Text, job: ListedJob, on.close) {
       }
     >
       <JobFields job={edit @draft}/>
-      <small class="muted">
-        "If a later visit in the log has this job, it counts from there instead."
-      </small>
+      if not counts_from_visit { <LastDoneFields job={edit @draft}/> }
       <FormButtons submit="Save" on.cancel={on.close()}/>
     </form>
   </FormDialog>
@@ -78,6 +78,9 @@ view JobFields(edit job: Draft<JobDetails>) {
     </div>
     <small class="muted">"Fill in either or both. It's due at whichever comes first."</small>
   </div>
+}
+
+view LastDoneFields(edit job: Draft<JobDetails>) {
   <div class="pair">
     <Field label="Last done on" type="date" value={edit @job.last_done.date} required/>
     <Field label="Odometer then" inputmode="numeric" value={edit @job.last_done.miles} required/>

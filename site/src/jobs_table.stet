@@ -49,11 +49,15 @@ pub view JobsTable(van: VanSummary, saved_jobs: [ListedJob], may_manage: Bool) {
       empty="No jobs yet. Once there's one, a visit will be proposed here."
     >
       view cell(row, field) {
-        if field != "actions"
-            and van.plan.forecasts.first_where(it => it.job.id == row.id) is some(forecast) {
+        forecast = van.plan.forecasts.first_where(it => it.job.id == row.id) else return
+        if field != "actions" {
           <JobCell forecast={forecast} field={field} today={van.plan.today}/>
         } else if may_manage and saved_jobs.first_where(it => it.id == row.id) is some(job) {
-          <JobActions van_id={van.id} job={job}/>
+          <JobActions
+            van_id={van.id}
+            job={job}
+            counts_from_visit={forecast.job.schedule.last_done != job.details.last_done}
+          />
         }
       }
     </data_table.Table>
@@ -85,7 +89,7 @@ view JobCell(forecast: Forecast, field: Str, today: Date) {
   </div>
 }
 
-view JobActions(van_id: Text, job: ListedJob) {
+view JobActions(van_id: Text, job: ListedJob, counts_from_visit: Bool) {
   live decision = calls.deciding_on(job)
   var is_editing = false
 
@@ -103,6 +107,11 @@ view JobActions(van_id: Text, job: ListedJob) {
     <menus.MenuItem on.click={await delete()}>"Delete job"</menus.MenuItem>
   </menus.Menu>
   if @is_editing {
-    <EditJobDialog van_id={van_id} job={job} on.close={@is_editing = false}/>
+    <EditJobDialog
+      van_id={van_id}
+      job={job}
+      counts_from_visit={counts_from_visit}
+      on.close={@is_editing = false}
+    />
   }
 }

@@ -44,6 +44,8 @@ pub view Shell(children: view()) in Layout {
             <Icon name={icons.settings}/>"Settings"
           </a>
         </nav>
+      } else if not router.segments().is_empty() {
+        <nav><a href="/"><Icon name={icons.truck}/>"Your vans"</a></nav>
       }
       <div class="row end"><AccountMenu name={@name}/></div>
     </header>
@@ -65,7 +67,10 @@ view AccountMenu(name: Str) {
 }
 
 // Goes around what a visitor may see.
-pub view Forecourt(children: view()) in Layout {
+pub view VisitorLayout(children: view()) in Layout { <Forecourt>children()</Forecourt> }
+
+// The error page draws this itself, since it stays in the layouts of the screen that it replaces.
+pub view Forecourt(children: view()) {
   <main class="flow narrow forecourt">
     <div class="pitch">
       <Icon name={icons.wrench}/>

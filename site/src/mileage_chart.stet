@@ -39,7 +39,9 @@ pub view MileageChart(plan: Plan, marks: [Mark]) {
       <line class="rule" x1="{scale.x(plan.today)}%" x2="{scale.x(plan.today)}%" y1="0" y2="100%"/>
       <text x="0" y="100%" dy="18">{locale.date(first_day, :month_and_day)}</text>
       <text x="{scale.x(plan.today)}%" y="100%" dy="18" text-anchor="middle">"Today"</text>
-      <text x="100%" y="100%" dy="18" text-anchor="end">{locale.date(last_day, :month_and_day)}</text>
+      <text x="100%" y="100%" dy="18" text-anchor="end">
+        {locale.date(last_day, :month_and_day)}
+      </text>
       <line
         class="estimate"
         x1="{scale.x(estimate_from)}%"
@@ -48,7 +50,12 @@ pub view MileageChart(plan: Plan, marks: [Mark]) {
         y2="{scale.y(plan.trend.miles_on(last_day))}%"
       />
       for i, mark in recent key i {
-        <circle cx="{scale.x(mark.date)}%" cy="{scale.y(mark.miles)}%" r="4" data-tip="{wording.miles(mark.miles)} on {locale.date(mark.date)}"/>
+        <circle
+          cx="{scale.x(mark.date)}%"
+          cy="{scale.y(mark.miles)}%"
+          r="4"
+          data-tip="{wording.miles(mark.miles)} on {locale.date(mark.date)}"
+        />
       }
     </svg>
   </figure>

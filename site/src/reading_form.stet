@@ -53,7 +53,11 @@ pub view ReadingForm(van: VanSummary) {
     </fieldset>
     <div class="row">
       <button class="primary">"Save reading"</button>
-      <button type="button" class="ghost" on.click={@is_for_earlier_day = not @is_for_earlier_day}>
+      <button
+        type="button"
+        class="link end"
+        on.click={@is_for_earlier_day = not @is_for_earlier_day}
+      >
         if @is_for_earlier_day { "It's for today" } else { "It's for an earlier day" }
       </button>
     </div>

@@ -9,7 +9,7 @@ pub view PastVisits(van_id: Text, log: ServiceLog, may_manage: Bool) {
   if log.visits.is_empty() {
     <p class="empty">"No visits have been recorded yet."</p>
   } else {
-    <div class="row"><h2>{totals(log)}</h2></div>
+    <h2>{totals(log)}</h2>
     <ol class="log">
       for visit in log.visits {
         <PastVisit van_id={van_id} visit={visit} currency={log.currency} may_manage={may_manage}/>

@@ -1,7 +1,7 @@
 // All about one van.
-import ./mileage_chart { MileageChart }
 import icons { Icon }
 import widgets/tabs
+import ./mileage_chart { MileageChart }
 import ../../src/visits
 import ./service_log { PastVisits }
 import ../../src/readings
@@ -33,7 +33,7 @@ view VanScreen(id: Text, edit tab: Tab = :plan) at "/vans/{id}" in Shell {
 
   <title>{@van.details.name}</title>
   <VanHeader van={@van} may_manage={@may_manage}/>
-  <Figures plan={@van.plan}/>
+  if not @van.is_retired { <Figures plan={@van.plan}/> }
   <tabs.Tabs
     id="van"
     class="screen-only"

@@ -1,4 +1,4 @@
-hgroup { flex: 1 1 12rem }
+hgroup { flex: 1 1 12rem; margin-left: .4rem }
 .early { display: grid; justify-items: end; white-space: nowrap; font-variant-numeric: tabular-nums }
 .total { padding: .65rem .9rem; border-radius: var(--radius); background: var(--muted); font-weight: 600 }
 

@@ -25,10 +25,10 @@ pub view VisitCard(plan: Plan, visit: Proposal, children: view()) {
         <VisitJob plan={plan} date={visit.date} forecast={forecast}/>
       }
     </ul>
-    <p class="row total">
+    <div class="row total">
       <span>"{visit.jobs.size.with_noun("job", "jobs")} in one trip"</span>
       <span class="end">"{wording.miles(@given_up)} given up in all"</span>
-    </p>
+    </div>
   </article>
 }
 
