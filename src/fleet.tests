@@ -29,6 +29,7 @@ test "a van's screen shows the visit, and what each early job gives up" with sce
       "Mar 30, by the calendar",
       "19 days early",
     ]
+    expect tab.texts(css(".wear")) == ["100% used", "84% used", "94% used"]
     expect tab.texts(css(".total span")) == ["3 jobs in one trip", "3,150 mi given up in all"]
   })
 }

@@ -1,7 +1,6 @@
 // A van's proposed visit, and what each of its jobs gives up.
 import locale
 import time { Date }
-import ../../share/odometer { days_between }
 import ../../share/planning { Forecast, Plan, Proposal }
 import ./wording
 
@@ -33,23 +32,39 @@ pub view VisitCard(plan: Plan, visit: Proposal, children: view()) {
 }
 
 view VisitJob(plan: Plan, date: Date, forecast: Forecast) {
-  days_early = days_between(date, (forecast.due else return).date)
+  days_early = forecast.days_after(date) else return
+  given_up = plan.miles_given_up(forecast)
 
   <li>
     <div>
       <strong>{forecast.job.name}</strong><small>{wording.due(forecast, plan.today)}</small>
     </div>
-    if days_early < 0 {
-      <span class="badge danger timing">"{wording.days(-days_early)} overdue"</span>
-    } else if days_early == 0 {
-      <span class="badge primary timing">"Due that day"</span>
-    } else {
-      <span class="early">
-        <strong class="timing">"Gives up {wording.miles(plan.miles_given_up(forecast))}"</strong>
+    <Wear
+      used={plan.trend.miles_on(date) - forecast.job.schedule.last_done.miles}
+      given_up={given_up}
+    />
+    <span class="verdict">
+      if days_early < 0 {
+        <span class="badge danger timing">"{wording.days(-days_early)} overdue"</span>
+      } else if days_early == 0 {
+        <span class="badge primary timing">"Due that day"</span>
+      } else {
+        <strong class="timing">"Gives up {wording.miles(given_up)}"</strong>
         <small>"{wording.days(days_early)} early"</small>
-      </span>
-    }
+      }
+    </span>
   </li>
+}
+
+// A thousand miles is a lot for an oil change and little for a timing belt, so this shows the share
+// of the job's interval that has been used by the visit.
+view Wear(used: Int, given_up: Int) {
+  percent = if given_up == 0 { 100 } else { max(0, used) * 100 / (max(0, used) + given_up) }
+
+  <span class="wear wide-only">
+    <span class="bar"><span style.width="{percent}%"></span></span>
+    "{percent}% used"
+  </span>
 }
 
 pub view DateTile(date: Date, is_urgent: Bool) {
