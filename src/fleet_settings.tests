@@ -1,6 +1,6 @@
 import test_tabs
 import server/scenarios { TestClient }
-import ./account { joined, signed_in }
+import ./account { joined, sign_in_by_form, signed_in }
 import ./main { play }
 
 with scenarios
@@ -33,5 +33,18 @@ test "a driver can't change the settings" {
   play(() => {
     change = Edit.of(Settings {}, Settings { gather_days: 0 })
     expect joined("ann").send(Server.fleet_settings.update(change)) fails e and e.kind is :forbidden
+  })
+}
+
+test "a new fleet is offered its manager's time zone" with test_tabs {
+  play(() => {
+    manager = signed_in("admin")
+    tab = test_tabs.open_blank_tab()
+    tab.set_time_zone("America/Chicago")
+    tab.visit("/")
+    sign_in_by_form(tab, "admin", "a-password")
+    tab.click("Use America/Chicago")
+    expect manager.send(Server.fleet_settings.get()).zone == "America/Chicago"
+    expect not tab.is_visible("Use America/Chicago")
   })
 }

@@ -1,6 +1,7 @@
 // A manager's first screen: every van, in the order that they need the garage.
 import icons { Icon }
 import locale
+import ./zone_prompt { ZonePrompt }
 import ./van_header
 import ../../share/odometer { days_between }
 import ../../share/planning { Plan }
@@ -26,6 +27,7 @@ pub view FleetOverview(vans: [VanSummary]) {
       <Icon name={icons.plus}/>"Add a van"
     </button>
   </header>
+  <ZonePrompt/>
   if @in_service.first() is some(first) {
     <Totals plans={@in_service.map(van => van.plan)}/>
     <section>
