@@ -58,6 +58,17 @@ pub fn Schedule.due(self, trend: Trend, today: Date) -> Due? {
     }
   }
 
+  // Nor is it sooner than it has to be: one more day would go past the limit that it names.
+  claim if result is some(due) and due.date < last_date {
+    match due.limit {
+      :months => @every_months is some(months) and @last_done.date.plus_months(months) == due.date
+      :miles => @every_miles is some(miles)
+        and (trend.newest.miles >= @last_done.miles + miles
+          or (days_between(trend.newest.date, due.date) + 1) * trend.pace.miles
+            > (@last_done.miles + miles - trend.newest.miles) * trend.pace.days)
+    }
+  }
+
   match (@mileage_date(trend, today), @calendar_date()) {
     (some(by_miles), some(by_months)) if by_months <= by_miles => Due {
       date: by_months,

@@ -16,7 +16,7 @@ pub check OpenVan { pub readonly id: Text, pub readonly saved: Van }
 fn may_see(user: User, saved: Van) -> Bool {
   claim result == (user.role >= 1 or (saved.driver_ids.has(user.id) and not saved.is_retired))
 
-  roles.is_manager(user.role) or saved.is_driven_by(user.id)
+  roles.is_manager(user.role) or (not saved.is_retired and saved.driver_ids.has(user.id))
 }
 
 pub fn vans(db: State, user: User) -> List<OpenVan> {

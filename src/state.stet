@@ -20,8 +20,6 @@ pub type UserName = Text
 
 pub data Van { details: VanDetails, driver_ids: List<Text> = [], is_retired: Bool = false }
 
-pub fn Van.is_driven_by(self, user_id: Str) -> Bool { not @is_retired and @driver_ids.has(user_id) }
-
 pub data Reading { mark: Mark, entered_by: Text }
 pub data SavedJob { details: JobDetails }
 
@@ -64,6 +62,11 @@ pub type State {
 pub State is store.Tables
 
 pub fn State.marks(self, van_id: Str) -> List<Mark> {
+  // The rules and the mutations both call this, so only this claim would notice a missing reading.
+  claim every id: Text {
+    if @readings.row((van_id, id)) is some(reading) { result.has(reading.mark) }
+  }
+
   @readings.all().under(van_id).values().map(reading => reading.mark)
 }
 
@@ -104,7 +107,7 @@ pub State is saved_state.Stored {
     proved require kept_fleet
 
     only_own_vans = readings.all_changes(before.readings, (key, _, _) => {
-      before.vans.get(key.0) is some(van) and van.is_driven_by(tx.user_id)
+      before.vans.get(key.0) is some(van) and van.driver_ids.has(tx.user_id) and not van.is_retired
     })
 
     kept_own_vans =
