@@ -1,0 +1,68 @@
+import assert from "node:assert/strict";
+import { spawn } from "node:child_process";
+import { once } from "node:events";
+import { mkdtempSync, rmSync } from "node:fs";
+import { createServer } from "node:net";
+import { tmpdir } from "node:os";
+import { setTimeout as sleep } from "node:timers/promises";
+
+const port = await freePort();
+const origin = `http://127.0.0.1:${port}`;
+const login = { email: "admin@example.com", password: "a-long-password" };
+let cookie = "";
+
+async function freePort() {
+  const listener = createServer().listen(0, "127.0.0.1");
+  await once(listener, "listening");
+  const { port } = listener.address();
+  await once(listener.close(), "close");
+  return port;
+}
+
+async function waitUntilUp() {
+  for (let tries = 0; tries < 300; tries++) {
+    if (await fetch(`${origin}/healthz`).then((reply) => reply.ok, () => false)) return;
+    await sleep(100);
+  }
+  assert.fail("the server didn't start");
+}
+
+async function call(name, args) {
+  const headers = { "content-type": "application/json", origin, cookie };
+  const reply = await fetch(`${origin}/_calls/${name}`, { method: "POST", headers, body: JSON.stringify(args) });
+  const text = await reply.text();
+  assert.ok(reply.ok, `${name}: ${reply.status} ${text}`);
+  cookie ||= reply.headers.getSetCookie().map((line) => line.split(";")[0]).join("; ");
+  return text && JSON.parse(text);
+}
+
+async function driveForTenYears() {
+  await call("account/sign_in", login);
+  const van_id = await call("vans/add", { details: { name: "Red" }, miles: 400_000 });
+  const today = (await call("fleet/one", { id: van_id })).plan.trend.newest.date;
+  const day = (offset) => new Date(Date.parse(today) + offset * 86_400_000).toISOString().slice(0, 10);
+  for (let ago = 3_650; ago > 0; ago--) {
+    await call("readings/add", { van_id, miles: 400_000 - ago * 100, date: day(-ago) });
+  }
+
+  const last_done = { date: day(-50), miles: 395_000 };
+  await call("jobs/add", { van_id, details: { name: "Oil", every_miles: 6_000, every_months: 6, last_done } });
+  console.time("planning");
+  const [van] = await call("fleet/list", {});
+  console.timeEnd("planning");
+  assert.equal(van.plan.visit.date, day(10));
+  assert.equal((await call("readings/list", { van_id })).length, 3_651);
+}
+
+const folder = mkdtempSync(`${tmpdir()}/one-trip-`);
+const env = { ...process.env, PORT: port, DATA: `${folder}/data`, ADMIN_EMAIL: login.email, ADMIN_PASSWORD: login.password };
+const server = spawn(process.argv[2], { env, stdio: "ignore", timeout: 300_000 });
+const exited = once(server, "exit");
+try {
+  await waitUntilUp();
+  await driveForTenYears();
+} finally {
+  server.kill();
+  await exited;
+  rmSync(folder, { recursive: true });
+}
