@@ -41,3 +41,14 @@ test "there's no visit if nothing has a date" {
   expect plan([], driving(100), day(0), 21).visit is none
   expect plan([due_in("Oil", 500)], driving(0), day(0), 21).visit is none
 }
+
+test "any jobs and readings can be planned, on any day" (
+  jobs: List<Job>,
+  marks: List<Mark>,
+  guess: odometer.Miles,
+  today: Date,
+  days: GatherDays,
+) {
+  planned = plan(jobs, odometer.trend(marks, guess) else return, today, days)
+  for forecast in planned.forecasts { expect planned.miles_given_up(forecast) >= 0 }
+}

@@ -33,9 +33,11 @@ fn Schedule.mileage_date(self, trend: Trend, today: Date) -> Date? {
 // Estimates when the van went past the job's miles, which says how long it has been overdue.
 fn Schedule.date_reached(self, trend: Trend, miles_over: odometer.Miles) -> Date {
   Trend { newest, pace, .. } = trend
-  if pace.miles == 0 { return newest.date }
-  estimate =
-    newest.date.plus_days(-(miles_over * pace.days).ceil_div(pace.miles)) else @last_done.date
+  if miles_over == 0 { return newest.date }
+
+  // A parked van was already past them when it stopped.
+  days_ago = if pace.miles == 0 { pace.days } else { (miles_over * pace.days).ceil_div(pace.miles) }
+  estimate = newest.date.plus_days(-days_ago) else @last_done.date
   min(max(estimate, @last_done.date), newest.date)
 }
 

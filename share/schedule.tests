@@ -30,6 +30,11 @@ test "a job that's past its miles fell due in the past, but not before it was la
   expect oil.due(driving(1), day(0))?.date == day(-30)
 }
 
+test "a van that was parked past a job's miles is overdue, even if it was read today" {
+  parked = Trend { newest: mark(0, 50_000), pace: Pace { miles: 0, days: 28 } }
+  expect repeating(1_000, none, mark(-90, 48_000)).due(parked, day(0))?.date == day(-28)
+}
+
 test "a van that barely moves gets a date within the calendar" {
   crawling = Trend { newest: mark(0, 1), pace: Pace { miles: 1, days: 400 } }
   expect repeating(500_000, none, mark(0, 0)).due(crawling, day(0))?.date == last_date
