@@ -36,6 +36,7 @@ input.odometer { height: 3.25rem; font: 600 1.6rem ui-monospace, monospace; lett
 .pitch svg { width: 3.5rem; height: 3.5rem; padding: .8rem; border-radius: 1rem; background: var(--primary); color: var(--primary-foreground) }
 .pitch strong { font-size: 1.6rem; letter-spacing: -.02em }
 .sign-in { width: 100%; max-width: 24rem; margin-inline: auto }
+.sign-in h1 { font-size: 1.15rem }
 .signed-out { visibility: hidden }
 .sign-in-again { width: 26rem; border: 0; background: none; box-shadow: none }
 .sign-in-again[open] { display: grid; gap: 1rem }

@@ -107,3 +107,14 @@ test "a manager adds a van, gives it a driver, renames it and retires it" with t
     expect names_seen_by(ann) == ["Ruby"]
   })
 }
+
+test "a driver who is taken off a van loses the screen that they have open" with test_tabs {
+  play(() => {
+    Depot { manager, ann, van_id, .. } = open_depot()
+    (phone, office) = (ann.open_tab("/vans/{van_id}"), manager.open_tab("/vans/{van_id}"))
+    office.click("Drivers")
+    office.click(css(".chip-remove"))
+    expect scenarios.becomes_true(10s, () => phone.is_visible("That isn't one of your vans."))
+    expect not phone.is_visible("Red") and phone.count(css("main")) == 1
+  })
+}

@@ -162,3 +162,23 @@ test "a manager is stopped if a visit is recorded while their form is open" with
     expect logged(depot).size == 1 and tab.has_text(css("body"), "changed")
   })
 }
+
+test "a one-off repair is logged without restarting any job" with test_tabs {
+  play(() => {
+    depot = depot_with_jobs()
+    tab = depot.manager.open_tab("/settings")
+    tab.type("Currency", "GBP")
+    tab.click("Save")
+    tab.visit("/vans/{depot.van_id}?tab=log")
+    tab.click("Record a visit")
+    for name in ["Oil", "Tires", "Inspection"] { tab.click(css("label", text: name)) }
+    tab.type("Odometer then", "50000")
+    tab.click("Save visit")
+    expect tab.is_visible("Tick a job, or say what other work was done.")
+    tab.type("Other work", "New mirror")
+    tab.type("Cost", "45")
+    tab.click("Save visit")
+    expect tab.texts(css(".work li")) == ["New mirror"] and tab.is_visible("£45.00")
+    expect proposed(depot) == "2027-03-11: Oil, Tires, Inspection"
+  })
+}
