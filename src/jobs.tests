@@ -72,6 +72,16 @@ test "a job that makes no sense is refused with the reason" {
   })
 }
 
+test "an edit can't say that a job was done at miles that the van hasn't reached" {
+  play(() => {
+    Depot { manager, van_id, .. } = depot_with_jobs()
+    ListedJob { id, details } = copy manager.send(Server.jobs.list(van_id))[0]
+    change = Edit.of(details, JobDetails { ..details, last_done: mark(0, 390_000) })
+    expect manager.send(Server.jobs.update(van_id, id, change)) fails e
+      and e.message.contains("only done 50,000")
+  })
+}
+
 test "a job can't be changed by a driver, or from a screen that's out of date" {
   play(() => {
     Depot { manager, ann, van_id, .. } = depot_with_jobs()

@@ -138,6 +138,16 @@ test "a driver enters readings, and is stopped at each mistake" with test_tabs {
   })
 }
 
+test "a driver is told if a higher reading from the same day still counts" with test_tabs {
+  play(() => {
+    tab = open_depot().ann.open_tab("/")
+    tab.type("Odometer reading", "49950")
+    tab.click("Save reading")
+    expect tab.has_text(css(".toast"), "Saved, but that day's 50,000 mi counts until it's removed.")
+    expect tab.is_visible("50,000 mi, read today")
+  })
+}
+
 test "a page left open overnight saves one reading for the new day, on any network" with test_tabs {
   play(() => {
     depot = open_depot()
