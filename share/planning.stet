@@ -15,6 +15,8 @@ pub data Proposal { date: Date, jobs: List<Forecast> }
 pub data Plan { today: Date, trend: Trend, forecasts: List<Forecast>, visit: Proposal? }
 
 pub fn plan(jobs: [Job], trend: Trend, today: Date, gather_days: GatherDays) -> Plan {
+  claim result.today == today and result.trend == trend
+
   // Every job gets its estimate, and none that has a date is left to go past it.
   claim is_permutation(result.forecasts, jobs.map(job => Forecast {
     job,
@@ -27,6 +29,39 @@ pub fn plan(jobs: [Job], trend: Trend, today: Date, gather_days: GatherDays) -> 
     }
   }
 
+  // The jobs are in the order that they fall due, and those with no date come last.
+  claim every i in 1..result.forecasts.size {
+    if result.forecasts[i].due is some(later) {
+      result.forecasts[i - 1].due is some(earlier) and earlier.date <= later.date
+    }
+  }
+
+  claim (result.visit is none) == every forecast in result.forecasts { forecast.due is none }
+
+  // The visit is today or on a later due date, and some job has fallen due by then.
+  claim if result.visit is some(visit) {
+    any forecast in result.forecasts {
+      forecast.due is some(due) and visit.date == max(due.date, today)
+    }
+  }
+
+  // It has just the jobs that fall due by then or soon after, each once.
+  claim if result.visit is some(visit) {
+    visit.jobs == result.forecasts.filter(forecast => {
+      forecast.due is some(due) and due.date.day_number() <= visit.date.day_number() + gather_days
+    })
+  }
+
+  // An overdue job is proposed for today.
+  claim every forecast in result.forecasts {
+    if forecast.due is some(due) and due.date < today {
+      result.visit is some(visit) and visit.date == today and visit.jobs.has(forecast)
+    }
+  }
+
+  // Nobody is sent to the garage on a day that has passed, or for nothing.
+  claim if result.visit is some(visit) { visit.date >= today and not visit.jobs.is_empty() }
+
   var forecasts = jobs.map(job => Forecast { job, due: job.schedule.due(trend, today) })
   forecasts.sort_by(forecast => forecast.days_after(today) else Int.max_value())
   visit = propose(forecasts, today, gather_days)
@@ -34,34 +69,6 @@ pub fn plan(jobs: [Job], trend: Trend, today: Date, gather_days: GatherDays) -> 
 }
 
 fn propose(forecasts: [Forecast], today: Date, gather_days: GatherDays) -> Proposal? {
-  claim (result is none) == every forecast in forecasts { forecast.due is none }
-
-  // The visit is today or on a later due date.
-  claim if result is some(visit) {
-    visit.date == today
-      or (visit.date > today and any forecast in forecasts { forecast.due?.date == visit.date })
-  }
-
-  // An overdue job is proposed for today, and no other is put past its date.
-  claim every forecast in forecasts {
-    if result is some(visit) and forecast.due is some(due) {
-      if due.date < today {
-        visit.date == today and visit.jobs.has(forecast)
-      } else {
-        visit.date <= due.date
-      }
-    }
-  }
-
-  // It has just the jobs that fall due by then or soon after.
-  claim every forecast in forecasts {
-    if result is some(visit) {
-      visit.jobs.has(forecast)
-        == (forecast.due is some(due)
-          and due.date.day_number() <= visit.date.day_number() + gather_days)
-    }
-  }
-
   earliest =
     try forecasts.filter_map(forecast => forecast.due?.date).min_by(date => date.day_number())
   date = max(earliest, today)

@@ -37,6 +37,13 @@ test "a job becomes overdue while nobody enters a reading" {
   expect visit_of(planned) == (day(8), ["Oil 0", "Tires 200"])
 }
 
+test "the jobs are listed as they fall due, and one with no date stays out of the visit" {
+  yearly = Job { id: "1", name: "Inspection", schedule: repeating(none, 12, mark(-336, 20_000)) }
+  planned = plan([due_in("Belt", 1), yearly, due_in("Oil", 0)], driving(0), day(0), 90)
+  expect planned.forecasts.map(it => Text(it.job.name)) == ["Oil", "Inspection", "Belt"]
+  expect visit_of(planned) == (day(0), ["Oil 0", "Inspection 0"])
+}
+
 test "there's no visit if nothing has a date" {
   expect plan([], driving(100), day(0), 21).visit is none
   expect plan([due_in("Oil", 500)], driving(0), day(0), 21).visit is none
