@@ -21,14 +21,26 @@ pub fn contradiction(marks: [Mark], new: Mark) -> Mark? {
   lower_after.min_by(mark => mark.miles)
 }
 
-// Of one day's marks, the highest counts.
+// Of one day's marks, the highest counts as the newest.
+pub spec fn Mark.is_as_new_as(self, other: Mark) -> Bool {
+  @date > other.date or (@date == other.date and @miles >= other.miles)
+}
+
 pub fn newest(marks: [Mark]) -> Mark? {
   claim (result is none) == marks.is_empty()
+  claim if result is some(last) {
+    marks.has(last) and every mark in marks { last.is_as_new_as(mark) }
+  }
 
   marks.max_by(mark => (mark.date.day_number(), mark.miles))
 }
 
-pub fn days_between(earlier: Date, later: Date) -> Int { later.day_number() - earlier.day_number() }
+pub fn days_between(earlier: Date, later: Date) -> Int {
+  // Claims count days with this too, so only this one would notice if it were off.
+  claim earlier.plus_days(result) == later
+
+  later.day_number() - earlier.day_number()
+}
 
 // Whether getting here from `earlier` would take over 1,000 miles a day.
 pub fn Mark.is_far_beyond(self, earlier: Mark) -> Bool {
@@ -53,11 +65,43 @@ pub data Trend { newest: Mark, pace: Pace, is_measured: Bool = true }
 
 pub fn trend(marks: [Mark], weekly_guess: Miles) -> Trend? {
   claim (result is none) == marks.is_empty()
+  claim result?.newest == newest(marks)
+
+  // The manager's guess stands in until the readings span a week.
+  claim if result is some(found) and every mark in marks { mark.miles <= found.newest.miles } {
+    found.is_measured == any mark in marks { days_between(mark.date, found.newest.date) >= 7 }
+  }
+
+  claim if result is some(found) and not found.is_measured {
+    found.pace == Pace { miles: weekly_guess, days: 7 }
+  }
+
+  // From then on, the pace is what the van has covered since its recent mileage began.
+  claim if result is some(found) and found.is_measured {
+    any first in marks {
+      begins_recent_mileage(first, marks, found.newest.date)
+        and found.pace.miles == found.newest.miles - first.miles
+        and found.pace.days == days_between(first.date, found.newest.date)
+    }
+  }
 
   last = try newest(marks)
   match measured_pace(marks, last) {
     some(pace) => Trend { newest: last, pace }
     none => Trend { newest: last, pace: Pace { miles: weekly_guess, days: 7 }, is_measured: false }
+  }
+}
+
+// That's the last mark from at least 28 days before `end`, or else the oldest day's highest.
+spec fn begins_recent_mileage(first: Mark, marks: [Mark], end: Date) -> Bool {
+  if days_between(first.date, end) >= 28 {
+    every mark in marks {
+      days_between(mark.date, end) < 28 or first.is_as_new_as(mark)
+    }
+  } else {
+    every mark in marks {
+      first.date < mark.date or (first.date == mark.date and first.miles >= mark.miles)
+    }
   }
 }
 
@@ -72,5 +116,10 @@ fn measured_pace(marks: [Mark], last: Mark) -> Pace? {
 
 // Estimates the odometer. For a day before the newest reading, this gives that reading.
 pub fn Trend.miles_on(self, date: Date) -> Int {
+  // It's the whole miles that the van has covered, if it has kept its pace.
+  spec covered = result - @newest.miles
+  spec days = max(0, days_between(@newest.date, date))
+  claim covered * @pace.days <= days * @pace.miles < (covered + 1) * @pace.days
+
   @newest.miles + max(0, days_between(@newest.date, date)) * @pace.miles / @pace.days
 }
