@@ -82,6 +82,14 @@ pub fn Forecast.days_after(self, date: Date) -> Int? { days_between(date, (try @
 
 // What a job gives up if it's done at the proposed visit.
 pub fn Plan.miles_given_up(self, forecast: Forecast) -> Int {
+  // Only a job that's done early gives up anything, and that's counted from the estimated odometer.
+  claim if @visit is some(visit) and not (forecast.due is some(due) and due.date <= visit.date) {
+    odometer_then = @trend.miles_on(visit.date)
+    result == forecast.job.schedule.miles_given_up(@trend.pace, visit.date, odometer_then)
+  } else {
+    result == 0
+  }
+
   visit = @visit else return 0
   if forecast.due is some(due) and due.date <= visit.date { return 0 }
   forecast.job.schedule.miles_given_up(@trend.pace, visit.date, @trend.miles_on(visit.date))
@@ -89,6 +97,10 @@ pub fn Plan.miles_given_up(self, forecast: Forecast) -> Int {
 
 // What a job gives up at a real visit. That isn't known for one from before it was last done.
 pub fn Plan.miles_given_up_at(self, job: Job, visit: Mark) -> Int? {
+  claim (result is none) == (visit.date < job.schedule.last_done.date)
+  claim result is none
+    or result == job.schedule.miles_given_up(@trend.pace, visit.date, visit.miles)
+
   if visit.date < job.schedule.last_done.date { return none }
   job.schedule.miles_given_up(@trend.pace, visit.date, visit.miles)
 }

@@ -87,8 +87,53 @@ pub fn Schedule.due(self, trend: Trend, today: Date) -> Due? {
 pub fn Schedule.miles_given_up(self, pace: Pace, date: Date, miles: Int) -> Int {
   claim result >= 0
 
+  // It's the miles to whichever limit is nearer. Those to a date are what the van would cover.
+  spec to_mileage = @every_miles.map(interval => @last_done.miles + interval - miles)
+  spec to_date = @every_months.map(months => {
+    days_between(date, @last_done.date.plus_months(months) else last_date) * pace.miles / pace.days
+  })
+
+  claim match (to_mileage, to_date) {
+    (some(left), _) if left * pace.days < pace.miles => result == 0
+    (some(left), some(covered)) => result == max(0, min(left, covered))
+    (some(only), none) | (none, some(only)) => result == max(0, only)
+    (none, none) => result == 0
+  }
+
   by_miles = @due_miles().map(due => due - miles)
   if by_miles is some(left) and left < pace.miles.ceil_div(pace.days) { return 0 }
   by_months = @calendar_date().map(due => days_between(date, due) * pace.miles / pace.days)
   max(0, [by_miles, by_months].filter_map(left => left).min() else 0)
+}
+
+// The manager sees how many days early a job is beside the miles that it gives up, and the two
+// never disagree: the miles are those days' driving, give or take a mile and the due date's own.
+pub proof fn miles_agree_with_days(
+  schedule: Schedule,
+  trend: Trend,
+  today: Date,
+  visit: Date,
+  due: Due,
+) {
+  require schedule.due(trend, today) == due and trend.newest.date <= visit < due.date < last_date
+
+  spec pace = trend.pace
+  spec days_early = days_between(visit, due.date)
+  spec given_up = schedule.miles_given_up(pace, visit, trend.miles_on(visit))
+  claim (given_up + 1) * pace.days > days_early * pace.miles
+  claim (given_up - 1) * pace.days < (days_early + 1) * pace.miles
+
+  if schedule.due_miles() is some(limit) {
+    spec left = limit - trend.miles_on(visit)
+    prove limit > trend.newest.miles
+    prove days_between(trend.newest.date, due.date) * pace.miles
+      == days_between(trend.newest.date, visit) * pace.miles + days_early * pace.miles
+    prove left * pace.days >= days_early * pace.miles >= pace.miles
+    prove given_up <= left
+    prove if due.limit is :miles { (left - 1) * pace.days < (days_early + 1) * pace.miles }
+  }
+
+  if schedule.calendar_date() is some(limit) {
+    prove days_between(visit, limit) * pace.miles >= days_early * pace.miles
+  }
 }
