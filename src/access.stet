@@ -20,7 +20,15 @@ fn may_see(user: User, saved: Van) -> Bool {
 }
 
 pub fn vans(db: State, user: User) -> List<OpenVan> {
-  claim every open in result { may_see(user, open.saved) }
+  claim every open in result {
+    may_see(user, open.saved) and db.vans.row(open.id) == open.saved
+  }
+
+  claim every id: Text {
+    if db.vans.row(id) is some(row) and may_see(user, row) {
+      any open in result { open.id == id }
+    }
+  }
 
   var visible = List<OpenVan>()
   for row in db.vans.all() {
@@ -34,6 +42,7 @@ pub fn vans(db: State, user: User) -> List<OpenVan> {
 // A driver gets the same answer for someone else's van as for one that doesn't exist.
 pub fn van(db: State, user: User, id: Str) -> OpenVan {
   claim succeeds == (db.vans.row(id) is some(row) and may_see(user, row))
+  claim if succeeds { result.id == id and db.vans.row(id) == result.saved }
 
   if db.vans.get(id) is some(saved) and may_see(user, saved) { return OpenVan { id, saved } }
   fail calls.not_found("That isn't one of your vans.")
@@ -42,6 +51,12 @@ pub fn van(db: State, user: User, id: Str) -> OpenVan {
 pub fn van_to_report_on(db: State, user: User, id: Str) -> OpenVan { in_service(van(db, user, id)) }
 
 pub fn any_van(db: State, _: Staff, id: Str) -> OpenVan {
+  claim if succeeds {
+    result.id == id and db.vans.row(id) == result.saved
+  } else {
+    db.vans.row(id) is none
+  }
+
   OpenVan { id, saved: db.vans.get(id) else fail calls.not_found("There's no such van.") }
 }
 

@@ -9,7 +9,8 @@ import ../share/schedule { Schedule }
 import ./access
 import ./access { OpenVan }
 import ./account
-import ./state { State }
+import ./state
+import ./state { State, Visit }
 
 pub data Driver { key id: Text, name: Text }
 
@@ -30,6 +31,8 @@ export query one(user: User, now: Now, db: State, id: Text) -> VanSummary {
 }
 
 fn summarize(db: State, van: OpenVan, now: Moment) -> VanSummary {
+  claim result.id == van.id and result.plan == plan_for(db, van, now)
+
   VanSummary {
     id: van.id,
     details: van.saved.details,
@@ -40,20 +43,49 @@ fn summarize(db: State, van: OpenVan, now: Moment) -> VanSummary {
 }
 
 pub fn plan_for(db: State, van: OpenVan, now: Moment) -> Plan {
+  claim odometer.trend(db.marks(van.id), van.saved.details.weekly_miles) == result.trend
+  claim result.today == db.settings.today(now)
+  claim if van.saved.is_retired {
+    result.forecasts.is_empty() and result.visit is none
+  } else {
+    result == planning.plan(jobs_of(db, van), result.trend, result.today, db.settings.gather_days)
+  }
+
   trend = odometer.trend(db.marks(van.id), van.saved.details.weekly_miles)
     else panic("every van has a reading")
   jobs: List<Job> = if van.saved.is_retired { [] } else { jobs_of(db, van) }
   planning.plan(jobs, trend, db.settings.today(now), db.settings.gather_days)
 }
 
-// Each job counts from its latest visit, so deleting a visit puts its jobs back as they were.
 fn jobs_of(db: State, van: OpenVan) -> List<Job> {
-  visits = db.visits.all().under(van.id).values()
-  db.jobs.all().under(van.id).map(row => {
-    id = row.key().1
-    JobDetails { name, every_miles, every_months, last_done: start } = row.value().details
-    times_done = visits.filter(visit => visit.includes(id)).map(visit => visit.mark)
-    last_done = odometer.newest(times_done + [start]) else never
-    Job { id, name, schedule: Schedule { every_miles, every_months, last_done } }
-  })
+  spec log = state.rows_under(db.visits, van.id).map(row => row.1)
+  claim result
+    == state.rows_under(db.jobs, van.id).map(row => job_after(log, row.0.1, row.1.details))
+
+  visits = state.rows_of(db.visits, van.id).map(row => row.1)
+  state.rows_of(db.jobs, van.id).map(row => job_after(visits, row.0.1, row.1.details))
+}
+
+// Each job counts from its latest visit, so deleting a visit puts its jobs back as they were.
+fn job_after(visits: [Visit], id: Str, details: JobDetails) -> Job {
+  spec done = result.schedule.last_done
+  claim result.id == id and result.name == details.name
+  claim result.schedule.every_miles == details.every_miles
+  claim result.schedule.every_months == details.every_months
+
+  // It was really done then, so another job's visit can't put it off.
+  claim done == details.last_done or any visit in visits {
+    visit.mark == done and any work in visit.work { work.job_id == id }
+  }
+
+  // And it hasn't been done since.
+  claim done.is_as_new_as(details.last_done)
+  claim every visit in visits {
+    if any work in visit.work { work.job_id == id } { done.is_as_new_as(visit.mark) }
+  }
+
+  JobDetails { name, every_miles, every_months, last_done: start } = details
+  times_done = visits.filter(visit => visit.includes(id)).map(visit => visit.mark)
+  last_done = odometer.newest(times_done + [start]) else never
+  Job { id, name, schedule: Schedule { every_miles, every_months, last_done } }
 }

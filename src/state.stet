@@ -61,13 +61,61 @@ pub type State {
 
 pub State is store.Tables
 
+// A van's rows in a table, in the order of their ids.
+pub spec fn rows_under<V: Copy + store.Row + Owned>(
+  table: store.Table<(Text, Text), V>,
+  van_id: Str,
+) -> [((Text, Text), V)] {
+  table.entries().filter(row => row.0.0 == van_id)
+}
+
+// Queries walk a van's rows with this, so that a proof knows that no other van's affect them.
+pub fn rows_of<V: Copy + store.Row + Owned>(
+  table: store.Table<(Text, Text), V>,
+  van_id: Str,
+) -> List<((Text, Text), V)> {
+  claim identical(result, rows_under(table, van_id))
+
+  rows = table.all().under(van_id).to_list()
+  prove every row in rows_under(table, van_id) { rows.map(it => it.0).has(row.0) }
+  proof same_members_sorted(rows, rows_under(table, van_id), (a, b) => a.0 < b.0)
+  rows
+}
+
 pub fn State.marks(self, van_id: Str) -> List<Mark> {
-  // The rules and the mutations both call this, so only this claim would notice a missing reading.
+  // The rules and the mutations both call this, so only these claims would notice a wrong list.
   claim every id: Text {
     if @readings.row((van_id, id)) is some(reading) { result.has(reading.mark) }
   }
 
-  @readings.all().under(van_id).values().map(reading => reading.mark)
+  claim result == rows_under(@readings, van_id).map(row => row.1.mark)
+
+  // This runs for each new reading, and rows_of would slow it by copying every key.
+  var marks = List<Mark>()
+  spec var seen: List<((Text, Text), Reading)> = []
+  for row in @readings.all().under(van_id) {
+    invariant marks == seen.map(it => it.1.mark)
+    invariant seen.strictly_sorted((a, b) => a.0 < b.0)
+    invariant every (key, reading) in seen {
+      key.0 == van_id and identical(@readings.row(key), some(reading))
+    }
+
+    invariant every (key, _) in seen {
+      every later: (Text, Text) {
+        if _rest.rows_left().has(later) { key < later }
+      }
+    }
+
+    invariant every entry in rows_under(@readings, van_id) {
+      _rest.rows_left().has(entry.0) or seen.has(entry)
+    }
+
+    marks.push(row.value().mark)
+    spec seen = seen + [(row.key(), row.value())]
+  }
+
+  proof same_members_sorted(seen, rows_under(@readings, van_id), (a, b) => a.0 < b.0)
+  marks
 }
 
 pub const database = saved_state.Database<State>.new()
