@@ -144,7 +144,9 @@ pub State is saved_state.Stored {
     is_manager = roles.is_manager(tx.role)
 
     only_own_name = names.all_changes(before.names, (member_id, _, _) => member_id == tx.user_id)
-    tx.guard_rule("only a manager sets someone else's name", only_own_name or is_manager)
+    kept_names =
+      tx.keeps_rule("only a manager sets someone else's name", only_own_name or is_manager)
+    proved require kept_names
 
     fleet_is_unchanged = settings == before.settings
       and vans.all_changes(before.vans, (_, _, _) => false)
@@ -185,15 +187,46 @@ pub State is saved_state.Stored {
     )
     kept_has_come = tx.keeps_rule("no reading is for a day that hasn't come", has_come)
     proved require kept_has_come
+
+    goes_whole = visits.all_changes(before.visits, (key, was, now) => {
+      was is none or (now is none and not readings.has(key))
+    })
+
+    kept_whole =
+      tx.keeps_rule("a visit is never edited, and is deleted with its reading", goes_whole)
+    proved require kept_whole
   }
 
   fn invariants(before: State, after: State, edit checks: saved_state.Checks) {
-    State { vans, readings, .. } = after
+    State { vans, readings, visits, bills, .. } = after
     has_reading = vans.all_changes(
       before.vans,
       (id, was, _) => was is not none or readings.count_under(id) > 0,
     ) and readings.all_changes(before.readings, (key, _, _) => readings.count_under(key.0) > 0)
     kept_has_reading = checks.keeps_rule("every van has a reading", has_reading)
     proved require kept_has_reading
+
+    is_read = visits.all_changes(before.visits, (key, _, _) => after.visit_has_reading(key))
+      and readings.all_changes(
+        before.readings,
+        (key, was, _) => was is none or after.visit_has_reading(key),
+      )
+    kept_is_read = checks.keeps_rule("a visit has its reading", is_read)
+    proved require kept_is_read
+
+    is_billed = visits.all_changes(before.visits, (key, _, _) => after.visit_matches_bill(key))
+      and bills.all_changes(before.bills, (key, _, _) => after.visit_matches_bill(key))
+    kept_is_billed = checks.keeps_rule("a visit and its bill go together", is_billed)
+    proved require kept_is_billed
   }
+}
+
+fn State.visit_has_reading(self, key: (Text, Text)) -> Bool {
+  visit = @visits.get(key) else return true
+  @readings.get(key)?.mark == visit.mark
+}
+
+// A bill's owner is its van, or else access.bill couldn't open it.
+fn State.visit_matches_bill(self, key: (Text, Text)) -> Bool {
+  if @visits.has(key) { @bills.get(key)?.owner == key.0 } else { not @bills.has(key) }
 }

@@ -16,6 +16,8 @@ fn sample_state() -> State {
   sample.vans.insert("blue", van_of("bo"))
   for van_id in ["red", "blue"] { put_reading(edit sample, van_id, "boss", mark(-5, 500)) }
   put_reading(edit sample, "red", "ann", mark(-3, 600))
+  put_reading(edit sample, "red", "boss", mark(-9, 400))
+  put_visit(edit sample, "red", mark(-9, 400))
   sample
 }
 
@@ -24,12 +26,32 @@ fn put_reading(edit db: State, van_id: Str, entered_by: Str, shown: Mark) {
   db.readings.put((van_id, "{shown.miles}"), Reading { mark: shown, entered_by })
 }
 
+// Adds a visit and its bill, under the id that its reading would have.
+fn put_visit(edit db: State, van_id: Str, at: Mark) {
+  db.visits.put((van_id, "{at.miles}"), Visit { mark: at, work: [] })
+  db.bills.put((van_id, "{at.miles}"), bill_for(van_id))
+}
+
+fn bill_for(van_id: Str, note: Note = "") -> Private<Bill> {
+  Private(van_id, Bill { cost: none, note })
+}
+
 fn is_allowed(user_id: Str, role: Int = 0, make_edit: fn(edit State)) -> Bool {
+  broken_rule(user_id, role, make_edit) is none
+}
+
+// Names the rule that a manager's change breaks, so that another can't refuse it in that one's
+// place.
+fn breaks(rule: Str, make_edit: fn(edit State)) -> Bool {
+  broken_rule("boss", manager, make_edit) is some(broken) and broken.contains(rule)
+}
+
+fn broken_rule(user_id: Str, role: Int, make_edit: fn(edit State)) -> Text? {
   before = sample_state()
   var after = copy before, tx = saved_state.fake_tx(user_id, day(0).start_of_day(), role)
   make_edit(edit after)
   saved_state.run_rules(before, after, edit tx)
-  tx.broken_rule is none
+  tx.broken_rule.map(error => "{error.detail()}")
 }
 
 test "only a manager sets someone else's name" {
@@ -48,9 +70,9 @@ test "only a manager changes the fleet" {
 
 test "only a manager changes the log" {
   role = each(0, manager)
-  (visit, bill) = (Visit { mark: mark(-5, 500), work: [] }, Bill { cost: none, note: "" })
-  expect is_allowed("ann", role, db => db.visits.put(("red", "500"), visit)) == (role == manager)
-  expect is_allowed("ann", role, db => db.bills.put(("red", "500"), Private("red", bill)))
+  expect is_allowed("ann", role, db => put_visit(edit db, "red", mark(-5, 500)))
+    == (role == manager)
+  expect is_allowed("ann", role, db => db.bills.put(("red", "400"), bill_for("red", note: "paid")))
     == (role == manager)
 }
 
@@ -77,4 +99,33 @@ test "no reading runs backward, or is for a day that hasn't come" {
 test "every van has a reading" {
   expect not is_allowed("boss", manager, db => db.readings.remove(("blue", "500")))
   expect not is_allowed("boss", manager, db => db.vans.put("green", van_of("ann")))
+}
+
+test "a visit has its reading" {
+  rule = "a visit has its reading"
+  expect breaks(rule, db => put_visit(edit db, "red", mark(-4, 550)))
+  expect breaks(rule, db => put_visit(edit db, "red", mark(-4, 500)))
+  expect breaks(rule, db => db.readings.remove(("red", "400")))
+  expect breaks(rule, db => put_reading(edit db, "red", "boss", mark(-8, 400)))
+}
+
+test "a visit and its bill go together" {
+  rule = "a visit and its bill go together"
+  expect breaks(rule, db => db.visits.put(("red", "500"), Visit { mark: mark(-5, 500), work: [] }))
+  expect breaks(rule, db => db.bills.put(("red", "500"), bill_for("red")))
+  expect breaks(rule, db => db.bills.put(("red", "400"), bill_for("blue")))
+  expect breaks(rule, db => db.bills.remove(("red", "400")))
+}
+
+test "a visit is never edited, and is deleted with its reading" {
+  expect breaks("never edited", db => {
+    _ = db.visits.update(("red", "400"), it => { it.garage = "Al's" })
+  })
+
+  with_reading = each(true, false)
+  expect with_reading == is_allowed("boss", manager, db => {
+    db.visits.remove(("red", "400"))
+    db.bills.remove(("red", "400"))
+    if with_reading { db.readings.remove(("red", "400")) }
+  })
 }
