@@ -27,6 +27,11 @@ Visits:
 - A proposed visit never puts a job past its estimated due date.
 - Overdue jobs are proposed for today, and no visit is proposed for a day that has passed.
 - Otherwise the visit is on the earliest due date, and has just the jobs that fall due by then or soon after.
+- A recorded visit's mileage is a reading too, and obeys the same rules. It's removed only by deleting the visit, and so are the visit's cost and note.
+- A recorded visit can't be edited. It's deleted and recorded again.
+
+Vans:
+- A van is retired, and never deleted. It then keeps its log, gets no proposals, and takes no changes until it's put back in service. The one exception is that someone whose invitation is withdrawn comes off it, since they no longer have an account.
 
 ## Other rules
 - An estimate runs on from the newest reading, so a job can become overdue while nobody reports. Part of a day is rounded toward the earlier date.
@@ -35,13 +40,10 @@ Visits:
 - A van is flagged once its newest reading is over 7 days old.
 - The page asks before it saves a reading that means over 1,000 miles a day.
 - When a job was last done has to fit the van's readings, and can't be above the newest one.
-- A visit's mileage is a reading too, and obeys the same rules. It's removed only by deleting the visit.
 - A visit may have any of the van's jobs, proposed or not, or only other work. Each job counts from its latest visit, or from when the manager said it was last done if that's later. Deleting a visit puts its jobs back.
 - A visit is refused if the van's jobs have changed since the manager saw them, as when someone else has just recorded it. So is one whose day, mileage and work are already in the log.
-- A visit can't be edited. It's deleted and recorded again.
 - Less than a day's driving counts as no miles given up. A visit from before a job was last done gets no figure for it.
 - A visit may be proposed for any day of the week. It's said to save one trip for each job after its first.
 - The log keeps a job's name and the miles that it gave up as they were when the visit was recorded, even if the job is later changed or deleted.
 - No two vans have the same name, and nor do two jobs of one van.
-- A van is retired, and never deleted. It then keeps its log, gets no proposals, and takes no changes until it's put back in service.
 - Changing the currency relabels costs, and doesn't convert them.

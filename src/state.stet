@@ -195,6 +195,32 @@ pub State is saved_state.Stored {
     kept_whole =
       tx.keeps_rule("a visit is never edited, and is deleted with its reading", goes_whole)
     proved require kept_whole
+
+    vans_stay = vans.all_changes(before.vans, (_, _, now) => now is not none)
+    kept_vans = tx.keeps_rule("a van is never deleted", vans_stay)
+    proved require kept_vans
+
+    only_in_service = readings.all_changes(
+      before.readings,
+      (key, _, _) => not before.is_retired(key.0),
+    )
+      and jobs.all_changes(before.jobs, (key, _, _) => not before.is_retired(key.0))
+      and visits.all_changes(before.visits, (key, _, _) => not before.is_retired(key.0))
+      and bills.all_changes(before.bills, (key, _, _) => not before.is_retired(key.0))
+    kept_records = tx.keeps_rule("a retired van's records don't change", only_in_service)
+    proved require kept_records
+
+    // Someone whose invitation is withdrawn has no account, so they come off even a retired van.
+    stays_as_it_was = vans.all_changes(before.vans, (_, was, now) => {
+      (some(old_van), some(van)) = (was, now) else return true
+      not old_van.is_retired
+        or (van.details == old_van.details
+          and van.driver_ids.all(id => old_van.driver_ids.has(id))
+          and old_van.driver_ids.all(id => van.driver_ids.has(id) or not names.has(id)))
+    })
+
+    kept_retired = tx.keeps_rule("a retired van keeps its details and drivers", stays_as_it_was)
+    proved require kept_retired
   }
 
   fn invariants(before: State, after: State, edit checks: saved_state.Checks) {
@@ -220,6 +246,8 @@ pub State is saved_state.Stored {
     proved require kept_is_billed
   }
 }
+
+fn State.is_retired(self, van_id: Str) -> Bool { @vans.get(van_id)?.is_retired == true }
 
 fn State.visit_has_reading(self, key: (Text, Text)) -> Bool {
   visit = @visits.get(key) else return true

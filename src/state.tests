@@ -9,7 +9,7 @@ fn van_of(driver_id: Str) -> Van {
   Van { details: VanDetails { name: "Van" }, driver_ids: [driver_id] }
 }
 
-// Ann drives the red van, and Bo the blue one.
+// Ann drives the red van, and Bo the blue one. The old one was Ann's until it was retired.
 fn sample_state() -> State {
   var sample = State {}
   sample.vans.insert("red", van_of("ann"))
@@ -18,6 +18,11 @@ fn sample_state() -> State {
   put_reading(edit sample, "red", "ann", mark(-3, 600))
   put_reading(edit sample, "red", "boss", mark(-9, 400))
   put_visit(edit sample, "red", mark(-9, 400))
+
+  sample.names.insert("ann", "Annie")
+  sample.vans.insert("old", Van { ..van_of("ann"), is_retired: true })
+  for shown in [mark(-9, 400), mark(-5, 500)] { put_reading(edit sample, "old", "boss", shown) }
+  put_visit(edit sample, "old", mark(-9, 400))
   sample
 }
 
@@ -127,5 +132,33 @@ test "a visit is never edited, and is deleted with its reading" {
     db.visits.remove(("red", "400"))
     db.bills.remove(("red", "400"))
     if with_reading { db.readings.remove(("red", "400")) }
+  })
+}
+
+test "a van is never deleted" {
+  expect breaks("never deleted", db => db.vans.remove(each("blue", "old")))
+}
+
+test "a retired van's records don't change" {
+  rule = "records don't change"
+  oil = SavedJob { details: job("Oil", 6_000, 6, mark(-5, 500)) }
+  expect breaks(rule, db => db.jobs.put(("old", "1"), oil))
+  expect breaks(rule, db => put_reading(edit db, "old", "boss", mark(0, 700)))
+  expect breaks(rule, db => db.readings.remove(("old", "500")))
+  expect breaks(rule, db => db.visits.put(("old", "500"), Visit { mark: mark(-5, 500), work: [] }))
+  expect breaks(rule, db => db.bills.put(("old", "400"), bill_for("old", note: "paid")))
+}
+
+fn edit_old_van(edit db: State, make_edit: fn(edit Van)) { _ = db.vans.update("old", make_edit) }
+
+test "a retired van keeps its details and drivers, and can be put back in service" {
+  rule = "keeps its details and drivers"
+  expect breaks(rule, db => edit_old_van(edit db, van => { van.details.plate = "A1" }))
+  expect breaks(rule, db => edit_old_van(edit db, van => van.driver_ids.push("bo")))
+  expect breaks(rule, db => edit_old_van(edit db, van => van.driver_ids.clear()))
+  expect is_allowed("boss", manager, db => edit_old_van(edit db, van => { van.is_retired = false }))
+  expect is_allowed("boss", manager, db => {
+    db.names.remove("ann")
+    edit_old_van(edit db, van => van.driver_ids.clear())
   })
 }

@@ -1,9 +1,14 @@
 import test_tabs { css }
 import server/scenarios { TestClient }
+import ../share/details { JobDetails }
+import ../share/odometer { mark }
 import ./account { signed_in }
 import ./fleet { VanSummary }
+import ./jobs { depot_with_jobs }
 import ./main { play }
 import ./people { invited }
+import ./readings { report }
+import ./visits { recording }
 
 with scenarios
 
@@ -53,6 +58,34 @@ test "a driver can't add, change, assign or retire a van" {
   })
 }
 
+// The rules would stop these too, but with a 500 and no reason.
+test "a manager is told why each change to a retired van is refused" {
+  play(() => {
+    depot = depot_with_jobs()
+    Depot { manager, ann_id, van_id, .. } = depot
+    reading_id = report(depot, 50_010)
+    visit_id = manager.send(recording(depot, mark(0, 50_000), ["Oil"]))
+    another_visit = recording(depot, mark(0, 50_020), ["Tires"])
+    (details, job) = (depot.van().details, copy manager.send(Server.jobs.list(van_id))[0])
+    belt = JobDetails { ..job.details, name: "Belt" }
+    manager.send(Server.vans.set_retired(van_id, true))
+
+    replies = [
+      manager.post_call(Server.vans.update(van_id, Edit.of(details, VanDetails { name: "Ruby" }))),
+      manager.post_call(Server.vans.set_driver(van_id, ann_id, false)),
+      manager.post_call(Server.readings.remove(van_id, reading_id)),
+      manager.post_call(Server.jobs.add(van_id, belt)),
+      manager.post_call(Server.jobs.update(van_id, job.id, Edit.of(job.details, belt))),
+      manager.post_call(Server.jobs.delete(van_id, calls.Seen.of(job))),
+      manager.post_call(another_visit),
+      manager.post_call(Server.visits.delete(van_id, visit_id)),
+    ]
+
+    for reply in replies { expect reply.contains("That van is retired.") }
+    expect manager.send(Server.visits.log(van_id)).visits.size == 1
+  })
+}
+
 test "two vans can't have one name" {
   play(() => {
     expect add_van(open_depot().manager, " RED") fails e
@@ -60,14 +93,16 @@ test "two vans can't have one name" {
   })
 }
 
-test "someone whose invitation is withdrawn is taken off their vans" {
+test "someone whose invitation is withdrawn is taken off their vans, even a retired one" {
   play(() => {
     depot = open_depot()
     Depot { manager, van_id, .. } = depot
     manager.send(Server.people.invite("bo", "bo@example.com", :driver))
     bo_id = people.id_of(manager, "bo")
     manager.send(Server.vans.set_driver(van_id, bo_id, true))
+    manager.send(Server.vans.set_retired(van_id, each(false, true)))
     manager.send(Server.people.withdraw(bo_id))
+    manager.send(Server.vans.set_retired(van_id, false))
     expect depot.van().drivers.map(driver => driver.name) == ["ann"]
     expect manager.send(Server.vans.set_driver(van_id, bo_id, true)) fails e
       and e.message == "That person has no account."
