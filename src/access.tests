@@ -4,7 +4,9 @@ import server/two_worlds
 import ./visits { recording }
 import ./jobs { add_job, depot_with_jobs, job }
 import ../share/odometer { mark }
-import ./vans { Depot, add_van }
+import ../share/details { VanDetails }
+import ./readings { report }
+import ./vans { Depot, add_van, open_depot }
 import ./account { joined, signed_in }
 import ./main { play }
 import ./people { invited }
@@ -48,6 +50,41 @@ test "a van's driver can't tell what a visit cost, or what was noted" with scena
       () => depot.manager.post_call(cheap),
       () => depot.manager.post_call(dear),
     )
+  })
+}
+
+test "a driver can't tell that there's a van that isn't theirs" with scenarios {
+  set_time_limit(5m)
+  two_worlds.run(play, worlds => {
+    Depot { manager, ann, .. } = open_depot()
+    _ = worlds.secretly(
+      owner: manager,
+      outsiders: [ann],
+      () => manager.post_call(Server.vans.add(VanDetails { name: "Blue" }, 70_000)),
+    )
+  })
+}
+
+test "a driver learns nothing of a van once it's no longer theirs" with scenarios {
+  set_time_limit(5m)
+  two_worlds.run(play, worlds => {
+    depot = depot_with_jobs()
+    Depot { manager, ann, ann_id, van_id } = depot
+    manager.send(Server.vans.set_driver(add_van(manager, "Blue"), ann_id, true))
+    (her_reading, brakes) = (report(depot, 50_010), copy ann.send(Server.jobs.list(van_id))[0])
+    manager.send(Server.vans.set_driver(van_id, ann_id, false))
+    oil_change = recording(depot, mark(0, 50_020), ["Oil"])
+    _ = worlds.secretly(owner: manager, outsiders: [ann], () => {
+      recorded = manager.post_call(oil_change)
+      add_job(depot, job("Belt", 60_000, none, mark(-9, 45_000)))
+      manager.send(Server.vans.set_retired(van_id, true))
+      recorded
+    })
+
+    // The test can't find these calls' arguments by itself.
+    _ = ann.post_call(Server.readings.remove(van_id, her_reading))
+    change = calls.Edit.of(brakes.details, brakes.details)
+    _ = ann.post_call(Server.jobs.update(van_id, brakes.id, change))
   })
 }
 
