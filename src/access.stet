@@ -24,19 +24,11 @@ pub fn vans(db: State, user: User) -> List<OpenVan> {
     may_see(user, open.saved) and db.vans.row(open.id) == open.saved
   }
 
-  claim every id: Text {
-    if db.vans.row(id) is some(row) and may_see(user, row) {
-      any open in result { open.id == id }
-    }
-  }
+  claim result.map(open => (open.id, open.saved))
+    == db.vans.entries().filter(row => may_see(user, row.1))
 
-  var visible = List<OpenVan>()
-  for row in db.vans.all() {
-    saved = row.value()
-    if may_see(user, saved) { visible.push(OpenVan { id: row.key(), saved }) }
-  }
-
-  visible
+  visible = db.vans.all().to_list().filter(row => may_see(user, row.1))
+  visible.map(((id, saved)) => OpenVan { id, saved })
 }
 
 // A driver gets the same answer for someone else's van as for one that doesn't exist.

@@ -30,7 +30,7 @@ export query one(user: User, now: Now, db: State, id: Text) -> VanSummary {
   summarize(db, access.van(db, user, id), now)
 }
 
-fn summarize(db: State, van: OpenVan, now: Moment) -> VanSummary {
+pub fn summarize(db: State, van: OpenVan, now: Moment) -> VanSummary {
   claim result.id == van.id and result.plan == plan_for(db, van, now)
 
   VanSummary {

@@ -7,15 +7,13 @@ import ../share/odometer
 import ../share/odometer { Mark }
 import ./access
 import ./readings
-import ./state { SavedJob, State }
+import ./state { SavedJob, State, rows_of }
 
 pub data ListedJob { key id: Text, details: JobDetails }
 
 export query list(user: User, db: State, van_id: Text) -> List<ListedJob> {
   van = access.van(db, user, van_id)
-  db.jobs.all()
-    .under(van.id)
-    .map(row => ListedJob { id: row.key().1, details: row.value().details })
+  rows_of(db.jobs, van.id).map(((key, job)) => ListedJob { id: key.1, details: job.details })
 }
 
 export mutation add(

@@ -7,18 +7,18 @@ import ../share/odometer
 import ../share/odometer { Day, Mark, Miles }
 import ./access
 import ./account
-import ./state { Reading, State }
+import ./state { Reading, State, rows_of }
 
 pub data ListedReading { key id: Text, mark: Mark, entered_by: Text, may_remove: Bool }
 
 // Gives the newest first.
 export query list(user: User, db: State, van_id: Text) -> List<ListedReading> {
   van = access.van(db, user, van_id)
-  var listed = db.readings.all().under(van.id).map(row => ListedReading {
-    id: row.key().1,
-    mark: row.value().mark,
-    entered_by: account.name_of(db, row.value().entered_by),
-    may_remove: access.removal_refusal(db, user, van, row.key().1) is none,
+  var listed = rows_of(db.readings, van.id).map(((key, reading)) => ListedReading {
+    id: key.1,
+    mark: reading.mark,
+    entered_by: account.name_of(db, reading.entered_by),
+    may_remove: access.removal_refusal(db, user, van, key.1) is none,
   })
 
   listed.sort_by(reading => (-reading.mark.date.day_number(), -reading.mark.miles))
@@ -58,9 +58,18 @@ pub fn check_fits(db: State, van_id: Str, mark: Mark, now: Moment) {
   claim succeeds
     == (mark.date <= db.settings.today(now)
       and odometer.contradiction(db.marks(van_id), mark) is none)
+  claim if fails refusal {
+    check_against(db.marks(van_id), db.settings.today(now), mark) fails same
+      and identical(refusal, same)
+  }
 
-  if mark.date > db.settings.today(now) { fail calls.invalid("That day hasn't come yet.") }
-  other = odometer.contradiction(db.marks(van_id), mark) else return
+  check_against(db.marks(van_id), db.settings.today(now), mark)
+}
+
+// This isn't given the State, so its refusal can't name another van's reading.
+fn check_against(marks: [Mark], today: Date, mark: Mark) {
+  if mark.date > today { fail calls.invalid("That day hasn't come yet.") }
+  other = odometer.contradiction(marks, mark) else return
   side = if other.date < mark.date { "below" } else { "above" }
   fail calls.invalid(
     "That's {side} the {other.miles.with_commas()} miles read on {spelled(other.date)}. If that reading is wrong, it has to be removed first."

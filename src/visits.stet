@@ -9,7 +9,7 @@ import ./access
 import ./account
 import ./fleet
 import ./readings
-import ./state { Bill, State, Visit, Work }
+import ./state { Bill, State, Visit, Work, rows_of }
 
 // What a manager fills in after a visit.
 pub data Report {
@@ -40,9 +40,8 @@ pub data ServiceLog { visits: List<ListedVisit>, currency: Text }
 // Gives the newest first.
 export query log(user: User, db: State, van_id: Text) -> ServiceLog {
   van = access.van(db, user, van_id)
-  var visits = db.visits.all().under(van.id).map(row => {
-    listed(row.key().1, row.value(), access.bill(db, user, van, row.key().1))
-  })
+  var visits = rows_of(db.visits, van.id)
+    .map(((key, visit)) => { listed(key.1, visit, access.bill(db, user, van, key.1)) })
 
   visits.sort_by(visit => (-visit.mark.date.day_number(), -visit.mark.miles))
   ServiceLog { visits, currency: db.settings.currency.code }
