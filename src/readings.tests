@@ -1,4 +1,3 @@
-import tasks
 import test_tabs { css }
 import server/scenarios { kill, start, wait }
 import ../share/odometer { day, mark }
@@ -73,23 +72,6 @@ test "today is the date in the fleet's time zone" {
     wait(3h)
     _ = report(depot, 50_100)
     expect saved_marks(depot)[0] == mark(1, 50_100)
-  })
-}
-
-test "of two contradicting readings that are sent at once, just one is saved" {
-  play(() => {
-    depot = open_depot()
-    (bo, bo_id) = invited("bo")
-    depot.manager.send(Server.vans.set_driver(depot.van_id, bo_id, true))
-    simulate(only: [], () => {
-      drivers = [copy depot.ann, copy bo]
-      replies = tasks.map_index(
-        2,
-        i => drivers[i].post_call(Server.readings.add(depot.van_id, 49_000 + i, day(-1 - i))),
-      )
-      expect replies.count(reply => reply.status() == 200) == 1
-      expect saved_marks(depot).size == 2
-    })
   })
 }
 

@@ -1,4 +1,3 @@
-import tasks
 import test_tabs { css }
 import server/scenarios { kill, start, wait }
 import ../share/odometer { day, mark }
@@ -29,7 +28,7 @@ pub fn recording(
   })
 }
 
-fn logged(depot: Depot) -> List<ListedVisit> {
+pub fn logged(depot: Depot) -> List<ListedVisit> {
   depot.manager.send(Server.visits.log(depot.van_id)).visits
 }
 
@@ -76,21 +75,6 @@ test "a visit that can't be right is refused, and leaves nothing behind" {
       Server.visits.record(van_id, Seen.of(depot.van().plan.jobs()), stray)
     ) fails e and e.message.contains("isn't this van's")
     expect logged(depot).is_empty() and saved_marks(depot).size == 1
-  })
-}
-
-test "a visit that two managers record at once is logged once" {
-  play(() => {
-    depot = depot_with_jobs()
-    managers = [copy depot.manager, people.invited("mo", :manager).0]
-    reports = [50_010, 50_011].map(miles => recording(depot, mark(0, miles), ["Oil"]))
-    simulate(only: [], () => {
-      _ = tasks.map_index(2, i => managers[i].post_call(reports[i]))
-      expect logged(depot).size == 1
-    })
-
-    expect depot.manager.send(recording(depot, logged(depot)[0].mark, ["Oil"])) fails e
-      and e.message == "That visit is already in the log."
   })
 }
 

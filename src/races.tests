@@ -1,0 +1,96 @@
+// People who act at the same time. A scene is so long that `simulate` tries only about ten orders
+// of it, so each test also has its timing generated, which runs it some 200 more times.
+import tasks
+import server/scenarios { Reply, wait }
+import ../share/odometer { day, mark }
+import ./jobs { depot_with_jobs }
+import ./main { play }
+import ./people { invited }
+import ./readings { saved_marks }
+import ./vans { open_depot }
+import ./visits { logged, recording }
+
+with scenarios
+
+type Milliseconds = Int where 0 <= it <= 10
+
+// How long each of two people waits before they press the button.
+type Timing = [Milliseconds; 2]
+
+fn race(timing: Timing, call: concurrent fn(Int) -> Reply) -> List<Reply> {
+  simulate(only: [], () => tasks.map_index(2, i => {
+    wait(1ms * timing[i])
+    call(i)
+  }))
+}
+
+// Returns which call was accepted. The other has to be refused for this reason, and not by a rule.
+fn winner(replies: [Reply], reason: Str) -> Int {
+  accepted = replies.find_where(reply => reply.status() == 200) else panic("both were refused")
+  refused = replies[1 - accepted]
+  expect 400 <= refused.status() < 500 and refused.contains(reason)
+  accepted
+}
+
+test "of two contradicting readings that are sent at once, just one is saved" (timing: Timing) {
+  play(() => {
+    depot = open_depot()
+    (bo, bo_id) = invited("bo")
+    depot.manager.send(Server.vans.set_driver(depot.van_id, bo_id, true))
+    (drivers, marks) = ([copy depot.ann, copy bo], [mark(-1, 49_000), mark(-2, 49_001)])
+    replies = race(timing, i => {
+      drivers[i].post_call(Server.readings.add(depot.van_id, marks[i].miles, marks[i].date))
+    })
+
+    expect saved_marks(depot) == [mark(0, 50_000), marks[winner(replies, "miles read on")]]
+  })
+}
+
+test "a visit that two managers record at once is logged once" (timing: Timing) {
+  play(() => {
+    depot = depot_with_jobs()
+    managers = [copy depot.manager, invited("mo", :manager).0]
+    marks = [mark(0, 50_010), mark(0, 50_011)]
+    reports = marks.map(at => recording(depot, at, ["Oil"]))
+    replies = race(timing, i => managers[i].post_call(reports[i]))
+
+    saved = marks[winner(replies, "jobs have changed")]
+    expect logged(depot).map(visit => visit.mark) == [saved]
+    expect saved_marks(depot) == [saved, mark(0, 50_000)]
+    expect depot.manager.send(recording(depot, saved, ["Oil"])) fails e
+      and e.message == "That visit is already in the log."
+  })
+}
+
+test "if a van's last two readings are removed at once, one stays" (timing: Timing) {
+  play(() => {
+    depot = depot_with_jobs()
+    (van_id, mo) = (depot.van_id, invited("mo", :manager).0)
+    reading_id = copy mo.send(Server.readings.list(van_id))[0].id
+    visit_id = mo.send(recording(depot, mark(0, 50_010), ["Oil"]))
+    replies = race(timing, i => match i {
+      0 => mo.post_call(Server.visits.delete(van_id, visit_id))
+      else => depot.manager.post_call(Server.readings.remove(van_id, reading_id))
+    })
+
+    has_visit = winner(replies, "only reading") == 1
+    expect saved_marks(depot) == [mark(0, if has_visit { 50_010 } else { 50_000 })]
+    expect logged(depot).is_empty() != has_visit
+  })
+}
+
+test "a reading that's sent as its van is retired is saved just if the driver is told so" (
+  timing: Timing,
+) {
+  play(() => {
+    depot = open_depot()
+    replies = race(timing, i => match i {
+      0 => depot.ann.post_call(Server.readings.add(depot.van_id, 50_100, none))
+      else => depot.manager.post_call(Server.vans.set_retired(depot.van_id, true))
+    })
+
+    is_saved = saved_marks(depot).has(mark(0, 50_100))
+    expect replies.map(reply => reply.status()) == [if is_saved { 200 } else { 404 }, 200]
+    expect depot.van().is_retired
+  })
+}
