@@ -34,6 +34,28 @@ export mutation add(
   miles: Miles,
   date: Day?,
 ) -> Text {
+  // A reading is accepted just if its van is open to this person and it fits, and is saved as
+  // given.
+  spec today = (old db).settings.today((old tx).now)
+  spec read_on = date else today
+  claim succeeds
+    == ((old db).vans.row(van_id) is some(saved)
+      and not saved.is_retired
+      and (user.role >= 1 or saved.driver_ids.has(user.id))
+      and read_on <= today
+      and every id: Text {
+        if (old db).readings.row((van_id, id)) is some(Reading { mark, .. }) {
+          (if mark.date < read_on { mark.miles <= miles })
+            and (if mark.date > read_on { mark.miles >= miles })
+        }
+      })
+
+  claim if succeeds {
+    db.readings.row((van_id, result)) is some(Reading { mark, .. })
+      and mark.date == read_on
+      and mark.miles == miles
+  }
+
   van = access.van_to_report_on(db, user, van_id)
   enter(edit db, edit tx, van.id, Mark { date: date else db.settings.today(tx.now), miles })
 }

@@ -3,7 +3,6 @@ import server/scenarios { kill, start, wait }
 import ../share/odometer { day, mark }
 import ./fleet_settings { change_settings }
 import ./main { play }
-import ./people { invited }
 import ./vans { Depot, add_van, open_depot }
 
 with scenarios

@@ -69,6 +69,13 @@ export mutation record(
   seen: Seen<List<Job>>,
   report: Report,
 ) -> Text {
+  claim if succeeds {
+    db.visits.row((van_id, result)) is some(saved)
+      and saved.mark == Mark { date: report.date, miles: report.miles }
+      and saved.work.size == report.job_ids.size
+      and every work in saved.work { report.job_ids.has(work.job_id) }
+  }
+
   van = access.managed_van(db, manager, van_id)
   plan = fleet.plan_for(db, van, tx.now)
   seen.check_unchanged(
@@ -101,6 +108,17 @@ export mutation delete(manager: Staff, edit db: State, van_id: Text, id: Text) {
 }
 
 fn work_done(plan: Plan, job_ids: [Text], mark: Mark) -> List<Work> {
+  // The log gets just the jobs that were ticked, each with what it gave up at that visit.
+  claim if succeeds {
+    result.size == job_ids.size and every work in result {
+      job_ids.has(work.job_id) and any forecast in plan.forecasts {
+        forecast.job.id == work.job_id
+          and work.name == forecast.job.name
+          and work.miles_given_up == plan.miles_given_up_at(forecast.job, mark)
+      }
+    }
+  }
+
   done = plan.jobs().filter(job => job_ids.has(job.id))
   if done.size != job_ids.size {
     fail calls.invalid("One of those jobs isn't this van's any more.")
