@@ -39,11 +39,11 @@ Vans:
 - A job that goes only by miles has no due date while its van stands still, unless it has reached those miles.
 - A van is flagged once its newest reading is over 7 days old.
 - The page asks before it saves a reading that means over 1,000 miles a day.
-- When a job was last done has to fit the van's readings, and can't be above the newest one.
+- When a job was last done has to fit the van's readings, and can't be above the newest one. That's checked when it's entered or changed, so it never blocks a reading.
 - A visit may have any of the van's jobs, proposed or not, or only other work. Each job counts from its latest visit, or from when the manager said it was last done if that's later. Deleting a visit puts its jobs back.
 - A visit is refused if the van's jobs have changed since the manager saw them, as when someone else has just recorded it. So is one whose day, mileage and work are already in the log.
 - Less than a day's driving counts as no miles given up. A visit from before a job was last done gets no figure for it.
 - A visit may be proposed for any day of the week. It's said to save one trip for each job after its first.
 - The log keeps a job's name and the miles that it gave up as they were when the visit was recorded, even if the job is later changed or deleted.
-- No two vans have the same name, and nor do two jobs of one van.
+- No two vans have the same name, even if one is retired, and nor do two jobs of one van.
 - Changing the currency relabels costs, and doesn't convert them.

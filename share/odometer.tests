@@ -17,6 +17,12 @@ test "one day's readings may come in any order, and the highest counts" {
   expect newest([mark(0, 500), mark(0, 600), mark(0, 550), mark(-1, 400)]) == mark(0, 600)
 }
 
+test "a reading is far beyond another if it means over 1,000 miles a day" {
+  (days, most) = each((0, 1_000), (1, 1_000), (3, 3_000))
+  expect not mark(days, 500 + most).is_far_beyond(mark(0, 500))
+  expect mark(days, 501 + most).is_far_beyond(mark(0, 500))
+}
+
 test "the pace is measured from the last reading that's four weeks older than the newest" {
   marks = [mark(-2, 9_400), mark(-90, 0), mark(-30, 8_000), mark(-31, 7_000), mark(-29, 8_900)]
   expect trend(marks, 1) == Trend { newest: mark(-2, 9_400), pace: Pace { miles: 1_400, days: 28 } }

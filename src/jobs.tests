@@ -69,6 +69,9 @@ test "a job that makes no sense is refused with the reason" {
       and e.message.contains("only done 50,000")
     expect add_job(depot, job("Belt", 9, 9, mark(1, 50_000))) fails e
       and e.message.contains("hasn't come")
+    _ = report(depot, 48_000, on: -10)
+    expect add_job(depot, job("Belt", 9, 9, each(mark(-9, 47_999), mark(-11, 48_001)))) fails e
+      and e.message.contains("the 48,000 miles read on Feb 19")
   })
 }
 
@@ -79,6 +82,32 @@ test "an edit can't say that a job was done at miles that the van hasn't reached
     change = Edit.of(details, JobDetails { ..details, last_done: mark(0, 390_000) })
     expect manager.send(Server.jobs.update(van_id, id, change)) fails e
       and e.message.contains("only done 50,000")
+  })
+}
+
+fn change_first_job(depot: Depot, details: JobDetails) {
+  saved = copy depot.manager.send(Server.jobs.list(depot.van_id))[0]
+  _ = depot.manager.send(
+    Server.jobs.update(depot.van_id, saved.id, Edit.of(saved.details, details))
+  )
+}
+
+test "an edit can't leave a job with no interval, or with another's name" {
+  play(() => {
+    (depot, last_done) = (depot_with_jobs(), mark(-200, 39_000))
+    expect change_first_job(depot, job("Brakes", none, none, last_done)) fails e
+      and e.message.contains("how often")
+    expect change_first_job(depot, job("OIL", 20_000, 24, last_done)) fails e
+      and e.message.contains("already has")
+  })
+}
+
+test "a job's interval can be edited after a reading has contradicted when it was last done" {
+  play(() => {
+    depot = depot_with_jobs()
+    _ = report(depot, 35_000, on: -150)
+    change_first_job(depot, job("Brakes", 11_500, 24, mark(-200, 39_000)))
+    expect proposed(depot) == "2027-03-06: Brakes, Oil, Tires"
   })
 }
 

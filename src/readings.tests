@@ -3,6 +3,7 @@ import server/scenarios { kill, start, wait }
 import ../share/odometer { day, mark }
 import ./fleet_settings { change_settings }
 import ./main { play }
+import ./people { invited }
 import ./vans { Depot, add_van, open_depot }
 
 with scenarios
@@ -60,6 +61,17 @@ test "a driver removes only their own readings, and nobody removes a van's last"
     expect ann.send(remove_first) fails e and e.message.contains("Only a manager")
     ann.send(Server.readings.remove(van_id, slip))
     expect manager.send(remove_first) fails e and e.message.contains("only reading")
+    expect saved_marks(depot) == [mark(0, 50_000)]
+  })
+}
+
+test "a manager removes a driver's reading, and another driver can't" {
+  play(() => {
+    (depot, (bo, bo_id)) = (open_depot(), invited("bo"))
+    depot.manager.send(Server.vans.set_driver(depot.van_id, bo_id, true))
+    removing = Server.readings.remove(depot.van_id, report(depot, 501_000))
+    expect bo.send(removing) fails e and e.message.contains("Only a manager")
+    depot.manager.send(removing)
     expect saved_marks(depot) == [mark(0, 50_000)]
   })
 }

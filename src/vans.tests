@@ -93,6 +93,33 @@ test "two vans can't have one name" {
   })
 }
 
+test "a van can keep its name in an edit, but can't take another's, even a retired one's" {
+  play(() => {
+    depot = open_depot()
+    Depot { manager, van_id, .. } = depot
+    manager.send(Server.vans.set_retired(add_van(manager, "Blue"), true))
+    red = depot.van().details
+    expect manager.send(Server.vans.update(van_id, Edit.of(red, VanDetails {
+      ..red,
+      name: "blue",
+    }))) fails e and e.message == "Another van has that name."
+
+    _ = manager.send(Server.vans.update(van_id, Edit.of(red, VanDetails { ..red, plate: "A1" })))
+    expect depot.van().details.plate == "A1"
+  })
+}
+
+test "a van's drivers are added and removed one at a time, and each is listed once" {
+  play(() => {
+    (depot, (_, bo_id)) = (open_depot(), invited("bo"))
+    Depot { manager, ann_id, van_id, .. } = depot
+    for _ in 0..2 { manager.send(Server.vans.set_driver(van_id, bo_id, true)) }
+    expect depot.van().drivers.map(driver => driver.name) == ["ann", "bo"]
+    manager.send(Server.vans.set_driver(van_id, ann_id, false))
+    expect depot.van().drivers.map(driver => driver.name) == ["bo"]
+  })
+}
+
 test "someone whose invitation is withdrawn is taken off their vans, even a retired one" {
   play(() => {
     depot = open_depot()

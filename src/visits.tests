@@ -1,5 +1,6 @@
 import test_tabs { css }
 import server/scenarios { kill, start, wait }
+import ../share/details { JobDetails }
 import ../share/odometer { day, mark }
 import ./jobs { depot_with_jobs, proposed }
 import ./main { play }
@@ -75,6 +76,56 @@ test "a visit that can't be right is refused, and leaves nothing behind" {
       Server.visits.record(van_id, Seen.of(depot.van().plan.jobs()), stray)
     ) fails e and e.message.contains("isn't this van's")
     expect logged(depot).is_empty() and saved_marks(depot).size == 1
+  })
+}
+
+test "the log keeps all that was reported, though its jobs are renamed or deleted" {
+  play(() => {
+    depot = depot_with_jobs()
+    Depot { manager, ann, van_id, .. } = depot
+    [_, tires, oil, _] = manager.send(Server.jobs.list(van_id)) else never
+    id = manager.send(Server.visits.record(van_id, Seen.of(depot.van().plan.jobs()), Report {
+      date: day(0),
+      miles: 50_050,
+      job_ids: [oil.id, tires.id],
+      other_work: "Wipers",
+      garage: "Al's",
+      cost: 89.50,
+      note: "Paid by card",
+    }))
+
+    renaming =
+      calls.Edit.of(oil.details, JobDetails { ..oil.details, name: "Lube", every_miles: 9 })
+    _ = manager.send(Server.jobs.update(van_id, oil.id, renaming))
+    manager.send(Server.jobs.delete(van_id, Seen.of(tires)))
+
+    expected = ListedVisit {
+      id,
+      mark: mark(0, 50_050),
+      work: [
+        ListedWork { name: "Tires", miles_given_up: 2_200 },
+        ListedWork { name: "Oil", miles_given_up: 950 },
+      ],
+      other_work: "Wipers",
+      garage: "Al's",
+      cost: 89.50,
+      note: "Paid by card",
+    }
+
+    expect logged(depot) == [expected]
+    expect ann.send(Server.visits.log(van_id)).visits
+      == [ListedVisit { ..expected, cost: none, note: "" }]
+  })
+}
+
+test "a job that was left off a visit can be recorded at the same day and mileage" {
+  play(() => {
+    depot = depot_with_jobs()
+    for name in ["Oil", "Tires"] {
+      _ = depot.manager.send(recording(depot, mark(0, 50_050), [name]))
+    }
+
+    expect proposed(depot) == "2027-03-30: Inspection"
   })
 }
 
