@@ -64,6 +64,12 @@ pub fn plan(jobs: [Job], trend: Trend, today: Date, gather_days: GatherDays) -> 
 
   var forecasts = jobs.map(job => Forecast { job, due: job.schedule.due(trend, today) })
   forecasts.sort_by(forecast => forecast.days_after(today) else Int.max_value())
+  prove every i in 1..forecasts.size {
+    if forecasts[i].due is some(later) {
+      forecasts[i - 1].due is some(earlier) and earlier.date.day_number() <= later.date.day_number()
+    }
+  }
+
   visit = propose(forecasts, today, gather_days)
   Plan { today, trend, forecasts, visit }
 }

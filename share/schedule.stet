@@ -107,7 +107,7 @@ pub fn Schedule.miles_given_up(self, pace: Pace, date: Date, miles: Int) -> Int 
 }
 
 // The manager sees how many days early a job is beside the miles that it gives up, and the two
-// never disagree: the miles are those days' driving, give or take a mile and the due date's own.
+// never disagree: to within a mile, they're those days' driving and less than a day's more.
 pub proof fn miles_agree_with_days(
   schedule: Schedule,
   trend: Trend,

@@ -126,6 +126,8 @@ pub fn entering_keeps_secrets(
 
   first = outcome(() => readings.add(user, edit one, edit tx, van_id, miles, date))
   second = outcome(() => readings.add(user, edit other, edit other_tx, van_id, miles, date))
+
+  // A reading is inserted before it's checked, so both checks saw the marks that are there now.
   prove differ_only_in_secrets(user, one, other)
   proof van_walks_agree(one, other, van_id)
   prove if drives(user, one, van_id) { have_same_walks(one, other, van_id) }

@@ -80,6 +80,8 @@ pub fn check_fits(db: State, van_id: Str, mark: Mark, now: Moment) {
   claim succeeds
     == (mark.date <= db.settings.today(now)
       and odometer.contradiction(db.marks(van_id), mark) is none)
+
+  // privacy.stet needs to know what a refusal depends on.
   claim if fails refusal {
     check_against(db.marks(van_id), db.settings.today(now), mark) fails same
       and identical(refusal, same)
