@@ -14,31 +14,43 @@ Sign in at http://127.0.0.1:8081, add a van and its jobs, and invite drivers und
     stet accept            # records the saved types, after they change
 
 ## What's proved
-These hold for calls that return, and take Stet's libraries on trust.
+These hold for calls that return. They take Stet's libraries on trust, and that sign-in found the right person.
 
-For any jobs, pace and date (share/schedule.stet and share/planning.stet):
-- A job's due date is never after its months run out, or after the van would pass its miles at that pace. It's today at the latest once a reading has reached those miles. Until then, it's no sooner than it has to be.
+**A plan,** for any readings, jobs and date (share/):
+- It starts from the newest reading, which is the latest day's highest. Its pace is the recent mileage that NOTES.md defines, or the manager's guess until the readings span a week. The guess is also used if an older reading makes that mileage negative, which the rules below prevent.
+- A job's due date is never after its months run out, or after the van would pass its miles at that pace. It's today at the latest once a reading has reached those miles. Until then, it's no sooner than it has to be, up to the end of the year 9999.
 - A proposed visit never puts a job past its estimated due date, and overdue jobs are proposed for today.
-- The visit is today or on a later due date, and a job is in it just if it falls due by the end of the look-ahead.
+- There's a visit if any job has a due date. It's on the earliest one, or today if that has passed, and has just the jobs that fall due by the end of the look-ahead, each once.
+- An early job gives up the miles to whichever of its limits is nearer, and any other gives up none. To within a mile, that's what the van drives in the days that the job is early, and less than a day's more, unless the visit is before the newest reading.
 
-For every change that the server can save (src/state.stet):
+**What a plan is given** (src/fleet.stet): just its own van's readings and jobs, and the fleet's look-ahead. Each job counts from its latest visit, or from when the manager said it was last done if that's later. A retired van gets no proposal.
+
+**Every change that the server can save** (src/state.stet):
 - Drivers enter and remove readings only for their own vans, and only in their own name.
 - No reading is added that's below an earlier day's, above a later day's, or after the fleet's today.
-- Only managers change vans, their drivers, jobs, visits and settings.
-- Every van has a reading.
+- Only managers change vans, their drivers, jobs, visits, settings and other people's names.
+- Every van has a reading. Every visit has a bill, and a reading of its day and mileage. A visit is never edited, and those are deleted with it.
+- A van is never deleted. A retired one takes no changes from anyone, except that it can be put back in service, and loses a driver whose invitation is withdrawn.
 
-And only one function can open a visit's cost and note, which gives a driver nothing (src/access.stet).
+**What's accepted** (src/readings.stet and src/visits.stet): a reading is accepted just if its van is in service, it's from a manager or one of the van's drivers, its day has come, and it fits the van's other readings. It's saved as it was given. A visit that's accepted is saved with the day, mileage and jobs that were reported.
+
+**What a driver is told** (src/privacy.stet): no reply or refusal depends on a van that isn't theirs, a retired van, or any visit's cost or note. That covers the five queries and two mutations about vans that a driver may call, and a new one needs its own proof. It leaves out timing, the time that's in a new reading's id, and the signal that tells open pages that something has changed. Only one function can open a cost or a note, in any export, and it gives a driver nothing (src/access.stet).
+
+## What's checked as it runs
+The rules in src/state.stet are also checked at every change. Their proofs don't cover rows that another release saved, so a new release won't start unless every van has a reading, and every visit has its reading and its bill. It doesn't check that old readings are in order.
 
 ## What's only tested
-- What a plan is given: the pace, the newest reading, when each job was last done, the look-ahead and today's date.
-- The miles that a job gives up, apart from a proof that they aren't negative.
-- That a driver's queries show only their own vans. The function that decides is proved, but not that each query asks it.
-- That a good reading or visit is saved, and saved once, through races, lost replies and restarts.
+- Today's date in the fleet's time zone, which the proofs take as given.
+- How long ago an overdue job passed its miles.
+- That each query shows all that it should, and that the log keeps the miles given up, the cost and the rest of a report.
+- That a good visit, job or van is accepted, and the other reasons for refusing one: a name that's taken, a job with no interval or a last service that doesn't fit the readings, a visit that's already logged, or a screen that's out of date.
+- That a reading or a visit is saved once through lost replies, and lasts through a restart. Four races between two people are each run some 200 times by `stet test --thorough`, which is a sample of their orders.
+- That the remaining routes tell a driver nothing of other vans, costs or email addresses. src/access.tests compares the whole server's replies with and without each secret.
 - Accounts, and everything on the page. Printing isn't tested.
 
 ## Finding your way
 - share/ has the arithmetic, as pure functions. Read odometer, schedule and planning, in that order.
-- src/ is the server. state.stet has the data and its rules, access.stet says who may see what, and the rest export what the page calls.
+- src/ is the server. state.stet has the data and its rules, access.stet says who may see what, privacy.stet proves what drivers aren't told, and the rest export what the page calls.
 - site/ is the page, which starts in site/src/app.stet.
 
 The page uses Stet's look, data tables, dialogs, toasts, tabs, menus, tooltips, comboboxes and icons. The fleet's timeline and the service log leave out extra/data_table, since each is read in one order, and holds drawings or nested lists rather than columns. People is the starter's list. Stet has no part for charts, so the mileage chart is drawn by hand.
