@@ -21,7 +21,7 @@ These hold for calls that return. They take Stet's libraries on trust, and that 
 - A job's due date is never after its months run out, or after the van would pass its miles at that pace. It's today at the latest once a reading has reached those miles. Until then, it's no sooner than it has to be, up to the end of the year 9999.
 - A proposed visit never puts a job past its estimated due date, and overdue jobs are proposed for today.
 - There's a visit if any job has a due date. It's on the earliest one, or today if that has passed, and has just the jobs that fall due by the end of the look-ahead, each once.
-- An early job gives up the miles to whichever of its limits is nearer, and any other gives up none. To within a mile, that's what the van drives in the days that the job is early, and less than a day's more, unless the visit is before the newest reading.
+- An early job gives up the miles to whichever of its limits is nearer, and any other gives up none. To within a mile, that's what the van drives in the days that the job is early, and less than a day's more, unless the visit is before the newest reading or the job isn't due before the calendar ends.
 
 **What a plan is given** (src/fleet.stet): just its own van's readings and jobs, and the fleet's look-ahead. Each job counts from its latest visit, or from when the manager said it was last done if that's later. A retired van gets no proposal.
 
