@@ -111,6 +111,25 @@ test "a job's interval can be edited after a reading has contradicted when it wa
   })
 }
 
+test "a slip that was copied into a job doesn't put it off once the reading is removed" {
+  play(() => {
+    depot = open_depot()
+    slip = report(depot, 60_000)
+    add_job(depot, job("Oil", 6_000, none, mark(0, 60_000)))
+    depot.ann.send(Server.readings.remove(depot.van_id, slip))
+    expect proposed(depot) == "2027-04-30: Oil"
+  })
+}
+
+test "a job isn't put off by miles that a late reading shows the van hadn't done" {
+  play(() => {
+    depot = open_depot()
+    add_job(depot, job("Oil", 6_000, none, mark(-50, 49_500)))
+    _ = report(depot, 46_000, on: -40)
+    expect proposed(depot) == "2027-03-21: Oil"
+  })
+}
+
 test "a job can't be changed by a driver, or from a screen that's out of date" {
   play(() => {
     Depot { manager, ann, van_id, .. } = depot_with_jobs()
