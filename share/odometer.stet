@@ -35,6 +35,14 @@ pub fn newest(marks: [Mark]) -> Mark? {
   marks.max_by(mark => (mark.date.day_number(), mark.miles))
 }
 
+// Whether the van can have done `miles` by `date`: it has been read at that many, and it already
+// had been by each later day that has a mark.
+pub spec fn can_have_reached(marks: [Mark], date: Date, miles: Int) -> Bool {
+  (any mark in marks { mark.miles >= miles }) and every later in marks {
+    later.date <= date or any mark in marks { mark.date <= later.date and mark.miles >= miles }
+  }
+}
+
 pub fn days_between(earlier: Date, later: Date) -> Int {
   // Claims count days with this too, so only this one would notice if it were off.
   claim earlier.plus_days(result) == later

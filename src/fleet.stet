@@ -51,6 +51,12 @@ pub fn plan_for(db: State, van: OpenVan, now: Moment) -> Plan {
     result == planning.plan(jobs_of(db, van), result.trend, result.today, db.settings.gather_days)
   }
 
+  // No job is put off by counting from miles that the van hadn't done.
+  claim every forecast in result.forecasts {
+    done = forecast.job.schedule.last_done
+    odometer.can_have_reached(db.marks(van.id), done.date, done.miles)
+  }
+
   trend = odometer.trend(db.marks(van.id), van.saved.details.weekly_miles)
     else panic("every van has a reading")
   jobs: List<Job> = if van.saved.is_retired { [] } else { jobs_of(db, van) }
