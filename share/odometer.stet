@@ -35,12 +35,30 @@ pub fn newest(marks: [Mark]) -> Mark? {
   marks.max_by(mark => (mark.date.day_number(), mark.miles))
 }
 
+// The mark that counts for the first day after `date` that has one.
+fn next_after(marks: [Mark], date: Date) -> Mark? {
+  marks.filter(mark => mark.date > date).min_by(mark => (mark.date.day_number(), -mark.miles))
+}
+
 // Whether the van can have done `miles` by `date`: it has been read at that many, and it already
 // had been by each later day that has a mark.
 pub spec fn can_have_reached(marks: [Mark], date: Date, miles: Int) -> Bool {
   (any mark in marks { mark.miles >= miles }) and every later in marks {
     later.date <= date or any mark in marks { mark.date <= later.date and mark.miles >= miles }
   }
+}
+
+// Lowers the miles that someone gave for a day, if the marks show that they can't be right.
+pub fn lowered_to_fit(marks: [Mark], said: Mark) -> Mark {
+  require not marks.is_empty()
+  claim result.date == said.date and result.miles <= said.miles
+  claim can_have_reached(marks, said.date, result.miles)
+  claim result == said or not can_have_reached(marks, said.date, result.miles + 1)
+
+  next = next_after(marks, said.date)
+  by_then = marks.filter(mark => not (next is some(limit) and mark.date > limit.date))
+  highest = by_then.max_by(mark => mark.miles) else never
+  Mark { ..said, miles: min(said.miles, highest.miles) }
 }
 
 pub fn days_between(earlier: Date, later: Date) -> Int {

@@ -17,6 +17,14 @@ test "one day's readings may come in any order, and the highest counts" {
   expect newest([mark(0, 500), mark(0, 600), mark(0, 550), mark(-1, 400)]) == mark(0, 600)
 }
 
+test "miles are lowered to the next day's highest reading, or else to the newest" {
+  marks = [mark(0, 900), mark(-5, 50), mark(-5, 500), mark(-9, 40)]
+  expect lowered_to_fit(marks, mark(-7, 800)) == mark(-7, 500)
+  expect lowered_to_fit(marks, mark(3, 950)) == mark(3, 900)
+  possible = each(mark(-7, 500), mark(-7, 10), mark(-5, 800))
+  expect lowered_to_fit(marks, possible) == possible
+}
+
 test "a reading is far beyond another if it means over 1,000 miles a day" {
   (days, most) = each((0, 1_000), (1, 1_000), (3, 3_000))
   expect not mark(days, 500 + most).is_far_beyond(mark(0, 500))

@@ -3,6 +3,7 @@
 import server/backend { Now, User }
 import ../share/details { JobDetails, VanDetails }
 import ../share/odometer
+import ../share/odometer { Mark }
 import ../share/planning
 import ../share/planning { Job, Plan }
 import ../share/schedule { Schedule }
@@ -48,7 +49,8 @@ pub fn plan_for(db: State, van: OpenVan, now: Moment) -> Plan {
   claim if van.saved.is_retired {
     result.forecasts.is_empty() and result.visit is none
   } else {
-    result == planning.plan(jobs_of(db, van), result.trend, result.today, db.settings.gather_days)
+    jobs = jobs_of(db, van).map(job => fitted_to(db.marks(van.id), job))
+    result == planning.plan(jobs, result.trend, result.today, db.settings.gather_days)
   }
 
   // No job is put off by counting from miles that the van hadn't done.
@@ -57,10 +59,23 @@ pub fn plan_for(db: State, van: OpenVan, now: Moment) -> Plan {
     odometer.can_have_reached(db.marks(van.id), done.date, done.miles)
   }
 
-  trend = odometer.trend(db.marks(van.id), van.saved.details.weekly_miles)
+  marks = db.marks(van.id)
+  trend = odometer.trend(marks, van.saved.details.weekly_miles)
     else panic("every van has a reading")
-  jobs: List<Job> = if van.saved.is_retired { [] } else { jobs_of(db, van) }
+  jobs: List<Job> = if van.saved.is_retired { [] } else { jobs_of(db, van).map(job => fitted_to(marks, job)) }
   planning.plan(jobs, trend, db.settings.today(now), db.settings.gather_days)
+}
+
+// When a job was last done fitted the readings as it was entered, but they may have changed since.
+fn fitted_to(marks: [Mark], job: Job) -> Job {
+  require not marks.is_empty()
+  claim result.schedule.last_done == odometer.lowered_to_fit(marks, job.schedule.last_done)
+  claim result.id == job.id and result.name == job.name
+  claim result.schedule.every_miles == job.schedule.every_miles
+  claim result.schedule.every_months == job.schedule.every_months
+
+  last_done = odometer.lowered_to_fit(marks, job.schedule.last_done)
+  Job { ..job, schedule: Schedule { ..job.schedule, last_done } }
 }
 
 fn jobs_of(db: State, van: OpenVan) -> List<Job> {

@@ -106,7 +106,7 @@ test "a job's interval can be edited after a reading has contradicted when it wa
   play(() => {
     depot = depot_with_jobs()
     _ = report(depot, 35_000, on: -150)
-    change_first_job(depot, job("Brakes", 11_500, 24, mark(-200, 39_000)))
+    change_first_job(depot, job("Brakes", 15_500, 24, mark(-200, 39_000)))
     expect proposed(depot) == "2027-03-06: Brakes, Oil, Tires"
   })
 }
@@ -181,6 +181,23 @@ test "a manager adds a usual job, changes its interval and deletes it" with test
     tab.click("Delete job")
     tab.click("Delete")
     expect proposed(depot) == "nothing" and tab.has_text(css(".jobs"), "No jobs yet.")
+  })
+}
+
+test "a manager is shown a mileage that the readings don't allow, and corrects it" with test_tabs {
+  play(() => {
+    depot = open_depot()
+    add_job(depot, job("Oil", 6_000, none, mark(-50, 49_500)))
+    _ = report(depot, 46_000, on: -40)
+    tab = depot.manager.open_tab("/vans/{depot.van_id}")
+    expect tab.is_visible("At 46,000 mi")
+    expect tab.texts(css(".jobs .warning")) == ["Entered as 49,500 mi, above the readings"]
+
+    tab.click("Change Oil")
+    tab.click("Edit job")
+    tab.type("Odometer then", "45000")
+    tab.click("Save")
+    expect proposed(depot) == "2027-03-11: Oil" and tab.count(css(".jobs .warning")) == 0
   })
 }
 
