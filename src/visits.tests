@@ -60,6 +60,16 @@ test "an old visit that's recorded late doesn't move a job back" {
   })
 }
 
+test "a visit from years ago doesn't take the place of the recent mileage" {
+  play(() => {
+    depot = depot_with_jobs()
+    _ = readings.report(depot, 45_000, on: -25)
+    expect proposed(depot) == "2027-03-06: Oil, Tires"
+    _ = depot.manager.send(recording(depot, mark(-700, 15_000), ["Oil"]))
+    expect proposed(depot) == "2027-03-06: Oil, Tires"
+  })
+}
+
 test "a visit that can't be right is refused, and leaves nothing behind" {
   play(() => {
     depot = depot_with_jobs()
