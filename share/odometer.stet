@@ -111,6 +111,14 @@ pub fn trend(marks: [Mark], weekly_guess: Miles) -> Trend? {
     }
   }
 
+  // Driving from over eight weeks ago is left out whenever newer readings span a week.
+  claim if result is some(found) {
+    found.pace.days >= 7 and every mark in marks {
+      age = days_between(mark.date, found.newest.date)
+      age < 7 or found.pace.days <= max(age, 56)
+    }
+  }
+
   last = try newest(marks)
   match measured_pace(marks, last) {
     some(pace) => Trend { newest: last, pace }

@@ -60,9 +60,14 @@ pub fn plan_for(db: State, van: OpenVan, now: Moment) -> Plan {
   }
 
   marks = db.marks(van.id)
-  trend = odometer.trend(marks, van.saved.details.weekly_miles)
-    else panic("every van has a reading")
-  jobs: List<Job> = if van.saved.is_retired { [] } else { jobs_of(db, van).map(job => fitted_to(marks, job)) }
+  trend =
+    odometer.trend(marks, van.saved.details.weekly_miles) else panic("every van has a reading")
+  jobs: List<Job> = if van.saved.is_retired {
+    []
+  } else {
+    jobs_of(db, van).map(job => fitted_to(marks, job))
+  }
+
   planning.plan(jobs, trend, db.settings.today(now), db.settings.gather_days)
 }
 

@@ -82,7 +82,9 @@ view JobCell(forecast: Forecast, entered: Mark, field: Str, today: Date) {
         <span>{locale.date(@schedule.last_done.date)}</span>
         <small>"At {wording.miles(@schedule.last_done.miles)}"</small>
         if entered.date == @schedule.last_done.date and entered.miles > @schedule.last_done.miles {
-          <span class="warning">"Entered as {wording.miles(entered.miles)}, above the readings"</span>
+          <span class="warning">
+            "Entered as {wording.miles(entered.miles)}, above the readings"
+          </span>
         }
       }
       else => {
