@@ -3,7 +3,7 @@
 ## Open questions
 The brief leaves these open. Each says what the app does until the owner decides otherwise.
 
-- **What is "recent" mileage?** The miles between the newest reading and the last one that's at least 28 days older, or the oldest if there's none. Until the readings span 7 days, the manager's guess at the van's weekly miles stands in.
+- **What is "recent" mileage?** The miles between the newest reading and the last one that's 28 to 56 days older. If there's none, it's from the oldest that's 7 to 27 days older, and failing that from the last one before the gap. Until the readings span 7 days, the manager's guess at the van's weekly miles stands in, even if they already show far more. Taking the higher of the two would be safer, but one long day could then bring a visit forward.
 - **How soon is "soon after"?** Up to 21 days after the visit. A manager can set 0 to 90, for the whole fleet.
 - **What does a job give up if its months run out before its miles?** The miles that the van is expected to cover between the visit and that date.
 - **May a reading be below one from the same day?** Yes, since two drivers may report out of order. The day's highest counts, so one that's too high has to be removed.

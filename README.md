@@ -17,7 +17,7 @@ Sign in at http://127.0.0.1:8081, add a van and its jobs, and invite drivers und
 These hold for calls that return. They take Stet's libraries on trust, and that sign-in found the right person.
 
 **A plan,** for any readings, jobs and date (share/):
-- It starts from the newest reading, which is the latest day's highest. Its pace is the recent mileage that NOTES.md defines, or the manager's guess until the readings span a week. The guess is also used if an older reading makes that mileage negative, which the rules below prevent.
+- It starts from the newest reading, which is the latest day's highest. Its pace is the recent mileage that NOTES.md defines, or the manager's guess until the readings span a week. It goes back over eight weeks only if newer readings don't span one. The guess is also used if an older reading makes that mileage negative, which the rules below prevent.
 - A job's due date is never after its months run out, or after the van would pass its miles at that pace. It's today at the latest once a reading has reached those miles. Until then, it's no sooner than it has to be, up to the end of the year 9999.
 - A proposed visit never puts a job past its estimated due date, and overdue jobs are proposed for today.
 - There's a visit if any job has a due date. It's on the earliest one, or today if that has passed, and has just the jobs that fall due by the end of the look-ahead, each once.

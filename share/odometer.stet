@@ -35,10 +35,10 @@ pub fn newest(marks: [Mark]) -> Mark? {
   marks.max_by(mark => (mark.date.day_number(), mark.miles))
 }
 
-// The mark that counts for the first day after `date` that has one.
-fn next_after(marks: [Mark], date: Date) -> Mark? {
-  marks.filter(mark => mark.date > date).min_by(mark => (mark.date.day_number(), -mark.miles))
-}
+// The first day's highest.
+fn oldest(marks: [Mark]) -> Mark? { marks.min_by(mark => (mark.date.day_number(), -mark.miles)) }
+
+fn next_after(marks: [Mark], date: Date) -> Mark? { oldest(marks.filter(mark => mark.date > date)) }
 
 // Whether the van can have done `miles` by `date`: it has been read at that many, and it already
 // had been by each later day that has a mark.
@@ -78,6 +78,9 @@ pub const recent_days = 28
 
 // Over less than a week, one long day would set the pace.
 pub const least_days = 7
+
+// A reading that's older than this only sets the pace if no newer one can.
+const stale_days = 56
 
 pub type Span = Int where 1 <= it <= 3_652_425  // The calendar has no more days than this.
 
@@ -126,7 +129,8 @@ pub fn trend(marks: [Mark], weekly_guess: Miles) -> Trend? {
   }
 }
 
-// That's the last mark from at least 28 days before `end`, or else the oldest day's highest.
+// That's the last mark from at least 28 days before `end`, or else the highest from the oldest day
+// in the eight weeks before it.
 spec fn begins_recent_mileage(first: Mark, marks: [Mark], end: Date) -> Bool {
   if days_between(first.date, end) >= 28 {
     every mark in marks {
@@ -134,18 +138,28 @@ spec fn begins_recent_mileage(first: Mark, marks: [Mark], end: Date) -> Bool {
     }
   } else {
     every mark in marks {
-      first.date < mark.date or (first.date == mark.date and first.miles >= mark.miles)
+      days_between(mark.date, end) > 56
+        or first.date < mark.date
+        or (first.date == mark.date and first.miles >= mark.miles)
     }
   }
 }
 
 fn measured_pace(marks: [Mark], last: Mark) -> Pace? {
-  old_enough = marks.filter(mark => days_between(mark.date, last.date) >= recent_days)
-  oldest = try marks.min_by(mark => (mark.date.day_number(), -mark.miles))
-  first = newest(old_enough) else oldest
-  days = days_between(first.date, last.date)
-  if days < least_days { return none }
-  Pace { miles: try Miles.of(last.miles - first.miles), days }
+  first = try start_of_recent_mileage(marks, last.date)
+  Pace { miles: try Miles.of(last.miles - first.miles), days: days_between(first.date, last.date) }
+}
+
+fn start_of_recent_mileage(marks: [Mark], end: Date) -> Mark? {
+  claim (result is none) == every mark in marks { days_between(mark.date, end) < 7 }
+  claim if result is some(first) {
+    marks.has(first) and begins_recent_mileage(first, marks, end)
+  }
+
+  usable = marks.filter(mark => days_between(mark.date, end) >= least_days)
+  fresh = marks.filter(mark => least_days <= days_between(mark.date, end) <= stale_days)
+  old_enough = marks.filter(mark => recent_days <= days_between(mark.date, end) <= stale_days)
+  newest(old_enough) else oldest(fresh) else newest(usable)
 }
 
 // Estimates the odometer. For a day before the newest reading, this gives that reading.

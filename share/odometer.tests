@@ -36,6 +36,12 @@ test "the pace is measured from the last reading that's four weeks older than th
   expect trend(marks, 1) == Trend { newest: mark(-2, 9_400), pace: Pace { miles: 1_400, days: 28 } }
 }
 
+test "the pace goes back over eight weeks only if the newer readings don't span one" {
+  (gap, nearer, span) = each((56, 7, 56), (57, 7, 7), (57, 6, 57))
+  marks = [mark(-90, 0), mark(-gap, 100), mark(-nearer, 200), mark(0, 900)]
+  expect trend(marks, 1)?.pace.days == span
+}
+
 test "the guess stands in until the readings span a week" {
   expect trend([], 350) is none
   expect trend([mark(-6, 0), mark(0, 900)], 350)
