@@ -139,6 +139,18 @@ test "a job that was left off a visit can be recorded at the same day and mileag
   })
 }
 
+test "a job can't be logged twice at one day and mileage, even beside one that was left off" {
+  play(() => {
+    depot = depot_with_jobs()
+    _ = depot.manager.send(recording(depot, mark(0, 50_050), ["Oil"]))
+    expect depot.manager.send(recording(depot, mark(0, 50_050), ["Oil", "Tires"])) fails e
+      and e.message == "Oil is already in the log for that day and mileage."
+    _ = depot.manager.send(recording(depot, mark(0, 50_050), ["Tires"]))
+    expect depot.manager.send(recording(depot, mark(0, 50_050), ["Oil", "Tires"])) fails e
+      and e.message == "That visit is already in the log."
+  })
+}
+
 test "a driver reads the log, but can't record or delete a visit" {
   play(() => {
     depot = depot_with_jobs()
