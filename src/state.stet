@@ -196,6 +196,14 @@ pub State is saved_state.Stored {
       tx.keeps_rule("a visit is never edited, and is deleted with its reading", goes_whole)
     proved require kept_whole
 
+    is_new_work = visits.all_changes(before.visits, (key, _, added) => {
+      visit = added else return true
+      visit.work.all(done => not before.has_logged(key.0, done.job_id, visit.mark))
+    })
+
+    kept_once = tx.keeps_rule("a job isn't logged again at the same day and mileage", is_new_work)
+    proved require kept_once
+
     vans_stay = vans.all_changes(before.vans, (_, _, now) => now is not none)
     kept_vans = tx.keeps_rule("a van is never deleted", vans_stay)
     proved require kept_vans
@@ -248,6 +256,15 @@ pub State is saved_state.Stored {
 }
 
 fn State.is_retired(self, van_id: Str) -> Bool { @vans.get(van_id)?.is_retired == true }
+
+pub fn State.has_logged(self, van_id: Str, job_id: Str, mark: Mark) -> Bool {
+  // The rule and the mutation both call this, so only this claim would notice a wrong answer.
+  claim result == any (_, visit) in rows_under(@visits, van_id) {
+    visit.mark == mark and any done in visit.work { done.job_id == job_id }
+  }
+
+  rows_of(@visits, van_id).any(((_, visit)) => visit.mark == mark and visit.includes(job_id))
+}
 
 fn State.visit_has_reading(self, key: (Text, Text)) -> Bool {
   visit = @visits.get(key) else return true

@@ -33,7 +33,11 @@ fn put_reading(edit db: State, van_id: Str, entered_by: Str, shown: Mark) {
 
 // Adds a visit and its bill, under the id that its reading would have.
 fn put_visit(edit db: State, van_id: Str, at: Mark) {
-  db.visits.put((van_id, "{at.miles}"), Visit { mark: at, work: [] })
+  db.visits.put((van_id, "{at.miles}"), Visit {
+    mark: at,
+    work: [Work { job_id: "1", name: "Oil", miles_given_up: none }],
+  })
+
   db.bills.put((van_id, "{at.miles}"), bill_for(van_id))
 }
 
@@ -132,6 +136,12 @@ test "a visit is never edited, and is deleted with its reading" {
     db.visits.remove(("red", "400"))
     db.bills.remove(("red", "400"))
     if with_reading { db.readings.remove(("red", "400")) }
+  })
+}
+
+test "a job isn't logged again at the same day and mileage" {
+  expect breaks("isn't logged again", db => {
+    db.visits.put(("red", "again"), db.visits.get(("red", "400")) else never)
   })
 }
 
