@@ -29,6 +29,7 @@ Visits:
 - Overdue jobs are proposed for today, and no visit is proposed for a day that has passed.
 - Otherwise the visit is on the earliest due date, and has just the jobs that fall due by then or soon after.
 - A recorded visit's mileage is a reading too, and obeys the same rules. It's removed only by deleting the visit, and so are the visit's cost and note.
+- A job isn't logged twice at the same day and mileage.
 - A recorded visit can't be edited. It's deleted and recorded again.
 
 Vans:

@@ -30,6 +30,7 @@ These hold for calls that return. They take Stet's libraries on trust, and that 
 - No reading is added that's below an earlier day's, above a later day's, or after the fleet's today.
 - Only managers change vans, their drivers, jobs, visits, settings and other people's names.
 - Every van has a reading. Every visit has a bill, and a reading of its day and mileage. A visit is never edited, and those are deleted with it.
+- No visit is added with a job that the log already has at that day and mileage.
 - A van is never deleted. A retired one takes no changes from anyone, except that it can be put back in service, and loses a driver whose invitation is withdrawn.
 
 **What's accepted** (src/readings.stet and src/visits.stet): a reading is accepted just if its van is in service, it's from a manager or one of the van's drivers, its day has come, and it fits the van's other readings. It's saved as it was given. A visit that's accepted is saved with the day, mileage and jobs that were reported.

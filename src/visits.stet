@@ -136,11 +136,17 @@ fn check_is_news(db: State, van_id: Str, visit: Visit) {
     fail calls.invalid("Tick a job, or say what other work was done.")
   }
 
-  for other in db.visits.all().under(van_id).values() {
-    is_same_work =
-      other.other_work == visit.other_work and visit.work.all(it => other.includes(it.job_id))
-    if other.mark == visit.mark and is_same_work {
-      fail calls.invalid("That visit is already in the log.")
-    }
+  repeats = visit.work.filter(done => db.has_logged(van_id, done.job_id, visit.mark))
+  has_other_news = not visit.other_work.is_blank()
+    and rows_of(db.visits, van_id).all(((_, other)) => {
+      other.mark != visit.mark or other.other_work != visit.other_work
+    })
+
+  if repeats.size == visit.work.size and not has_other_news {
+    fail calls.invalid("That visit is already in the log.")
+  }
+
+  if repeats.first() is some(done) {
+    fail calls.invalid("{done.name} is already in the log for that day and mileage.")
   }
 }

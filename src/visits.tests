@@ -151,6 +151,22 @@ test "a job can't be logged twice at one day and mileage, even beside one that w
   })
 }
 
+test "other work is refused just if it's already logged at that day and mileage" {
+  play(() => {
+    Depot { manager, van_id, .. } = vans.open_depot()
+    mirror = Report { date: day(0), miles: 50_000, job_ids: [], other_work: "Mirror" }
+    for repair in [
+      mirror,
+      Report { ..mirror, miles: 50_001 },
+      Report { ..mirror, other_work: "Horn" },
+    ] {
+      call = Server.visits.record(van_id, Seen.of(List<Job>()), repair)
+      _ = manager.send(call)
+      expect manager.send(call) fails e and e.message == "That visit is already in the log."
+    }
+  })
+}
+
 test "a driver reads the log, but can't record or delete a visit" {
   play(() => {
     depot = depot_with_jobs()
