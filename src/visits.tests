@@ -60,6 +60,17 @@ test "an old visit that's recorded late doesn't move a job back" {
   })
 }
 
+test "a visit at fewer miles than a job was last done at gets no figure for it" {
+  play(() => {
+    depot = depot_with_jobs()
+    for miles in [50_200, 50_000] {
+      _ = depot.manager.send(recording(depot, mark(0, miles), ["Oil"]))
+    }
+
+    expect logged(depot).map(visit => visit.work[0].miles_given_up) == [some(800), none]
+  })
+}
+
 test "a visit from years ago doesn't take the place of the recent mileage" {
   play(() => {
     depot = depot_with_jobs()
