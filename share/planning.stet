@@ -107,6 +107,11 @@ pub fn Plan.miles_given_up_at(self, job: Job, visit: Mark) -> Int? {
   claim result is none
     or result == job.schedule.miles_given_up(@trend.pace, visit.date, visit.miles)
 
+  // No job gives up more than its whole interval.
+  claim if result is some(miles) and job.schedule.every_miles is some(interval) {
+    miles <= interval
+  }
+
   if visit.date < job.schedule.last_done.date { return none }
   job.schedule.miles_given_up(@trend.pace, visit.date, visit.miles)
 }
