@@ -44,7 +44,7 @@ Vans:
 - When a job was last done has to fit the van's readings, and can't be above the newest one. That's checked when it's entered or changed, so it never blocks a reading or its removal. If the readings later show that its mileage is too high, the job counts from the next reading after that day, or from the newest if there's none. The van's screen flags it until it's corrected, since the true mileage may be lower still.
 - A visit may have any of the van's jobs, proposed or not, or only other work. Each job counts from its latest visit, or from when the manager said it was last done if that's later. Deleting a visit puts its jobs back.
 - A visit is refused if the van's jobs have changed since the manager saw them, as when someone else has just recorded it. So is one whose day, mileage and work are already in the log.
-- Less than a day's driving counts as no miles given up. A visit from before a job was last done gets no figure for it.
+- Less than a day's driving counts as no miles given up. A visit from before a job was last done, by its day or its mileage, gets no figure for it.
 - A visit may be proposed for any day of the week. It's said to save one trip for each job after its first.
 - The log keeps a job's name and the miles that it gave up as they were when the visit was recorded, even if the job is later changed or deleted.
 - No two vans have the same name, even if one is retired, and nor do two jobs of one van.

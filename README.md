@@ -22,6 +22,7 @@ These hold for calls that return. They take Stet's libraries on trust, and that 
 - A proposed visit never puts a job past its estimated due date, and overdue jobs are proposed for today.
 - There's a visit if any job has a due date. It's on the earliest one, or today if that has passed, and has just the jobs that fall due by the end of the look-ahead, each once.
 - An early job gives up the miles to whichever of its limits is nearer, and any other gives up none. To within a mile, that's what the van drives in the days that the job is early, and less than a day's more, unless the visit is before the newest reading or the job isn't due before the calendar ends.
+- At a recorded visit, no job gives up more miles than its interval.
 
 **What a plan is given** (src/fleet.stet): just its own van's readings and jobs, and the fleet's look-ahead. Each job counts from its latest visit, or from when the manager said it was last done if that's later. If the readings show that the van hadn't done those miles by then, it counts from the most that they allow. A retired van gets no proposal.
 

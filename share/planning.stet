@@ -103,7 +103,8 @@ pub fn Plan.miles_given_up(self, forecast: Forecast) -> Int {
 
 // What a job gives up at a real visit. That isn't known for one from before it was last done.
 pub fn Plan.miles_given_up_at(self, job: Job, visit: Mark) -> Int? {
-  claim (result is none) == (visit.date < job.schedule.last_done.date)
+  claim (result is none)
+    == (visit.date < job.schedule.last_done.date or visit.miles < job.schedule.last_done.miles)
   claim result is none
     or result == job.schedule.miles_given_up(@trend.pace, visit.date, visit.miles)
 
@@ -112,7 +113,8 @@ pub fn Plan.miles_given_up_at(self, job: Job, visit: Mark) -> Int? {
     miles <= interval
   }
 
-  if visit.date < job.schedule.last_done.date { return none }
+  last_done = job.schedule.last_done
+  if visit.date < last_done.date or visit.miles < last_done.miles { return none }
   job.schedule.miles_given_up(@trend.pace, visit.date, visit.miles)
 }
 
