@@ -1,4 +1,4 @@
-import test_tabs { css }
+import test_tabs { BrowserTab, css }
 import server/scenarios { kill, start, wait }
 import ../share/odometer { day, mark }
 import ./fleet_settings { change_settings }
@@ -138,6 +138,35 @@ test "a driver is told if a higher reading from the same day still counts" with 
     tab.click("Save reading")
     expect tab.has_text(css(".toast"), "Saved, but that day's 50,000 mi counts until it's removed.")
     expect tab.is_visible("50,000 mi, read today")
+  })
+}
+
+fn type_in(depot: Depot, reading: Mark) -> BrowserTab {
+  tab = depot.ann.open_tab("/")
+  tab.type("Odometer reading", "{reading.miles}")
+  tab.click("It's for an earlier day")
+  tab.type("Read on", "{reading.date}")
+  tab.click("Save reading")
+  tab
+}
+
+test "a driver is asked about a late reading that has lost a digit" with test_tabs {
+  play(() => {
+    depot = open_depot()
+    tab = type_in(depot, mark(-10, 4_900))
+    expect tab.is_visible("That's 45,100 mi less than was read today.")
+    expect saved_marks(depot).size == 1
+    tab.click("Yes, save it")
+    expect saved_marks(depot).size == 2
+  })
+}
+
+test "a driver is told if a late reading is below another from its day" with test_tabs {
+  play(() => {
+    depot = open_depot()
+    _ = report(depot, 49_000, on: -10)
+    tab = type_in(depot, mark(-10, 48_900))
+    expect tab.has_text(css(".toast"), "Saved, but that day's 49,000 mi counts until it's removed.")
   })
 }
 

@@ -247,6 +247,19 @@ test "a manager is stopped if a visit is recorded while their form is open" with
   })
 }
 
+test "a manager is asked about a visit whose mileage has lost a digit" with test_tabs {
+  play(() => {
+    depot = depot_with_jobs()
+    tab = depot.manager.open_tab("/vans/{depot.van_id}")
+    tab.click("Record a visit")
+    tab.type("Odometer then", "5010")
+    tab.click("Save visit")
+    expect tab.is_visible("That's 44,990 mi less than was read today.")
+    tab.click("Let me check")
+    expect logged(depot).is_empty() and tab.value("Odometer then") == "5010"
+  })
+}
+
 test "a one-off repair is logged without restarting any job" with test_tabs {
   play(() => {
     depot = depot_with_jobs()
