@@ -161,6 +161,30 @@ test "a driver is asked about a late reading that has lost a digit" with test_ta
   })
 }
 
+type Offset = Int where -5 <= it <= 2
+type Hundreds = Int where -40 <= it <= 40
+
+test "the page asks just if a reading is over 1,000 miles a day from another" (
+  offset: Offset,
+  slip: Hundreds,
+) with test_tabs {
+  set_time_limit(5m)
+  (marks, reading) = ([mark(-3, 49_700), mark(0, 50_000)], mark(offset, 50_000 + slip * 100))
+  if odometer.contradiction(marks, reading) is not none { return }
+  is_far = marks.any(other => {
+    days = odometer.days_between(other.date, reading.date).abs()
+    (reading.miles - other.miles).abs() > 1_000 * max(1, days)
+  })
+
+  play(() => {
+    depot = open_depot()
+    _ = report(depot, 49_700, on: -3)
+    wait(48h)
+    expect type_in(depot, reading).is_visible("Let me check") == is_far
+    expect saved_marks(depot).size == if is_far { 2 } else { 3 }
+  })
+}
+
 test "a driver is told if a late reading is below another from its day" with test_tabs {
   play(() => {
     depot = open_depot()
