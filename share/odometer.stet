@@ -69,8 +69,19 @@ pub fn days_between(earlier: Date, later: Date) -> Int {
 }
 
 // Whether getting here from `earlier` would take over 1,000 miles a day.
-pub fn Mark.is_far_beyond(self, earlier: Mark) -> Bool {
+fn Mark.is_far_beyond(self, earlier: Mark) -> Bool {
   @miles - earlier.miles > 1_000 * max(1, days_between(earlier.date, @date))
+}
+
+// Returns a mark next to `new` that's so far from it that one of them is probably a slip.
+pub fn distant_neighbor(marks: [Mark], new: Mark) -> Mark? {
+  if newest(marks.filter(mark => mark.date <= new.date)) is some(previous) {
+    if new.is_far_beyond(previous) { return previous }
+    if previous.date == new.date and previous.is_far_beyond(new) { return previous }
+  }
+
+  next = try next_after(marks, new.date)
+  if next.is_far_beyond(new) { next } else { none }
 }
 
 // Four whole weeks, so that weekends count as much as they should.

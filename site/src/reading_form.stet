@@ -1,8 +1,9 @@
 // Entering an odometer reading.
+import time { Date }
 import widgets/dialog
 import widgets/toasts
+import ../../share/odometer
 import ../../share/odometer { Day, Mark, Miles }
-import ../../share/planning { Plan }
 import ../../src/fleet { VanSummary }
 import ../../src/readings
 import ./layout { Field }
@@ -14,12 +15,13 @@ pub view ReadingForm(van: VanSummary) {
   // Returns false if the person thinks again.
   fn save(miles: Miles, date: Day?) -> Bool {
     mark = Mark { date: date else van.plan.today, miles }
-    newest = van.plan.trend.newest
-    if not await is_meant(van.plan, mark) { return false }
+    marks = await marks_around(van, mark.date)
+    if not await is_meant(marks, mark, van.plan.today) { return false }
     _ = await Server.readings.add(van.id, miles, date)
-    if mark.date == newest.date and miles < newest.miles {
+    same_day = marks.filter(other => other.date == mark.date)
+    if odometer.newest(same_day) is some(highest) and miles < highest.miles {
       toasts.show(
-        "Saved, but that day's {wording.miles(newest.miles)} counts until it's removed.",
+        "Saved, but that day's {wording.miles(highest.miles)} counts until it's removed.",
         kind: :warning,
       )
     } else {
@@ -64,13 +66,22 @@ pub view ReadingForm(van: VanSummary) {
   </form>
 }
 
-// An extra digit would make every job overdue and block tomorrow's reading, so this asks first.
-pub fn is_meant(plan: Plan, mark: Mark) -> Bool {
-  newest = plan.trend.newest
-  if not mark.is_far_beyond(newest) { return true }
+// The marks to compare a new one with. Only a late reading needs more than the plan has.
+pub fn marks_around(van: VanSummary, date: Date) -> List<Mark> {
+  newest = van.plan.trend.newest
+  if date >= newest.date { return [newest] }
+  listed = await Server.readings.list(van.id)
+  listed.map(reading => reading.mark)
+}
+
+// A digit too many or too few could make every job overdue, so this asks first.
+pub fn is_meant(marks: [Mark], mark: Mark, today: Date) -> Bool {
+  other = odometer.distant_neighbor(marks, mark) else return true
+  gap = wording.miles((mark.miles - other.miles).abs())
+  side = if mark.miles > other.miles { "more" } else { "less" }
   await dialog.confirm(
     "Is {wording.miles(mark.miles)} right?",
-    detail: "That's {wording.miles(mark.miles - newest.miles)} more than was read {wording.from_today(newest.date, plan.today)}.",
+    detail: "That's {gap} {side} than was read {wording.from_today(other.date, today)}.",
     accept: "Yes, save it",
     decline: "Let me check",
   )

@@ -23,7 +23,8 @@ pub view RecordVisitDialog(van: VanSummary, on.close) {
   fn save(report: Report) {
     seen = copy @decision.seen
     mark = Mark { date: report.date, miles: report.miles }
-    if not await reading_form.is_meant(van.plan, mark) { return }
+    marks = await reading_form.marks_around(van, mark.date)
+    if not await reading_form.is_meant(marks, mark, van.plan.today) { return }
     _ = await Server.visits.record(van.id, seen, report)
     toasts.show("The visit is in the log.", kind: :success)
     await on.close()
