@@ -247,6 +247,22 @@ test "a manager is stopped if a visit is recorded while their form is open" with
   })
 }
 
+test "a visit can still be saved if a ticked job is deleted while its form is open" with test_tabs {
+  play(() => {
+    depot = depot_with_jobs()
+    tab = depot.manager.open_tab("/vans/{depot.van_id}")
+    tab.click("Record a visit")
+    tab.type("Odometer then", "50100")
+    oil = copy depot.manager.send(Server.jobs.list(depot.van_id))[2]
+    depot.manager.send(Server.jobs.delete(depot.van_id, Seen.of(oil)))
+    wait(10s)
+    tab.click("Save visit")
+    expect logged(depot).is_empty() and tab.has_text(css("body"), "changed")
+    tab.click("Save visit")
+    expect logged(depot).flat_map(visit => visit.work.map(it => it.name)) == ["Tires", "Inspection"]
+  })
+}
+
 test "a manager is asked about a visit whose mileage has lost a digit" with test_tabs {
   play(() => {
     depot = depot_with_jobs()
