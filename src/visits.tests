@@ -263,6 +263,44 @@ test "a visit can still be saved if a ticked job is deleted while its form is op
   })
 }
 
+type JobChange = kept | renamed | deleted | replaced
+
+fn change_job(depot: Depot, job: jobs.ListedJob, change: JobChange) {
+  if change is :renamed {
+    edited =
+      calls.Edit.of(job.details, JobDetails { ..job.details, name: "New {job.details.name}" })
+    _ = depot.manager.send(Server.jobs.update(depot.van_id, job.id, edited))
+  }
+
+  if change is :deleted | :replaced {
+    depot.manager.send(Server.jobs.delete(depot.van_id, Seen.of(job)))
+  }
+
+  if change is :replaced { jobs.add_job(depot, job.details) }
+}
+
+test "a visit is saved with just the ticks that show, however the jobs have changed" (
+  changes: [JobChange; 4],
+) with test_tabs {
+  set_time_limit(5m)
+  play(() => {
+    depot = depot_with_jobs()
+    listing = Server.jobs.list(depot.van_id)
+    tab = depot.manager.open_tab("/vans/{depot.van_id}")
+    tab.click("Record a visit")
+    tab.type("Odometer then", "50100")
+    tab.type("Other work", "Horn")
+    for i, job in depot.manager.send(listing) { change_job(depot, job, changes[i]) }
+    wait(10s)
+    if changes.any(change => change is not :kept) { tab.click("Save visit") }
+
+    names = depot.manager.send(listing).map(job => Text(job.details.name))
+    ticked = names.filter(name => tab.is_checked(test_tabs.role(:checkbox, name: name)))
+    tab.click("Save visit")
+    expect logged(depot).map(visit => visit.work.map(it => it.name)) == [ticked]
+  })
+}
+
 test "a manager is asked about a visit whose mileage has lost a digit" with test_tabs {
   play(() => {
     depot = depot_with_jobs()
