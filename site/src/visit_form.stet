@@ -25,7 +25,10 @@ pub view RecordVisitDialog(van: VanSummary, on.close) {
     mark = Mark { date: report.date, miles: report.miles }
     marks = await reading_form.marks_around(van, mark.date)
     if not await reading_form.is_meant(marks, mark, van.plan.today) { return }
-    _ = await Server.visits.record(van.id, seen, report)
+
+    // The draft keeps the tick of a job that has since been deleted, though its box has gone.
+    job_ids = report.job_ids.filter(id => seen.value.any(job => job.id == id))
+    _ = await Server.visits.record(van.id, seen, Report { ..report, job_ids })
     toasts.show("The visit is in the log.", kind: :success)
     await on.close()
   }
