@@ -314,6 +314,20 @@ test "a manager is asked about a visit whose mileage has lost a digit" with test
   })
 }
 
+test "a stray click beside a visit's form doesn't throw it away" with test_tabs {
+  play(() => {
+    depot = depot_with_jobs()
+    tab = depot.manager.open_tab("/vans/{depot.van_id}")
+    tab.click("Record a visit")
+    tab.type("Note", "Ask about the warranty")
+    tab.point_at(css("dialog"), -40.0, 40.0)
+    tab.pointer_down()
+    tab.pointer_up()
+    tab.click("Keep editing")
+    expect tab.value("Note") == "Ask about the warranty"
+  })
+}
+
 test "a one-off repair is logged without restarting any job" with test_tabs {
   play(() => {
     depot = depot_with_jobs()
