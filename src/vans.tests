@@ -170,6 +170,34 @@ test "a manager adds a van, gives it a driver, renames it and retires it" with t
   })
 }
 
+test "each form that's dismissed asks first, just if something was entered" with test_tabs {
+  play(() => {
+    depot = depot_with_jobs()
+    (buttons, field) = each(
+      ("Fleet/Add a van", "Plate"),
+      ("More/Edit van", "Plate"),
+      ("Add a job", "Job name"),
+      ("Change Oil/Edit job", "Job name"),
+      ("Record a visit", "Garage"),
+    )
+
+    tab = depot.manager.open_tab("/vans/{depot.van_id}")
+    for button in buttons.split('/') { tab.click(button) }
+    if each(false, true) {
+      tab.type(field, "A1")
+      tab.press("escape")
+      tab.click("Keep editing")
+      expect tab.value(field) == "A1"
+      tab.press("escape")
+      tab.click("Discard")
+    } else {
+      tab.press("escape")
+    }
+
+    expect tab.count(css("dialog")) == 0
+  })
+}
+
 test "a driver who is taken off a van loses the screen that they have open" with test_tabs {
   play(() => {
     Depot { manager, ann, van_id, .. } = open_depot()
