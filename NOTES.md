@@ -41,6 +41,7 @@ Vans:
 - A job that goes only by miles has no due date while its van stands still, unless it has reached those miles.
 - A van is flagged once its newest reading is over 7 days old.
 - The page asks before it saves a reading or a visit that means over 1,000 miles a day, from the reading before it or to the one after.
+- Once something has been entered in a dialog's form, Escape or a click outside asks before discarding it. Cancel doesn't ask.
 - When a job was last done has to fit the van's readings, and can't be above the newest one. That's checked when it's entered or changed, so it never blocks a reading or its removal. If the readings later show that its mileage is too high, the job counts from the next reading after that day, or from the newest if there's none. The van's screen flags it until it's corrected, since the true mileage may be lower still.
 - A visit may have any of the van's jobs, proposed or not, or only other work. Each job counts from its latest visit, or from when the manager said it was last done if that's later. Deleting a visit puts its jobs back.
 - A visit is refused if the van's jobs have changed since the manager saw them, as when someone else has just recorded it. So is one whose day, mileage and work are already in the log.

@@ -2,7 +2,19 @@
 import widgets/dialog
 
 pub view FormDialog(title: Str, on.close, children: view()) {
-  <dialog.Dialog aria-label={title} class="form-dialog" on.close={on.close()}>
+  var has_entries = false
+
+  // Escape or a click outside may be a slip, unlike a press of Cancel.
+  fn dismiss() {
+    if @has_entries {
+      question = "Discard what you've entered?"
+      if not await dialog.confirm(question, accept: "Discard", decline: "Keep editing", is_destructive: true) { return }
+    }
+
+    await on.close()
+  }
+
+  <dialog.Dialog aria-label={title} class="form-dialog" on.input={@has_entries = true} on.close={await dismiss()}>
     <h2>{title}</h2>
     children()
   </dialog.Dialog>

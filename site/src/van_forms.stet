@@ -3,6 +3,7 @@ import editing { Draft }
 import router
 import text_search
 import widgets/combobox { MultiSelect, Option }
+import widgets/dialog
 import ../../share/details { VanDetails }
 import ../../src/fleet { VanSummary }
 import ../../src/people
@@ -80,7 +81,10 @@ pub view DriversDialog(van: VanSummary, on.close) {
     }
   }
 
-  <FormDialog title="Who drives {van.details.name}?" on.close={on.close()}>
+  // Each choice is saved as it's made, so there's nothing for a FormDialog to protect.
+  title = "Who drives {van.details.name}?"
+  <dialog.Dialog aria-label={title} class="form-dialog" on.close={on.close()}>
+    <h2>{title}</h2>
     <div class="stack">
       <p class="muted">
         "They can see this van and enter its readings. Invite someone new under "
@@ -97,5 +101,5 @@ pub view DriversDialog(van: VanSummary, on.close) {
       />
       <div class="row"><button class="primary end" on.click={on.close()}>"Done"</button></div>
     </div>
-  </FormDialog>
+  </dialog.Dialog>
 }
