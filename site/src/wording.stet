@@ -28,9 +28,9 @@ fn roughly(count: Int) -> Text {
   if count <= 90 {
     days(count)
   } else if count < 730 {
-    "{count * 12 / 365} months"
+    "{(count * 12 + 365 / 2) / 365} months"
   } else {
-    "{count / 365} years"
+    "{(count + 365 / 2) / 365} years"
   }
 }
 
