@@ -23,6 +23,10 @@ pub fn plan(jobs: [Job], trend: Trend, today: Date, gather_days: GatherDays) -> 
     due: job.schedule.due(trend, today),
   }))
 
+  claim every job in jobs {
+    any forecast in result.forecasts { forecast.job == job }
+  }
+
   claim every forecast in result.forecasts {
     if forecast.due is some(due) {
       result.visit is some(visit) and visit.date <= max(due.date, today)

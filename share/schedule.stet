@@ -60,7 +60,14 @@ pub fn Schedule.due(self, trend: Trend, today: Date) -> Due? {
     }
   }
 
-  // Nor is it sooner than it has to be: one more day would go past the limit that it names.
+  // It's overdue, and not just due, if it was done on an earlier day and has been read past them.
+  claim if @every_miles is some(miles)
+      and trend.newest.miles > @last_done.miles + miles
+      and @last_done.date < trend.newest.date {
+    result is some(due) and due.date < trend.newest.date
+  }
+
+  // It's no sooner than it has to be: one more day would go past the limit that it names.
   claim if result is some(due) and due.date < last_date {
     match due.limit {
       :months => @every_months is some(months) and @last_done.date.plus_months(months) == due.date

@@ -24,10 +24,18 @@ pub data VanSummary {
 }
 
 export query list(user: User, now: Now, db: State) -> List<VanSummary> {
+  claim if succeeds {
+    every i, van in access.vans(db, user) {
+      if plan_for(db, van, now) returns planned { result.get(i)?.plan == planned }
+    }
+  }
+
   access.vans(db, user).map(van => summarize(db, van, now))
 }
 
 export query one(user: User, now: Now, db: State, id: Text) -> VanSummary {
+  claim if succeeds { result.plan == plan_for(db, access.van(db, user, id), now) }
+
   summarize(db, access.van(db, user, id), now)
 }
 
@@ -53,6 +61,11 @@ pub fn plan_for(db: State, van: OpenVan, now: Moment) -> Plan {
     result == planning.plan(jobs, result.trend, result.today, db.settings.gather_days)
   }
 
+  // No job of a van that's in service is left out.
+  claim van.saved.is_retired or every id: Text {
+    db.jobs.row((van.id, id)) is none or any forecast in result.forecasts { forecast.job.id == id }
+  }
+
   // No job is put off by counting from miles that the van hadn't done.
   claim every forecast in result.forecasts {
     done = forecast.job.schedule.last_done
@@ -66,6 +79,10 @@ pub fn plan_for(db: State, van: OpenVan, now: Moment) -> Plan {
     []
   } else {
     jobs_of(db, van).map(job => fitted_to(marks, job))
+  }
+
+  prove van.saved.is_retired or every id: Text {
+    db.jobs.row((van.id, id)) is none or any job in jobs { job.id == id }
   }
 
   planning.plan(jobs, trend, db.settings.today(now), db.settings.gather_days)
@@ -87,6 +104,10 @@ fn jobs_of(db: State, van: OpenVan) -> List<Job> {
   spec log = state.rows_under(db.visits, van.id).map(row => row.1)
   claim result
     == state.rows_under(db.jobs, van.id).map(row => job_after(log, row.0.1, row.1.details))
+
+  claim every id: Text {
+    db.jobs.row((van.id, id)) is none or any job in result { job.id == id }
+  }
 
   visits = state.rows_of(db.visits, van.id).map(row => row.1)
   state.rows_of(db.jobs, van.id).map(row => job_after(visits, row.0.1, row.1.details))

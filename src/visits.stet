@@ -73,7 +73,10 @@ export mutation record(
     db.visits.row((van_id, result)) is some(saved)
       and saved.mark == Mark { date: report.date, miles: report.miles }
       and saved.work.size == report.job_ids.size
-      and every work in saved.work { report.job_ids.has(work.job_id) }
+      and (every work in saved.work { report.job_ids.has(work.job_id) })
+      and every id in report.job_ids {
+        (old db).jobs.row((van_id, id)) is none or any work in saved.work { work.job_id == id }
+      }
   }
 
   van = access.managed_van(db, manager, van_id)
@@ -116,6 +119,12 @@ fn work_done(plan: Plan, job_ids: [Text], mark: Mark) -> List<Work> {
           and work.name == forecast.job.name
           and work.miles_given_up == plan.miles_given_up_at(forecast.job, mark)
       }
+    }
+  }
+
+  claim if succeeds {
+    every forecast in plan.forecasts {
+      not job_ids.has(forecast.job.id) or any work in result { work.job_id == forecast.job.id }
     }
   }
 

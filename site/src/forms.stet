@@ -8,13 +8,25 @@ pub view FormDialog(title: Str, on.close, children: view()) {
   fn dismiss() {
     if @has_entries {
       question = "Discard what you've entered?"
-      if not await dialog.confirm(question, accept: "Discard", decline: "Keep editing", is_destructive: true) { return }
+      if not await dialog.confirm(
+        question,
+        accept: "Discard",
+        decline: "Keep editing",
+        is_destructive: true,
+      ) {
+        return
+      }
     }
 
     await on.close()
   }
 
-  <dialog.Dialog aria-label={title} class="form-dialog" on.input={@has_entries = true} on.close={await dismiss()}>
+  <dialog.Dialog
+    aria-label={title}
+    class="form-dialog"
+    on.input={@has_entries = true}
+    on.close={await dismiss()}
+  >
     <h2>{title}</h2>
     children()
   </dialog.Dialog>

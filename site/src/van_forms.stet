@@ -83,6 +83,7 @@ pub view DriversDialog(van: VanSummary, on.close) {
 
   // Each choice is saved as it's made, so there's nothing for a FormDialog to protect.
   title = "Who drives {van.details.name}?"
+
   <dialog.Dialog aria-label={title} class="form-dialog" on.close={on.close()}>
     <h2>{title}</h2>
     <div class="stack">
