@@ -48,6 +48,16 @@ test "a van's screen shows its pace, and that an overdue job is for today"
   })
 }
 
+test "a printed plan has the visit, and none of the van's controls" with scenarios, test_tabs {
+  play(() => {
+    depot = depot_with_jobs()
+    tab = depot.manager.open_tab("/vans/{depot.van_id}")
+    tab.set_printing(true)
+    expect ["Red", "Garage visit in 10 days", "Gives up 1,250 mi"].all(text => tab.is_visible(text))
+    expect ["Print", "Record a visit", "Add a job"].all(button => not tab.is_visible(button))
+  })
+}
+
 test "an open screen moves on at midnight, though nothing was saved" with scenarios, test_tabs {
   play(() => {
     depot = depot_with_jobs()

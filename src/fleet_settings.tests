@@ -1,4 +1,5 @@
 import test_tabs
+import time
 import server/scenarios { TestClient }
 import ./account { joined, sign_in_by_form, signed_in }
 import ./main { play }
@@ -27,6 +28,18 @@ test "a manager changes the settings, and is told of each mistake" with test_tab
     expect manager.send(Server.fleet_settings.get())
       == Settings { gather_days: 30, zone: "America/New_York" }
   })
+}
+
+test "the fleet's day begins at its own midnight, in summer and winter" {
+  (zone, midnight, date) = each(
+    ("America/Chicago", "2027-03-14T06:00:00Z", "2027-03-14"),
+    ("America/Chicago", "2027-03-15T05:00:00Z", "2027-03-15"),
+    ("Asia/Kolkata", "2027-12-31T18:30:00Z", "2028-01-01"),
+  )
+
+  (settings, now) = (Settings { zone }, time.parse(midnight) else never)
+  expect "{settings.today(now)}" == date
+  expect settings.today(now - 1s).plus_days(1) == settings.today(now)
 }
 
 test "a driver can't change the settings" {
