@@ -7,7 +7,10 @@ The brief leaves these open. Each says what the app does until the owner decides
 - **How soon is "soon after"?** Up to 21 days after the visit. A manager can set 0 to 90, for the whole fleet.
 - **What does a job give up if its months run out before its miles?** The miles that the van is expected to cover between the visit and that date.
 - **May a reading be below one from the same day?** Yes, since two drivers may report out of order. The day's highest counts, so one that's too high has to be removed.
-- **Whose day is "today"?** The fleet's, in a time zone that a manager chooses. It's UTC until then.
+- **Whose day is "today"?** The fleet's, in a time zone that a manager chooses. It's UTC until then. Changing it doesn't change saved dates. So if a van is added on a Chicago evening and the zone is set afterward, its first reading is dated tomorrow, and a higher one is refused until midnight. The alternative is to make the manager choose a zone before adding a van.
+- **Should a van's readings be limited?** They aren't. A driver with a script could add tens of thousands in minutes, which makes that van's screen a download of several megabytes, and they can only be removed one at a time. The alternative is a limit for each person and day.
+- **May two people have the same name?** Yes, and anyone can change their own. The list of drivers to choose from shows only names, so a manager could give a van to the wrong one. It could show their email addresses too.
+- **Should a van that's put back in service keep its drivers?** It does, and they can't be taken off while it's retired, so they see it again at once. The alternative is for retiring it to clear them.
 
 ## Rules that must always hold
 Who may do what:

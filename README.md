@@ -45,7 +45,7 @@ The rules in src/state.stet are also checked at every change. Their proofs don't
 - Today's date in the fleet's time zone, which the proofs take as given.
 - How long ago an overdue job passed its miles.
 - That each query shows all that it should, and that the log keeps the miles given up, the cost and the rest of a report.
-- That a good visit, job or van is accepted, and the other reasons for refusing one: a name that's taken, a job with no interval or a last service that doesn't fit the readings, a visit that's already logged, or a screen that's out of date.
+- That a good visit, job or van is accepted, and the other reasons for refusing one: a name that's taken, a job with no interval or a last service that doesn't fit the readings, other work that's already logged, or a screen that's out of date.
 - That a reading or a visit is saved once through lost replies, and lasts through a restart. Four races between two people are each run some 200 times by `stet test --thorough`, which is a sample of their orders.
 - That the remaining routes tell a driver nothing of other vans, costs or email addresses. src/access.tests compares the whole server's replies with and without each secret.
 - Accounts, and everything on the page.
