@@ -18,13 +18,13 @@ These hold for calls that return. They take Stet's libraries on trust, and that 
 
 **A plan,** for any readings, jobs and date (share/):
 - It starts from the newest reading, which is the latest day's highest. Its pace is the recent mileage that NOTES.md defines, or the manager's guess until the readings span a week. It goes back over eight weeks only if newer readings don't span one. The guess is also used if an older reading makes that mileage negative, which the rules below prevent.
-- A job's due date is never after its months run out, or after the van would pass its miles at that pace. It's today at the latest once a reading has reached those miles, and before the newest reading if that's past them and from a later day than the job was done. Until then, it's no sooner than it has to be, up to the end of the year 9999.
+- A job's due date is never after its months run out, or after the van would pass its miles at that pace. It's today at the latest once a reading has reached those miles. Until then, it's no sooner than it has to be, up to the end of the year 9999. If the newest reading is past those miles, and the job was done on an earlier day, it fell due before that reading's day.
 - A proposed visit never puts a job past its estimated due date, and overdue jobs are proposed for today.
 - There's a visit if any job has a due date. It's on the earliest one, or today if that has passed, and has just the jobs that fall due by the end of the look-ahead, each once.
 - An early job gives up the miles to whichever of its limits is nearer, and any other gives up none. To within a mile, that's what the van drives in the days that the job is early, and less than a day's more, unless the visit is before the newest reading or the job isn't due before the calendar ends.
 - At a recorded visit, no job gives up more miles than its interval.
 
-**What a plan is given** (src/fleet.stet): just its own van's readings, all of its jobs, and the fleet's look-ahead. Each job counts from its latest visit, or from when the manager said it was last done if that's later. If the readings show that the van hadn't done those miles by then, it counts from the most that they allow. A retired van gets no proposal. The two queries that send plans send just these, for the time of the call.
+**What a plan is given** (src/fleet.stet): just its own van's readings, all of its jobs, and the fleet's look-ahead. Each job counts from its latest visit, or from when the manager said it was last done if that's later. If the readings show that the van hadn't done those miles by then, it counts from the most that they allow. A retired van gets no proposal. The fleet's query and a van's both give each van this plan, for the time of the call.
 
 **Every change that the server can save** (src/state.stet):
 - Drivers enter and remove readings only for their own vans, and only in their own name.

@@ -60,7 +60,7 @@ pub fn Schedule.due(self, trend: Trend, today: Date) -> Due? {
     }
   }
 
-  // It's overdue, and not just due, if it was done on an earlier day and has been read past them.
+  // It's overdue, and not just due, once a reading from a later day is past its miles.
   claim if @every_miles is some(miles)
       and trend.newest.miles > @last_done.miles + miles
       and @last_done.date < trend.newest.date {

@@ -91,6 +91,8 @@ pub fn plan_for(db: State, van: OpenVan, now: Moment) -> Plan {
 // When a job was last done fitted the readings as it was entered, but they may have changed since.
 fn fitted_to(marks: [Mark], job: Job) -> Job {
   require not marks.is_empty()
+
+  // plan_for's claim calls this too, so only these would notice if it changed something else.
   claim result.schedule.last_done == odometer.lowered_to_fit(marks, job.schedule.last_done)
   claim result.id == job.id and result.name == job.name
   claim result.schedule.every_miles == job.schedule.every_miles

@@ -6,19 +6,15 @@ pub view FormDialog(title: Str, on.close, children: view()) {
 
   // Escape or a click outside may be a slip, unlike a press of Cancel.
   fn dismiss() {
-    if @has_entries {
-      question = "Discard what you've entered?"
-      if not await dialog.confirm(
-        question,
+    may_close = not @has_entries
+      or await dialog.confirm(
+        "Discard what you've entered?",
         accept: "Discard",
         decline: "Keep editing",
         is_destructive: true,
-      ) {
-        return
-      }
-    }
+      )
 
-    await on.close()
+    if may_close { await on.close() }
   }
 
   <dialog.Dialog
