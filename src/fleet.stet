@@ -25,16 +25,29 @@ pub data VanSummary {
 
 export query list(user: User, now: Now, db: State) -> List<VanSummary> {
   claim if succeeds {
-    every i, van in access.vans(db, user) {
-      if plan_for(db, van, now) returns planned { result.get(i)?.plan == planned }
+    result.size == access.vans(db, user).size and every i, van in access.vans(db, user) {
+      summarize(db, van, now) returns _ and identical(result[i], summarize(db, van, now))
     }
   }
 
-  access.vans(db, user).map(van => summarize(db, van, now))
+  // With `map`, the prover can't reliably show that claim, which privacy.stet depends on.
+  vans = access.vans(db, user)
+  var summaries = List<VanSummary>()
+  for done, van in vans {
+    invariant summaries.size == done and every i in 0..done {
+      summarize(db, vans[i], now) returns _ and identical(summaries[i], summarize(db, vans[i], now))
+    }
+
+    summaries.push(summarize(db, van, now))
+  }
+
+  summaries
 }
 
 export query one(user: User, now: Now, db: State, id: Text) -> VanSummary {
-  claim if succeeds { result.plan == plan_for(db, access.van(db, user, id), now) }
+  claim if succeeds {
+    identical(result, summarize(db, access.van(db, user, id), now))
+  }
 
   summarize(db, access.van(db, user, id), now)
 }

@@ -67,7 +67,10 @@ pub fn van_keeps_secrets(
   proved require differ_only_in_secrets(user, one, other)
   claim result
 
-  proof van_walks_agree(one, other, id)
+  if outcome(() => access.van(one, user, id)) is :replied(van) {
+    proof summaries_agree(user, one, other, van, now)
+  }
+
   first = outcome(() => fleet.one(user, now, one, id))
   second = outcome(() => fleet.one(user, now, other, id))
   proof_only(identical(first, second))
