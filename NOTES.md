@@ -1,16 +1,7 @@
 # Notes
 
 ## Open questions
-The brief leaves these open. Each says what the app does until the owner decides otherwise.
-
-- **What is "recent" mileage?** The miles between the newest reading and the last one that's 28 to 56 days older. If there's none, it's from the oldest that's 7 to 27 days older, and failing that from the last one before the gap. Until the readings span 7 days, the manager's guess at the van's weekly miles stands in, even if they already show far more. Taking the higher of the two would be safer, but one long day could then bring a visit forward.
-- **How soon is "soon after"?** Up to 21 days after the visit. A manager can set 0 to 90, for the whole fleet.
-- **What does a job give up if its months run out before its miles?** The miles that the van is expected to cover between the visit and that date.
-- **May a reading be below one from the same day?** Yes, since two drivers may report out of order. The day's highest counts, so one that's too high has to be removed.
-- **Whose day is "today"?** The fleet's, in a time zone that a manager chooses. It's UTC until then. Changing it doesn't change saved dates. So if a van is added on a Chicago evening and the zone is set afterward, its first reading is dated tomorrow, and a higher one is refused until midnight. The alternative is to make the manager choose a zone before adding a van.
-- **Should a van's readings be limited?** They aren't. A driver with a script could add tens of thousands in minutes, which makes that van's screen a download of several megabytes, and they can only be removed one at a time. The alternative is a limit for each person and day.
-- **May two people have the same name?** Yes, and anyone can change their own. The list of drivers to choose from shows only names, so a manager could give a van to the wrong one. It could show their email addresses too.
-- **Should a van that's put back in service keep its drivers?** It does, and they can't be taken off while it's retired, so they see it again at once. The alternative is for retiring it to clear them.
+There are none.
 
 ## Rules that must always hold
 Who may do what:
@@ -39,6 +30,15 @@ Vans:
 - A van is retired, and never deleted. It then keeps its log, gets no proposals, and takes no changes until it's put back in service. The one exception is that someone whose invitation is withdrawn comes off it, since they no longer have an account.
 
 ## Other rules
+- Recent mileage is the miles between the newest reading and the last one that's 28 to 56 days older. If there's none, it's from the oldest that's 7 to 27 days older, and failing that from the last one before the gap. Until the readings span 7 days, the manager's guess at the van's weekly miles stands in, even if they already show far more.
+- "Soon after" a visit means within the look-ahead, which is 21 days at first. A manager can set 0 to 90, for the whole fleet.
+- A job whose months run out before its miles gives up the miles that the van is expected to cover between the visit and that date.
+- A reading may be below one from the same day, since two drivers may report out of order. The day's highest counts, so one that's too high has to be removed.
+- "Today" is the fleet's, in a time zone that a manager chooses. It's UTC until then. Changing it doesn't change saved dates, so a reading can then be dated tomorrow, and a higher one is refused until midnight.
+- A van may have any number of readings. They're removed one at a time.
+- Two people may have the same name, and anyone can change their own. The list of drivers to choose from shows only names.
+- A van that's put back in service keeps its drivers, who see it again at once.
+- Timing may tell a driver that something was saved.
 - An estimate runs on from the newest reading, so a job can become overdue while nobody reports. Part of a day is rounded toward the earlier date.
 - A month after January 31 is the last day of February.
 - A job that goes only by miles has no due date while its van stands still, unless it has reached those miles.
