@@ -1,14 +1,18 @@
 # Notes
 
 ## Open questions
-There are none.
+The booking ticket leaves these open. Each says what the app does until the owner decides otherwise.
+
+- **May a booking whose day has passed be changed without moving it?** Its jobs and message may, and it stays flagged. A day is only checked when it's chosen. The alternative is to make the manager move it first.
+- **Does a booking whose day has passed still show what its jobs would give up?** No, it only lists them, since the estimate doesn't run backward from a newer reading. The form that records it has the real figures.
+- **Do the fleet's totals count bookings?** Yes, unless their day has passed. A van is "due within 30 days" if it's booked or proposed by then, and a booking saves a trip for each job that it covers after the first. Otherwise booking a van would take it out of both.
 
 ## Rules that must always hold
 Who may do what:
 - A **visitor** sees only the sign-in form. People get in by invitation.
-- A **driver** sees only the vans in service that they're assigned to, with their readings, jobs, next visit and service log. They never see what a visit cost, or the managers' note on it.
+- A **driver** sees only the vans in service that they're assigned to, with their readings, jobs, booking, proposed visit and service log. They never see what a visit cost, the managers' note on it, or anything of another van's booking.
 - A driver enters readings only for their own vans, and removes only readings that they entered.
-- A **manager** sees every van, and can enter or remove its readings. Only managers change vans, drivers, jobs, visits and settings. They invite and disable drivers.
+- A **manager** sees every van, and can enter or remove its readings. Only managers change vans, drivers, jobs, bookings, visits and settings. They invite and disable drivers.
 - An **admin** is a manager who also gives out roles.
 
 Readings:
@@ -19,12 +23,19 @@ Readings:
 Visits:
 - A job falls due after its miles or its months, whichever comes first.
 - No job counts from miles that the readings show its van hadn't done by then.
-- A proposed visit never puts a job past its estimated due date.
-- Overdue jobs are proposed for today, and no visit is proposed for a day that has passed.
-- Otherwise the visit is on the earliest due date, and has just the jobs that fall due by then or soon after.
+- A booking never hides a job: each job with a due date is either covered, or its van has a visit proposed by that date.
+- An overdue job is booked for today or proposed for today, and no visit is proposed for a day that has passed.
+- The proposal is made from just the jobs that aren't covered. It's on their earliest due date, or today if that has passed, and has those that fall due by then or soon after.
 - A recorded visit's mileage is a reading too, and obeys the same rules. It's removed only by deleting the visit, and so are the visit's cost and note.
 - A job isn't logged twice at the same day and mileage.
 - A recorded visit can't be edited. It's deleted and recorded again.
+
+Bookings:
+- A van has one booking at most, with only its own jobs, or none. A retired van has no booking, so a booked one can't be retired.
+- A booking **covers** one of its jobs if its day is today, or is a later day that isn't past the job's due date. A job with no due date is never late.
+- A booking is made for, or moved to, a day from today to 365 days ahead.
+- No booking is made or moved onto a full day, even when two managers act at once.
+- A booking's day changes, or it ends, only when a manager moves it, cancels it or records it.
 
 Vans:
 - A van is retired, and never deleted. It then keeps its log, gets no proposals, and takes no changes until it's put back in service. The one exception is that someone whose invitation is withdrawn comes off it, since they no longer have an account.
@@ -50,6 +61,15 @@ Vans:
 - A visit is refused if the van's jobs have changed since the manager saw them, as when someone else has just recorded it. So is one whose day, mileage and work are already in the log.
 - Less than a day's driving counts as no miles given up. A visit from before a job was last done, by its day or its mileage, gets no figure for it.
 - A visit may be proposed for any day of the week. It's said to save one trip for each job after its first.
+- A booking's form starts from the proposal. Its message for drivers is optional, and has up to 200 characters.
+- Changing, canceling or recording a booking is refused if it has changed since the manager saw it, even if it has been changed back.
+- Each booked job shows the miles that it would give up, counted as for a proposal, or how many days late it would be, by the latest estimate. A late booking is allowed and flagged, even if it's for today. A job that's booked too late to be covered is also proposed, and says so there.
+- A job outside a booking is offered for adding if it falls due from the booked day to the end of the look-ahead after it.
+- A day is full once it has as many bookings as the fleet's setting allows: 1 to 99, and 1 at first. The refusal names the vans. Lowering the limit keeps existing bookings, and one that stays on its day can still be changed. Proposals ignore the limit.
+- A visit that's recorded as the booked one starts with the booked jobs and day, or today if that's sooner. Saving it ends the booking, whichever jobs were done, and deleting it doesn't bring the booking back. Any other visit leaves the booking alone.
+- A booking whose day has passed covers and offers nothing, and is flagged until it's recorded, moved or canceled.
+- Deleting a job takes it out of the booking, which stays.
+- The fleet is ordered by each van's earlier day, booked or proposed, so a booking whose day has passed comes first.
 - The log keeps a job's name and the miles that it gave up as they were when the visit was recorded, even if the job is later changed or deleted.
 - No two vans have the same name, even if one is retired, and nor do two jobs of one van.
 - Changing the currency relabels costs, and doesn't convert them.
