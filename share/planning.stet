@@ -1,6 +1,6 @@
-// Gathers a van's jobs into one visit.
+// Gathers a van's jobs into one visit, apart from those that its booking covers.
 import time { Date }
-import ./details { Name }
+import ./details { Booking, Name }
 import ./odometer { Mark, Trend, days_between }
 import ./schedule { Due, Schedule }
 
@@ -12,12 +12,25 @@ pub data Forecast { job: Job, due: Due? }
 pub data Proposal { date: Date, jobs: List<Forecast> }
 
 // What lies ahead for a van. The forecasts are in the order that they fall due.
-pub data Plan { today: Date, trend: Trend, forecasts: List<Forecast>, visit: Proposal? }
+pub data Plan {
+  today: Date,
+  trend: Trend,
+  forecasts: List<Forecast>,
+  visit: Proposal?,
+  booking: Booking?,
+  offers: List<Forecast>,  // The jobs that are worth adding to the booking.
+}
 
-pub fn plan(jobs: [Job], trend: Trend, today: Date, gather_days: GatherDays) -> Plan {
-  claim result.today == today and result.trend == trend
+pub fn plan(
+  jobs: [Job],
+  trend: Trend,
+  today: Date,
+  gather_days: GatherDays,
+  booking: Booking? = none,
+) -> Plan {
+  claim result.today == today and result.trend == trend and result.booking == booking
 
-  // Every job gets its estimate, and none that has a date is left to go past it.
+  // Every job gets its estimate.
   claim is_permutation(result.forecasts, jobs.map(job => Forecast {
     job,
     due: job.schedule.due(trend, today),
@@ -27,8 +40,9 @@ pub fn plan(jobs: [Job], trend: Trend, today: Date, gather_days: GatherDays) -> 
     any forecast in result.forecasts { forecast.job == job }
   }
 
+  // A booking never hides a job: one that it doesn't cover has a visit proposed in time.
   claim every forecast in result.forecasts {
-    if forecast.due is some(due) {
+    if forecast.due is some(due) and not forecast.is_covered(booking, today) {
       result.visit is some(visit) and visit.date <= max(due.date, today)
     }
   }
@@ -40,31 +54,49 @@ pub fn plan(jobs: [Job], trend: Trend, today: Date, gather_days: GatherDays) -> 
     }
   }
 
-  claim (result.visit is none) == every forecast in result.forecasts { forecast.due is none }
+  claim (result.visit is none) == every forecast in result.forecasts {
+    forecast.due is none or forecast.is_covered(booking, today)
+  }
 
-  // The visit is today or on a later due date, and some job has fallen due by then.
+  // The visit is today or on a later due date, and a job that isn't covered has fallen due by then.
   claim if result.visit is some(visit) {
     any forecast in result.forecasts {
-      forecast.due is some(due) and visit.date == max(due.date, today)
+      not forecast.is_covered(booking, today)
+        and forecast.due is some(due)
+        and visit.date == max(due.date, today)
     }
   }
 
-  // It has just the jobs that fall due by then or soon after, each once.
+  // It has just the jobs that aren't covered and fall due by then or soon after, each once.
   claim if result.visit is some(visit) {
     visit.jobs == result.forecasts.filter(forecast => {
-      forecast.due is some(due) and due.date.day_number() <= visit.date.day_number() + gather_days
+      not forecast.is_covered(booking, today)
+        and forecast.due is some(due)
+        and due.date.day_number() <= visit.date.day_number() + gather_days
     })
   }
 
-  // An overdue job is proposed for today.
+  // An overdue job is booked for today or proposed for today.
   claim every forecast in result.forecasts {
     if forecast.due is some(due) and due.date < today {
-      result.visit is some(visit) and visit.date == today and visit.jobs.has(forecast)
+      (booking is some(booked) and booked.date == today and booked.job_ids.has(forecast.job.id))
+        or (result.visit is some(visit) and visit.date == today and visit.jobs.has(forecast))
     }
   }
 
   // Nobody is sent to the garage on a day that has passed, or for nothing.
   claim if result.visit is some(visit) { visit.date >= today and not visit.jobs.is_empty() }
+
+  // Until its day has passed, a booking is offered the other jobs that fall due then or soon after.
+  claim if booking is some(booked) and booked.date >= today {
+    result.offers == result.forecasts.filter(forecast => {
+      not booked.job_ids.has(forecast.job.id)
+        and forecast.due is some(due)
+        and 0 <= due.date.day_number() - booked.date.day_number() <= gather_days
+    })
+  } else {
+    result.offers.is_empty()
+  }
 
   var forecasts = jobs.map(job => Forecast { job, due: job.schedule.due(trend, today) })
   forecasts.sort_by(forecast => forecast.days_after(today) else Int.max_value())
@@ -74,8 +106,23 @@ pub fn plan(jobs: [Job], trend: Trend, today: Date, gather_days: GatherDays) -> 
     }
   }
 
-  visit = propose(forecasts, today, gather_days)
-  Plan { today, trend, forecasts, visit }
+  uncovered = forecasts.filter(forecast => not forecast.is_covered(booking, today))
+  visit = propose(uncovered, today, gather_days)
+  offers = offers_for(booking, forecasts, today, gather_days)
+  Plan { today, trend, forecasts, visit, booking, offers }
+}
+
+pub fn Forecast.is_covered(self, booking: Booking?, today: Date) -> Bool {
+  // The plan's claims call this too, so only this one would notice a wrong answer.
+  claim result
+    == (booking is some(it)
+      and it.job_ids.has(@job.id)
+      and (it.date == today
+        or (it.date > today and not (@due is some(due) and it.date > due.date))))
+
+  booked = booking else return false
+  if booked.date < today or not booked.job_ids.has(@job.id) { return false }
+  booked.date == today or @days_late(booked.date) is none
 }
 
 fn propose(forecasts: [Forecast], today: Date, gather_days: GatherDays) -> Proposal? {
@@ -87,8 +134,32 @@ fn propose(forecasts: [Forecast], today: Date, gather_days: GatherDays) -> Propo
   Proposal { date, jobs }
 }
 
+fn offers_for(
+  booking: Booking?,
+  forecasts: [Forecast],
+  today: Date,
+  gather_days: GatherDays,
+) -> List<Forecast> {
+  booked = booking else return []
+  if booked.date < today { return [] }
+  forecasts.filter(forecast => {
+    not booked.job_ids.has(forecast.job.id)
+      and forecast.days_after(booked.date) is some(days)
+      and 0 <= days <= gather_days
+  })
+}
+
 // How many days after `date` the job falls due. That's negative if it's overdue by then.
 pub fn Forecast.days_after(self, date: Date) -> Int? { days_between(date, (try @due).date) }
+
+// Returns none if `date` is in time, as any day is for a job with no due date.
+pub fn Forecast.days_late(self, date: Date) -> Int? {
+  claim (result is not none) == (@due is some(due) and due.date < date)
+  claim if result is some(late) { @due is some(due) and due.date.plus_days(late) == date }
+
+  days = try @days_after(date)
+  if days < 0 { -days } else { none }
+}
 
 // What a job gives up if it's done at the proposed visit.
 pub fn Plan.miles_given_up(self, forecast: Forecast) -> Int {
@@ -101,8 +172,19 @@ pub fn Plan.miles_given_up(self, forecast: Forecast) -> Int {
   }
 
   visit = @visit else return 0
-  if forecast.due is some(due) and due.date <= visit.date { return 0 }
-  forecast.job.schedule.miles_given_up(@trend.pace, visit.date, @trend.miles_on(visit.date))
+  @miles_given_up_on(forecast, visit.date)
+}
+
+// What a job would give up on a day that's proposed or booked.
+pub fn Plan.miles_given_up_on(self, forecast: Forecast, date: Date) -> Int {
+  claim if forecast.due is some(due) and due.date <= date {
+    result == 0
+  } else {
+    result == forecast.job.schedule.miles_given_up(@trend.pace, date, @trend.miles_on(date))
+  }
+
+  if forecast.due is some(due) and due.date <= date { return 0 }
+  forecast.job.schedule.miles_given_up(@trend.pace, date, @trend.miles_on(date))
 }
 
 // What a job gives up at a real visit. That isn't known for one from before it was last done.

@@ -59,3 +59,74 @@ test "any jobs and readings can be planned, on any day" (
   planned = plan(jobs, odometer.trend(marks, guess) else return, today, days)
   for forecast in planned.forecasts { expect planned.miles_given_up(forecast) >= 0 }
 }
+
+// ## With a booking
+
+fn booked_for(offset: Int, job_ids: List<Text>) -> Booking {
+  Booking { date: day(offset), job_ids }
+}
+
+// Oil is due on day 10, Tires on day 20 and Belt on day 70.
+fn plan_around(booking: Booking, today: Int = 0, gather_days: GatherDays = 21) -> Plan {
+  jobs = [due_in("Belt", 7_000), due_in("Tires", 2_000), due_in("Oil", 1_000)]
+  plan(jobs, driving(100), day(today), gather_days, booking: booking)
+}
+
+test "a booking covers its jobs up to their due date, and a later one leaves them proposed" {
+  expect visit_of(plan_around(booked_for(each(0, 10), ["Oil", "Tires"]))) == (day(70), ["Belt 0"])
+  expect visit_of(plan_around(booked_for(11, ["Oil", "Tires"]))) == (day(10), ["Oil 0"])
+  expect plan_around(booked_for(10, ["Oil", "Tires", "Belt"])).visit is none
+}
+
+test "a booking for today covers an overdue job, and one that has passed covers nothing" {
+  booking = booked_for(11, ["Oil", "Tires"])
+  expect visit_of(plan_around(booking, today: 11)) == (day(70), ["Belt 0"])
+  expect visit_of(plan_around(booking, today: 12)) == (day(12), ["Oil 0", "Tires 800"])
+}
+
+test "a booked job is late by so many days, or else gives up so many miles" {
+  planned = plan_around(booked_for(8, ["Oil"]))
+  oil = planned.forecasts[0]
+  expect [9, 10, 11].map(it => oil.days_late(day(it))) == [none, none, some(1)]
+  expect [9, 10, 11].map(it => planned.miles_given_up_on(oil, day(it))) == [100, 0, 0]
+}
+
+test "a job with no due date is never late" {
+  planned = plan([due_in("Oil", 500)], driving(0), day(0), 21, booking: booked_for(365, ["Oil"]))
+  oil = planned.forecasts[0]
+  expect oil.days_late(day(365)) is none and oil.is_covered(planned.booking, day(0))
+  expect planned.miles_given_up_on(oil, day(365)) == 500
+}
+
+test "a booking is offered the jobs that fall due from its day to the end of the look-ahead" {
+  (booked_on, today, gather_days, offered) = each(
+    (10, 0, 10, "Oil Tires"),
+    (10, 0, 9, "Oil"),
+    (11, 0, 10, "Tires"),
+    (8, 8, 21, "Oil Tires"),
+    (8, 9, 21, ""),
+  )
+
+  planned = plan_around(booked_for(booked_on, []), today: today, gather_days: gather_days)
+  expect planned.offers.map(it => it.job.id).join(" ") == offered
+}
+
+type Offset = Int where -4 <= it <= 8
+type FewDays = Int where 0 <= it <= 4
+
+test "a booked van's proposal is the one that it would get with just the jobs that aren't covered" (
+  drawn: List<(Offset, Bool)>,
+  booked_on: Offset,
+  days: FewDays,
+) {
+  var jobs = List<Job>(), uncovered = List<Job>(), booking = booked_for(booked_on, [])
+  for i, (due_on, is_booked) in drawn {
+    job = due_in("{i}", due_on * 100)
+    if is_booked { booking.job_ids.push(job.id) }
+    if not (is_booked and (booked_on == 0 or 0 < booked_on <= due_on)) { uncovered.push(job) }
+    jobs.push(job)
+  }
+
+  expect plan(jobs, driving(100), day(0), days, booking: booking).visit
+    == plan(uncovered, driving(100), day(0), days).visit
+}
