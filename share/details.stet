@@ -45,3 +45,6 @@ pub data Booking {
   // The server sets this, so that a booking that's changed and changed back isn't taken for the same.
   revision: Text = "",
 }
+
+// A van's drivers are sent all of it.
+pub Booking is Json

@@ -4,12 +4,14 @@ import server/two_worlds
 import ./visits { recording }
 import ./jobs { add_job, depot_with_jobs, job }
 import ../share/odometer { mark }
-import ../share/details { VanDetails }
+import ../share/details { Booking, VanDetails }
 import ./readings { report }
 import ./vans { Depot, add_van, open_depot }
 import ./account { joined, signed_in }
+import ./bookings { book, booked_blue, canceling, march, saved_booking, with_new_van }
 import ./main { play }
 import ./people { invited }
+import ./fleet
 
 // This fails if a user can see or change what's another's, or use what's only for staff. It finds
 // each export by itself, so keep it when you replace the example. If the app is meant to share
@@ -65,6 +67,19 @@ test "a driver can't tell that there's a van that isn't theirs" with scenarios {
   })
 }
 
+test "a driver can't tell that another van is booked" with scenarios {
+  set_time_limit(5m)
+  two_worlds.run(play, worlds => {
+    red = with_new_van(booked_blue(), "Red")
+    repair = Booking { date: march(10), job_ids: [], message: "New clutch" }
+    _ = worlds.secretly(
+      owner: red.manager,
+      outsiders: [red.ann],
+      () => red.manager.post_call(Server.bookings.add(red.van_id, repair)),
+    )
+  })
+}
+
 test "a driver learns nothing of a van once it's no longer theirs" with scenarios {
   set_time_limit(5m)
   two_worlds.run(play, worlds => {
@@ -72,11 +87,14 @@ test "a driver learns nothing of a van once it's no longer theirs" with scenario
     Depot { manager, ann, ann_id, van_id } = depot
     manager.send(Server.vans.set_driver(add_van(manager, "Blue"), ann_id, true))
     (her_reading, brakes) = (report(depot, 50_010), copy ann.send(Server.jobs.list(van_id))[0])
+    book(depot, march(9), ["Tires"])
+    booking = saved_booking(depot)
     manager.send(Server.vans.set_driver(van_id, ann_id, false))
     oil_change = recording(depot, mark(0, 50_020), ["Oil"])
     _ = worlds.secretly(owner: manager, outsiders: [ann], () => {
       recorded = manager.post_call(oil_change)
       add_job(depot, job("Belt", 60_000, none, mark(-9, 45_000)))
+      manager.send(canceling(depot))
       manager.send(Server.vans.set_retired(van_id, true))
       recorded
     })
@@ -85,6 +103,9 @@ test "a driver learns nothing of a van once it's no longer theirs" with scenario
     _ = ann.post_call(Server.readings.remove(van_id, her_reading))
     change = calls.Edit.of(brakes.details, brakes.details)
     _ = ann.post_call(Server.jobs.update(van_id, brakes.id, change))
+    _ = ann.post_call(Server.bookings.update(van_id, calls.Edit.of(booking, booking)))
+    _ = ann.post_call(Server.bookings.add_job(van_id, calls.Seen.of(booking), brakes.id))
+    _ = ann.post_call(Server.bookings.cancel(van_id, calls.Seen.of(booking)))
   })
 }
 
@@ -107,6 +128,10 @@ fn set_up_users(name: Str) -> Customer {
   add_job(depot, job(oil, 6_000, 6, mark(-9, 45_000)))
   add_job(depot, job(tires, 8_000, none, mark(-9, 45_000)))
   _ = admin.send(recording(depot, mark(0, 50_000), [oil, tires], cost: 9.50, note: "{name}'s bill"))
+  saved = copy admin.send(Server.jobs.list(van_id))[0]
+  _ = admin.send(Server.jobs.update(van_id, saved.id, calls.Edit.of(saved.details, saved.details)))
+  fleet_size = admin.send(Server.fleet.list()).size  // so that each van gets a day of its own
+  book(depot, march(fleet_size), [oil], message: "{name}'s booking")
   for driver_id in [depot.ann_id, copy leaver_id] {
     admin.send(Server.vans.set_driver(van_id, driver_id, true))
   }
@@ -118,6 +143,7 @@ fn set_up_users(name: Str) -> Customer {
       "/_calls/people/*",
       "/_calls/fleet_settings/*",
       "/_calls/vans/*",
+      "/_calls/bookings/*",
       "/_calls/visits/* except /_calls/visits/log",
       "/_calls/jobs/* except /_calls/jobs/list",
     ],

@@ -67,11 +67,12 @@ pub fn summarize(db: State, van: OpenVan, now: Moment) -> VanSummary {
 pub fn plan_for(db: State, van: OpenVan, now: Moment) -> Plan {
   claim odometer.trend(db.marks(van.id), van.saved.details.weekly_miles) == result.trend
   claim result.today == db.settings.today(now)
+  claim result.booking == db.bookings.row(van.id)
   claim if van.saved.is_retired {
     result.forecasts.is_empty() and result.visit is none
   } else {
     jobs = jobs_of(db, van).map(job => fitted_to(db.marks(van.id), job))
-    result == planning.plan(jobs, result.trend, result.today, db.settings.gather_days)
+    result == planning.plan(jobs, result.trend, result.today, db.settings.gather_days, booking: db.bookings.row(van.id))
   }
 
   // No job of a van that's in service is left out.
@@ -98,7 +99,8 @@ pub fn plan_for(db: State, van: OpenVan, now: Moment) -> Plan {
     db.jobs.row((van.id, id)) is none or any job in jobs { job.id == id }
   }
 
-  planning.plan(jobs, trend, db.settings.today(now), db.settings.gather_days)
+  booking = db.bookings.get(van.id)
+  planning.plan(jobs, trend, db.settings.today(now), db.settings.gather_days, booking: booking)
 }
 
 // When a job was last done fitted the readings as it was entered, but they may have changed since.

@@ -13,6 +13,7 @@ import server/http
 import server/private_rows
 import server/saved_state
 import ./access
+import ./bookings
 import ./people
 import ./privacy
 import ./routes
@@ -20,6 +21,10 @@ import ./state { database }
 
 // No query can look inside a bill except by asking access.bill.
 claim never uses private_rows.read_as except [access.bill]
+
+// A booking's day changes, or it ends, only when a manager moves it or cancels it.
+claim never uses state.State.put_booking except [bookings.add, bookings.update, bookings.add_job]
+claim never uses state.State.end_booking except [bookings.cancel]
 
 fn main() {
   system.private_file_modes()  // so that this machine's other users can't read what it saves

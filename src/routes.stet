@@ -8,6 +8,7 @@ import ./vans
 import ./fleet_settings
 import ./account
 import ./account_mail
+import ./bookings
 import ./fleet
 import ./people
 import ./reset
@@ -23,6 +24,7 @@ pub fn config() -> http.Config {
 // A file's add_routes serves its queries and mutations.
 pub fn add(edit router: backend.Router) {
   account.add_routes(edit router)
+  bookings.add_routes(edit router)
   fleet.add_routes(edit router)
   fleet_settings.add_routes(edit router)
   jobs.add_routes(edit router)

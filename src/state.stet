@@ -10,7 +10,7 @@ import server/store
 import ../share/odometer
 import ../share/odometer { Mark }
 import ../share/planning { GatherDays }
-import ../share/details { Cost, Currency, JobDetails, Label, Name, Note, VanDetails }
+import ../share/details { Booking, Cost, Currency, JobDetails, Label, Name, Note, VanDetails }
 import ./roles
 import ./roles { Role }
 
@@ -50,6 +50,9 @@ pub type State {
   pub names: store.Table<Text, UserName> = store.Table(),
   pub vans: store.Table<Text, Van> = store.Table(),  // by id
 
+  // By van id. It's only changed by the methods below, so that main.stet can limit who calls them.
+  pub readonly bookings: store.Table<Text, Booking> = store.Table(),
+
   // The rest are keyed by their van's id and then their own, so a van's rows are together.
   pub readings: store.Table<(Text, Text), Reading> = store.Table(),
   pub jobs: store.Table<(Text, Text), SavedJob> = store.Table(),
@@ -60,6 +63,18 @@ pub type State {
 }
 
 pub State is store.Tables
+
+pub fn State.put_booking(edit self, van_id: Str, booking: Booking) {
+  claim @bookings.differs_only_at(old @bookings, van_id)
+
+  @bookings.put(van_id, booking)
+}
+
+pub fn State.end_booking(edit self, van_id: Str) {
+  claim @bookings.differs_only_at(old @bookings, van_id)
+
+  @bookings.remove(van_id)
+}
 
 // A van's rows in a table, in the order of their ids.
 pub spec fn rows_under<V: Copy + store.Row + Owned>(
@@ -140,7 +155,7 @@ pub State is saved_state.Stored {
   // nothing is saved. To add a rule, copy one of these, and test it in state.tests.
   fn rules(before: State, after: State, edit tx: saved_state.Tx) {
     // A new table won't compile until it's listed here. Give it a rule, or write `name: _`.
-    State { settings, names, vans, readings, jobs, visits, bills } = after
+    State { settings, names, vans, bookings, readings, jobs, visits, bills } = after
     is_manager = roles.is_manager(tx.role)
 
     only_own_name = names.all_changes(before.names, (member_id, _, _) => member_id == tx.user_id)
@@ -150,6 +165,7 @@ pub State is saved_state.Stored {
 
     fleet_is_unchanged = settings == before.settings
       and vans.all_changes(before.vans, (_, _, _) => false)
+      and bookings.all_changes(before.bookings, (_, _, _) => false)
       and jobs.all_changes(before.jobs, (_, _, _) => false)
       and visits.all_changes(before.visits, (_, _, _) => false)
       and bills.all_changes(before.bills, (_, _, _) => false)
@@ -204,6 +220,14 @@ pub State is saved_state.Stored {
     kept_once = tx.keeps_rule("a job isn't logged again at the same day and mileage", is_new_work)
     proved require kept_once
 
+    is_ahead = bookings.all_new_values(
+      before.bookings,
+      booking => booking.date,
+      date => 0 <= odometer.days_between(settings.today(tx.now), date) <= 365,
+    )
+    kept_ahead = tx.keeps_rule("a van is booked for today, or up to 365 days ahead", is_ahead)
+    proved require kept_ahead
+
     vans_stay = vans.all_changes(before.vans, (_, _, now) => now is not none)
     kept_vans = tx.keeps_rule("a van is never deleted", vans_stay)
     proved require kept_vans
@@ -212,6 +236,7 @@ pub State is saved_state.Stored {
       before.readings,
       (key, _, _) => not before.is_retired(key.0),
     )
+      and bookings.all_changes(before.bookings, (van_id, _, _) => not before.is_retired(van_id))
       and jobs.all_changes(before.jobs, (key, _, _) => not before.is_retired(key.0))
       and visits.all_changes(before.visits, (key, _, _) => not before.is_retired(key.0))
       and bills.all_changes(before.bills, (key, _, _) => not before.is_retired(key.0))

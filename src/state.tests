@@ -172,3 +172,19 @@ test "a retired van keeps its details and drivers, and can be put back in servic
     edit_old_van(edit db, van => van.driver_ids.clear())
   })
 }
+
+fn book(edit db: State, van_id: Str, offset: Int) {
+  db.put_booking(van_id, Booking { date: day(offset), job_ids: [] })
+}
+
+test "only a manager books a van, and only one that's in service" {
+  role = each(0, manager)
+  expect is_allowed("ann", role, db => book(edit db, "red", 1)) == (role == manager)
+  expect breaks("records don't change", db => book(edit db, "old", 1))
+}
+
+test "a van is booked for today, or up to 365 days ahead" {
+  (inside, outside) = each((0, -1), (365, 366))
+  expect is_allowed("boss", manager, db => book(edit db, "red", inside))
+  expect breaks("365 days ahead", db => book(edit db, "red", outside))
+}

@@ -1,0 +1,230 @@
+import server/scenarios { TestClient, kill, start, wait }
+import ../share/details { Message }
+import ../share/odometer { day, mark }
+import ../share/planning { Forecast, Plan }
+import ./account { signed_in }
+import ./fleet_settings { Settings, change_settings }
+import ./jobs
+import ./jobs { job, proposed }
+import ./main { play }
+import ./people { invited }
+import ./readings { report }
+import ./vans { Depot, add_van }
+import ./fleet
+
+with scenarios
+
+// Ann drives Blue, which does 100 miles a day. Oil is due on March 11, Tires on March 21, and
+// Inspection on May 10.
+pub fn depot_with_blue() -> Depot {
+  (manager, (ann, ann_id)) = (signed_in("admin"), invited("ann"))
+  blue = Depot { van_id: add_van(manager, "Blue"), manager, ann, ann_id }
+  blue.manager.send(Server.vans.set_driver(blue.van_id, blue.ann_id, true))
+  _ = report(blue, 47_200, on: -28)
+  jobs.add_job(blue, job("Oil", 5_000, none, mark(-40, 46_000)))
+  jobs.add_job(blue, job("Tires", 8_000, none, mark(-60, 44_000)))
+  jobs.add_job(blue, job("Inspection", none, 12, mark(-295, 20_000)))
+  blue
+}
+
+pub fn booked_blue() -> Depot {
+  blue = depot_with_blue()
+  book(blue, march(9), ["Oil", "Tires"], message: "Drop off by 8")
+  blue
+}
+
+pub fn march(number: Int) -> odometer.Day { day(number - 1) }
+
+pub fn with_new_van(depot: Depot, name: Str) -> Depot {
+  Depot { ..depot, van_id: add_van(depot.manager, name) }
+}
+
+pub fn job_named(depot: Depot, name: Str) -> jobs.ListedJob {
+  listed = depot.manager.send(Server.jobs.list(depot.van_id))
+  copy (listed.first_where(it => it.details.name == name) else panic("there's no such job"))
+}
+
+pub fn book(depot: Depot, date: odometer.Day, names: [Str], message: Message = "") {
+  job_ids = names.map(name => job_named(depot, name).id)
+  depot.manager.send(Server.bookings.add(depot.van_id, Booking { date, job_ids, message }))
+}
+
+pub fn saved_booking(depot: Depot) -> Booking {
+  depot.van().plan.booking else panic("there's no booking")
+}
+
+// Returns the call that moves the booking, from a screen that's up to date now.
+pub fn moving(depot: Depot, date: odometer.Day) -> calls.ExportCall<Booking> {
+  saved = saved_booking(depot)
+  Server.bookings.update(depot.van_id, Edit.of(saved, Booking { ..saved, date }))
+}
+
+pub fn move_to(depot: Depot, date: odometer.Day) { _ = depot.manager.send(moving(depot, date)) }
+
+pub fn canceling(depot: Depot) -> calls.ExportCall<()> {
+  Server.bookings.cancel(depot.van_id, Seen.of(saved_booking(depot)))
+}
+
+fn set_message(depot: Depot, message: Message) {
+  saved = saved_booking(depot)
+  _ = depot.manager.send(Server.bookings.update(depot.van_id, Edit.of(saved, Booking {
+    ..saved,
+    message,
+  })))
+}
+
+// The booked day, and the miles that each job gives up or the days that it's late.
+pub fn booked(depot: Depot) -> Text {
+  plan = depot.van().plan
+  booking = plan.booking else return "nothing"
+  booked_jobs = plan.forecasts.filter(it => booking.job_ids.has(it.job.id))
+  "{booking.date}: {figures(plan, booked_jobs, booking.date)}"
+}
+
+fn offered(depot: Depot) -> Text {
+  plan = depot.van().plan
+  figures(plan, plan.offers, saved_booking(depot).date)
+}
+
+fn figures(plan: Plan, forecasts: [Forecast], date: Date) -> Text {
+  each_job = forecasts.map(it => match it.days_late(date) {
+    some(days) => "{it.job.name} {days} late"
+    none => "{it.job.name} {plan.miles_given_up_on(it, date)}"
+  })
+
+  each_job.join(", ")
+}
+
+test "a booking takes its jobs out of the proposal, and lasts through a restart" {
+  play(() => {
+    blue = depot_with_blue()
+    expect proposed(blue) == "2027-03-11: Oil, Tires" and booked(blue) == "nothing"
+    book(blue, march(9), ["Oil", "Tires"], message: "Drop off by 8")
+    kill()
+    start([])
+    expect booked(blue) == "2027-03-09: Oil 200, Tires 1200"
+    expect proposed(blue) == "2027-05-10: Inspection"
+    expect saved_booking(blue).message == "Drop off by 8"
+  })
+}
+
+test "a driver sees their van's booking, and can't make, change or cancel one" {
+  play(() => {
+    blue = booked_blue()
+    (ann, booking) = (copy blue.ann, saved_booking(blue))
+    adding =
+      Server.bookings.add_job(blue.van_id, Seen.of(booking), job_named(blue, "Inspection").id)
+    expect ann.send(Server.fleet.list())[0].plan.booking == booking
+    expect ann.send(Server.bookings.add(blue.van_id, booking)) fails e and e.kind is :forbidden
+    expect ann.send(moving(blue, march(10))) fails e and e.kind is :forbidden
+    expect ann.send(adding) fails e and e.kind is :forbidden
+    expect ann.send(canceling(blue)) fails e and e.kind is :forbidden
+  })
+}
+
+test "a booking stays on its day while its figures follow the readings" {
+  play(() => {
+    blue = booked_blue()
+    wait(24h * 2)
+    reading_id = report(blue, 50_800)
+    expect booked(blue) == "2027-03-09: Oil 5 late, Tires 480"
+    expect proposed(blue) == "2027-03-04: Oil"
+    blue.ann.send(Server.readings.remove(blue.van_id, reading_id))
+    expect booked(blue) == "2027-03-09: Oil 200, Tires 1200"
+    expect proposed(blue) == "2027-05-10: Inspection"
+  })
+}
+
+test "a job that falls due soon after the booked day is offered, and added" {
+  play(() => {
+    blue = depot_with_blue()
+    book(blue, march(9), ["Oil"])
+    expect proposed(blue) == "2027-03-21: Tires" and offered(blue) == "Tires 1200"
+    change_settings(blue.manager, Settings { gather_days: 11 })
+    expect offered(blue) == ""
+    change_settings(blue.manager, Settings { gather_days: 12 })
+    expect offered(blue) == "Tires 1200"
+
+    tires = job_named(blue, "Tires")
+    blue.manager.send(Server.bookings.add_job(blue.van_id, Seen.of(saved_booking(blue)), tires.id))
+    expect booked(blue) == "2027-03-09: Oil 200, Tires 1200" and offered(blue) == ""
+    expect proposed(blue) == "2027-05-10: Inspection"
+  })
+}
+
+test "a booking whose day has passed covers nothing until it's moved" {
+  play(() => {
+    blue = booked_blue()
+    wait(24h * 11)
+    set_message(blue, "Ring the office")
+    expect saved_booking(blue).date == march(9) and proposed(blue) == "2027-03-12: Oil, Tires"
+    expect move_to(blue, march(11)) fails e and e.field == "date"
+    move_to(blue, march(12))
+    expect booked(blue) == "2027-03-12: Oil 1 late, Tires 900"
+    expect proposed(blue) == "2027-05-10: Inspection"
+  })
+}
+
+test "a booking is for a day from today to 365 days ahead" {
+  play(() => {
+    blue = booked_blue()
+    red = with_new_van(blue, "Red")
+    for date in [day(-1), day(366)] {
+      expect move_to(blue, date) fails e and e.message.contains("from today to 365 days ahead")
+      expect book(red, date, []) fails e and e.message.contains("from today to 365 days ahead")
+    }
+
+    move_to(blue, day(365))
+    book(red, day(0), [])
+    expect "{saved_booking(blue).date}" == "2028-02-29" and booked(red) == "2027-03-01: "
+  })
+}
+
+test "a van has one booking at most, with its own jobs, each once" {
+  play(() => {
+    blue = booked_blue()
+    expect book(blue, march(10), []) fails e and e.message == "That van already has a booking."
+    blues_jobs = Booking { ..saved_booking(blue), date: march(10) }
+    expect blue.manager.send(
+      Server.bookings.add(with_new_van(blue, "Red").van_id, blues_jobs)
+    ) fails e and e.message.contains("isn't this van's")
+
+    blue.manager.send(canceling(blue))
+    expect book(blue, march(10), ["Oil", "Oil"]) fails e and e.message.contains("booked once")
+    expect booked(blue) == "nothing" and proposed(blue) == "2027-03-11: Oil, Tires"
+  })
+}
+
+test "a message has up to 200 characters, however many bytes they take" {
+  play(() => {
+    Depot { manager, van_id, .. } = depot_with_blue()
+    for (size, is_accepted) in [(201, false), (200, true)] {
+      booking = `{"date": "2027-03-09", "job_ids": [], "message": "` + "é".repeat(size) + `"}`
+      body = `{"van_id": "` + van_id + `", "booking": ` + booking + `}`
+      reply = manager.post("/_calls/bookings/add", body)
+      expect (reply.status() == 200) == is_accepted
+      expect reply.contains("Keep this to 200 characters.") != is_accepted
+    }
+  })
+}
+
+test "a booking can't be changed or canceled from an old screen, even if it was moved back" {
+  play(() => {
+    (blue, (mo, _)) = (booked_blue(), invited("mo", :manager))
+    (old_move, old_cancel) = (moving(blue, march(10)), canceling(blue))
+    inspection = job_named(blue, "Inspection")
+    adding = Server.bookings.add_job(blue.van_id, Seen.of(saved_booking(blue)), inspection.id)
+    for date in [day(365), march(9)] {
+      move_to(blue, date)
+      expect mo.send(old_move) fails e and e.code == "changed_elsewhere"
+      expect mo.send(adding) fails e and e.code == "changed_elsewhere"
+      expect mo.send(old_cancel) fails e and e.code == "changed_elsewhere"
+    }
+
+    up_to_date = canceling(blue)
+    move_to(blue, march(9))  // This changes nothing.
+    mo.send(up_to_date)
+    expect mo.send(old_move) fails e and e.message == "That booking has been canceled or recorded."
+    expect mo.send(up_to_date) fails e and e.kind is :not_found
+  })
+}
