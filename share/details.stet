@@ -13,6 +13,7 @@ pub type Message = Text where it.char_count() <= 200, "Keep this to 200 characte
 pub type Money = Decimal(2)
 pub type Cost = Money where 0 <= it.units <= 100_000_000, "Enter a cost from 0 to 1,000,000."
 pub type WeeklyMiles = Int where 0 <= it <= 10_000, "Enter a whole number from 0 to 10,000."
+pub type VansPerDay = Int where 1 <= it <= 99, "Enter a whole number of vans, from 1 to 99."
 
 pub table Currency | code: Str {
   dollars          | "USD"

@@ -102,10 +102,18 @@ fn save(edit db: State, edit tx: Tx, van_id: Str, wanted: Booking) -> Booking {
 // Refuses a day that a booking can't be made for, or moved to.
 fn check_day(db: State, date: Date, now: Moment) {
   // The rules would hold if every day were refused, so this says just when one is accepted.
-  claim succeeds == (0 <= days_between(db.settings.today(now), date) <= 365)
+  claim succeeds
+    == (0 <= days_between(db.settings.today(now), date) <= 365
+      and db.vans_booked_on(date) < db.settings.vans_per_day)
 
   if not (0 <= days_between(db.settings.today(now), date) <= most_days_ahead) {
     fail calls.invalid("Choose a day from today to {most_days_ahead} days ahead.", field: "date")
+  }
+
+  if db.vans_booked_on(date) >= db.settings.vans_per_day {
+    van_ids = db.bookings.all_with_key(it => it.date, date).keys()
+    names = van_ids.filter_map(id => db.vans.get(id)).map(van => Text(van.details.name))
+    fail calls.invalid("That day is full. Already booked: {names.join(", ")}.", field: "date")
   }
 }
 

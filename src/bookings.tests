@@ -228,3 +228,36 @@ test "a booking can't be changed or canceled from an old screen, even if it was 
     expect mo.send(up_to_date) fails e and e.kind is :not_found
   })
 }
+
+test "a full day takes no more vans, and keeps those that it has if the limit is lowered" {
+  play(() => {
+    blue = booked_blue()
+    (red, green) = (with_new_van(blue, "Red"), with_new_van(blue, "Green"))
+    expect book(red, march(9), []) fails e
+      and e.message == "That day is full. Already booked: Blue."
+    book(red, march(10), [])
+    expect move_to(red, march(9)) fails e and e.message == "That day is full. Already booked: Blue."
+
+    change_settings(blue.manager, Settings { vans_per_day: 2 })
+    move_to(red, march(9))
+    expect book(green, march(9), []) fails e and e.message.ends_with("Already booked: Blue, Red.")
+
+    change_settings(blue.manager, Settings { vans_per_day: 1 })
+    set_message(red, "Bring both keys")
+    expect saved_booking(red).message == "Bring both keys"
+    expect saved_booking(red).date == march(9) and saved_booking(blue).date == march(9)
+    move_to(red, march(10))
+    expect move_to(red, march(9)) fails e and e.message.contains("full")
+  })
+}
+
+test "a full day is still proposed, and has room again once its booking is canceled" {
+  play(() => {
+    blue = depot_with_blue()
+    red = with_new_van(blue, "Red")
+    book(red, march(11), [])
+    expect proposed(blue) == "2027-03-11: Oil, Tires"
+    red.manager.send(canceling(red))
+    book(blue, march(11), ["Oil"])
+  })
+}

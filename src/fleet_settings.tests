@@ -30,6 +30,21 @@ test "a manager changes the settings, and is told of each mistake" with test_tab
   })
 }
 
+test "a manager says how many vans may be booked on one day" with test_tabs {
+  play(() => {
+    manager = signed_in("admin")
+    tab = manager.open_tab("/settings")
+    expect tab.value("Vans booked on one day") == "1"
+    for typed in ["0", "100", "99"] {
+      tab.type("Vans booked on one day", typed)
+      tab.press("enter")
+      expect tab.is_visible("Enter a whole number of vans, from 1 to 99.") == (typed != "99")
+    }
+
+    expect manager.send(Server.fleet_settings.get()) == Settings { vans_per_day: 99 }
+  })
+}
+
 test "the fleet's day begins at its own midnight, in summer and winter" {
   (zone, midnight, date) = each(
     ("America/Chicago", "2027-03-14T06:00:00Z", "2027-03-14"),

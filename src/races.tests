@@ -1,8 +1,11 @@
 // People who act at the same time. A scene is so long that `simulate` tries only about ten orders
 // of it, so each test also has its timing generated, which runs it some 200 more times.
+import calls
 import tasks
 import server/scenarios { Reply, wait }
+import ../share/details { Booking }
 import ../share/odometer { day, mark }
+import ./bookings { book, canceling, march, moving, saved_booking, with_new_van }
 import ./jobs { depot_with_jobs }
 import ./main { play }
 import ./people { invited }
@@ -92,5 +95,51 @@ test "a reading that's sent as its van is retired is saved just if the driver is
     is_saved = saved_marks(depot).has(mark(0, 50_100))
     expect replies.map(reply => reply.status()) == [if is_saved { 200 } else { 404 }, 200]
     expect depot.van().is_retired
+  })
+}
+
+test "of two vans that are booked or moved onto one day at once, just one gets it" (
+  timing: Timing,
+  is_moved: [Bool; 2],
+) {
+  play(() => {
+    red = open_depot()
+    depots = [copy red, with_new_van(red, "Blue")]
+    managers = [copy red.manager, invited("mo", :manager).0]
+    for i, depot in depots {
+      if is_moved[i] { book(depot, march(20 + i), []) }
+    }
+
+    seen = depots.map(depot => depot.van().plan.booking)
+    wanted = Booking { date: march(9), job_ids: [] }
+    replies = race(timing, i => match seen[i] {
+      some(was) =>
+        managers[i].post_call(Server.bookings.update(depots[i].van_id, calls.Edit.of(was, wanted)))
+      none => managers[i].post_call(Server.bookings.add(depots[i].van_id, wanted))
+    })
+
+    first = winner(replies, "That day is full")
+    expect saved_booking(depots[first]).date == march(9)
+    expect depots[1 - first].van().plan.booking == seen[1 - first]
+  })
+}
+
+test "a booking that's moved and canceled at once is only moved, or only canceled" (
+  timing: Timing,
+) {
+  play(() => {
+    (red, (mo, _)) = (open_depot(), invited("mo", :manager))
+    book(red, march(9), [])
+    (move, cancel) = (moving(red, march(10)), canceling(red))
+    replies = race(timing, i => match i {
+      0 => mo.post_call(move)
+      else => red.manager.post_call(cancel)
+    })
+
+    if red.van().plan.booking is some(booking) {
+      expect winner(replies, "changed_elsewhere") == 0 and booking.date == march(10)
+    } else {
+      expect winner(replies, "has been canceled") == 1
+    }
   })
 }

@@ -10,7 +10,9 @@ import server/store
 import ../share/odometer
 import ../share/odometer { Mark }
 import ../share/planning { GatherDays }
-import ../share/details { Booking, Cost, Currency, JobDetails, Label, Name, Note, VanDetails }
+import ../share/details {
+  Booking, Cost, Currency, JobDetails, Label, Name, Note, VanDetails, VansPerDay,
+}
 import ./roles
 import ./roles { Role }
 
@@ -36,6 +38,7 @@ pub data Settings {
   gather_days: GatherDays = 21,
   zone: Text = "UTC",
   currency: Currency = :dollars,
+  vans_per_day: VansPerDay = 1,  // How many may be booked on one day.
 }
 
 pub Settings is Json
@@ -51,7 +54,7 @@ pub type State {
   pub vans: store.Table<Text, Van> = store.Table(),  // by id
 
   // By van id. It's only changed by the methods below, so that main.stet can limit who calls them.
-  pub readonly bookings: store.Table<Text, Booking> = store.Table(),
+  pub readonly bookings: store.Table<Text, Booking, store.InMemory, BookingIndexes> = store.Table(),
 
   // The rest are keyed by their van's id and then their own, so a van's rows are together.
   pub readings: store.Table<(Text, Text), Reading> = store.Table(),
@@ -63,6 +66,14 @@ pub type State {
 }
 
 pub State is store.Tables
+
+pub data BookingIndexes { date: store.Index<Date> }
+
+pub BookingIndexes is store.Indexes<Text, Booking> {
+  fn add_keys(edit self, _van_id: Text, booking: Booking) { @date.add(booking.date) }
+}
+
+pub fn State.vans_booked_on(self, date: Date) -> Int { @bookings.count_by(it => it.date, date) }
 
 pub fn State.put_booking(edit self, van_id: Str, booking: Booking) {
   claim @bookings.differs_only_at(old @bookings, van_id)
@@ -227,6 +238,14 @@ pub State is saved_state.Stored {
     )
     kept_ahead = tx.keeps_rule("a van is booked for today, or up to 365 days ahead", is_ahead)
     proved require kept_ahead
+
+    has_room = bookings.all_new_values(
+      before.bookings,
+      booking => booking.date,
+      date => bookings.count_by(it => it.date, date) <= settings.vans_per_day,
+    )
+    kept_room = tx.keeps_rule("no booking is made or moved onto a full day", has_room)
+    proved require kept_room
 
     vans_stay = vans.all_changes(before.vans, (_, _, now) => now is not none)
     kept_vans = tx.keeps_rule("a van is never deleted", vans_stay)

@@ -188,3 +188,12 @@ test "a van is booked for today, or up to 365 days ahead" {
   expect is_allowed("boss", manager, db => book(edit db, "red", inside))
   expect breaks("365 days ahead", db => book(edit db, "red", outside))
 }
+
+test "no booking is made on a full day" {
+  (limit, offset, is_full) = each((1, 1, true), (1, 2, false), (2, 1, false))
+  expect is_full == breaks("a full day", db => {
+    db.settings.vans_per_day = limit
+    book(edit db, "red", 1)
+    book(edit db, "blue", offset)
+  })
+}

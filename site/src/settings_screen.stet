@@ -30,6 +30,13 @@ view SettingsScreen() at "/settings" in Shell {
       value={edit @draft.gather_days}
       required
     />
+    <Field
+      label="Vans booked on one day"
+      hint="The most that may be off the road together. Lowering it keeps the bookings that you have."
+      inputmode="numeric"
+      value={edit @draft.vans_per_day}
+      required
+    />
     <ZoneField zones={@zones} zone={edit @draft.zone}/>
     <label>
       "Currency"
