@@ -10,6 +10,7 @@ import ./main { play }
 import ./people { invited }
 import ./readings { report }
 import ./vans { Depot, add_van }
+import ./visits { recording }
 import ./fleet
 
 with scenarios
@@ -259,5 +260,37 @@ test "a full day is still proposed, and has room again once its booking is cance
     expect proposed(blue) == "2027-03-11: Oil, Tires"
     red.manager.send(canceling(red))
     book(blue, march(11), ["Oil"])
+  })
+}
+
+pub fn delete_job(depot: Depot, name: Str) {
+  depot.manager.send(Server.jobs.delete(depot.van_id, Seen.of(job_named(depot, name))))
+}
+
+test "a booking outlasts another visit and its own jobs, and keeps its van in service" {
+  play(() => {
+    blue = booked_blue()
+    _ = blue.manager.send(recording(blue, mark(0, 50_000), ["Oil"]))
+    expect booked(blue) == "2027-03-09: Tires 1200, Oil 4200"
+    delete_job(blue, "Oil")
+    expect saved_booking(blue).job_ids == [job_named(blue, "Tires").id]
+    delete_job(blue, "Tires")
+    expect saved_booking(blue).date == march(9) and saved_booking(blue).job_ids.is_empty()
+
+    retiring = Server.vans.set_retired(blue.van_id, true)
+    expect blue.manager.send(retiring) fails e and e.message.starts_with("That van has a booking.")
+    blue.manager.send(canceling(blue))
+    blue.manager.send(retiring)
+    expect book(blue, march(9), []) fails e and e.message.starts_with("That van is retired.")
+  })
+}
+
+test "deleting a job puts a screen's booking out of date just if it was in it" {
+  play(() => {
+    blue = booked_blue()
+    old_cancel = canceling(blue)
+    name = each("Oil", "Inspection")
+    delete_job(blue, name)
+    expect blue.manager.post_call(old_cancel).contains("changed_elsewhere") == (name == "Oil")
   })
 }

@@ -57,6 +57,7 @@ export mutation delete(manager: Staff, edit db: State, van_id: Text, seen: Seen<
   saved = db.jobs.get((van.id, id)) else return
   seen.check_unchanged(ListedJob { id, details: saved.details })
   db.jobs.remove((van.id, id))
+  db.unbook_job(van.id, id)
 }
 
 fn check_details(db: State, van_id: Str, id: Str, details: JobDetails) {

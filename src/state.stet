@@ -87,6 +87,13 @@ pub fn State.end_booking(edit self, van_id: Str) {
   @bookings.remove(van_id)
 }
 
+pub fn State.unbook_job(edit self, van_id: Str, job_id: Str) {
+  // Any code may call this, so it mustn't move or end a booking.
+  claim every id: Text { @bookings.row(id)?.date == (old @bookings).row(id)?.date }
+
+  _ = @bookings.update(van_id, booking => booking.job_ids.retain(id => id != job_id))
+}
+
 // A van's rows in a table, in the order of their ids.
 pub spec fn rows_under<V: Copy + store.Row + Owned>(
   table: store.Table<(Text, Text), V>,
@@ -276,7 +283,7 @@ pub State is saved_state.Stored {
   }
 
   fn invariants(before: State, after: State, edit checks: saved_state.Checks) {
-    State { vans, readings, visits, bills, .. } = after
+    State { vans, bookings, readings, jobs, visits, bills, .. } = after
     has_reading = vans.all_changes(
       before.vans,
       (id, was, _) => was is not none or readings.count_under(id) > 0,
@@ -296,6 +303,30 @@ pub State is saved_state.Stored {
       and bills.all_changes(before.bills, (key, _, _) => after.visit_matches_bill(key))
     kept_is_billed = checks.keeps_rule("a visit and its bill go together", is_billed)
     proved require kept_is_billed
+
+    is_in_service = bookings.all_changes(
+      before.bookings,
+      (id, _, now) => now is none or vans.get(id)?.is_retired == false,
+    )
+      and vans.all_changes(
+        before.vans,
+        (id, was, now) => now?.is_retired == false
+          or was?.is_retired == true
+          or not bookings.has(id),
+      )
+    kept_in_service = checks.keeps_rule("a booked van is in service", is_in_service)
+    proved require kept_in_service
+
+    has_own_jobs = bookings.all_changes(before.bookings, (van_id, was, now) => {
+      booking = now else return true
+      booking.job_ids.all(id => jobs.has((van_id, id)) or was?.job_ids.has(id) == true)
+    })
+      and jobs.all_changes(before.jobs, (key, _, now) => {
+        now is not none or bookings.get(key.0)?.job_ids.has(key.1) != true
+      })
+
+    kept_own_jobs = checks.keeps_rule("a booking has only its van's jobs", has_own_jobs)
+    proved require kept_own_jobs
   }
 }
 

@@ -9,7 +9,8 @@ fn van_of(driver_id: Str) -> Van {
   Van { details: VanDetails { name: "Van" }, driver_ids: [driver_id] }
 }
 
-// Ann drives the red van, and Bo the blue one. The old one was Ann's until it was retired.
+// Ann drives the red van, and Bo the blue one and one that's booked. The old one was Ann's until it
+// was retired.
 fn sample_state() -> State {
   var sample = State {}
   sample.vans.insert("red", van_of("ann"))
@@ -18,6 +19,11 @@ fn sample_state() -> State {
   put_reading(edit sample, "red", "ann", mark(-3, 600))
   put_reading(edit sample, "red", "boss", mark(-9, 400))
   put_visit(edit sample, "red", mark(-9, 400))
+
+  sample.vans.insert("booked", van_of("bo"))
+  put_reading(edit sample, "booked", "boss", mark(-5, 500))
+  sample.jobs.insert(("booked", "oil"), SavedJob { details: job("Oil", 6_000, 6, mark(-5, 500)) })
+  sample.put_booking("booked", Booking { date: day(30), job_ids: ["oil"] })
 
   sample.names.insert("ann", "Annie")
   sample.vans.insert("old", Van { ..van_of("ann"), is_retired: true })
@@ -196,4 +202,16 @@ test "no booking is made on a full day" {
     book(edit db, "red", 1)
     book(edit db, "blue", offset)
   })
+}
+
+test "a booked van is in service" {
+  rule = "a booked van is in service"
+  expect breaks(rule, db => db.vans.put("booked", Van { ..van_of("bo"), is_retired: true }))
+  expect breaks(rule, db => book(edit db, "no such van", 1))
+}
+
+test "a booking has only its van's jobs" {
+  rule = "only its van's jobs"
+  expect breaks(rule, db => db.jobs.remove(("booked", "oil")))
+  expect breaks(rule, db => db.put_booking("red", Booking { date: day(1), job_ids: ["oil"] }))
 }

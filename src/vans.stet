@@ -53,6 +53,10 @@ export mutation set_driver(
 
 export mutation set_retired(manager: Staff, edit db: State, id: Text, is_retired: Bool) {
   saved = access.any_van(db, manager, id).saved
+  if is_retired and db.bookings.has(id) {
+    fail calls.invalid("That van has a booking. Record it or cancel it first.")
+  }
+
   db.vans.put(id, Van { ..saved, is_retired })
 }
 
