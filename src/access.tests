@@ -8,7 +8,9 @@ import ../share/details { Booking, VanDetails }
 import ./readings { report }
 import ./vans { Depot, add_van, open_depot }
 import ./account { joined, signed_in }
-import ./bookings { book, booked_blue, canceling, march, saved_booking, with_new_van }
+import ./bookings {
+  book, booked_blue, canceling, march, recording_booked, saved_booking, with_new_van,
+}
 import ./main { play }
 import ./people { invited }
 import ./fleet
@@ -91,6 +93,7 @@ test "a driver learns nothing of a van once it's no longer theirs" with scenario
     booking = saved_booking(depot)
     manager.send(Server.vans.set_driver(van_id, ann_id, false))
     oil_change = recording(depot, mark(0, 50_020), ["Oil"])
+    booked_visit = recording_booked(depot, mark(0, 50_020), ["Tires"])
     _ = worlds.secretly(owner: manager, outsiders: [ann], () => {
       recorded = manager.post_call(oil_change)
       add_job(depot, job("Belt", 60_000, none, mark(-9, 45_000)))
@@ -106,6 +109,7 @@ test "a driver learns nothing of a van once it's no longer theirs" with scenario
     _ = ann.post_call(Server.bookings.update(van_id, calls.Edit.of(booking, booking)))
     _ = ann.post_call(Server.bookings.add_job(van_id, calls.Seen.of(booking), brakes.id))
     _ = ann.post_call(Server.bookings.cancel(van_id, calls.Seen.of(booking)))
+    _ = ann.post_call(booked_visit)
   })
 }
 

@@ -10,7 +10,7 @@ import ./main { play }
 import ./people { invited }
 import ./readings { report }
 import ./vans { Depot, add_van }
-import ./visits { recording }
+import ./visits { ListedWork, Report, logged, recording }
 import ./fleet
 
 with scenarios
@@ -292,5 +292,45 @@ test "deleting a job puts a screen's booking out of date just if it was in it" {
     name = each("Oil", "Inspection")
     delete_job(blue, name)
     expect blue.manager.post_call(old_cancel).contains("changed_elsewhere") == (name == "Oil")
+  })
+}
+
+// Returns the call that records the booked visit, from a screen that's up to date now.
+pub fn recording_booked(depot: Depot, at: odometer.Mark, names: [Str]) -> calls.ExportCall<Text> {
+  (booking, seen_jobs) = (saved_booking(depot), depot.van().plan.jobs())
+  job_ids = names.map(name => job_named(depot, name).id)
+  done = Report { date: at.date, miles: at.miles, job_ids }
+  Server.visits.record_booked(depot.van_id, Seen.of(booking), Seen.of(seen_jobs), done)
+}
+
+test "recording the booked visit ends the booking for good, whichever jobs were done" {
+  play(() => {
+    blue = booked_blue()
+    wait(24h * 8)
+    expect blue.manager.send(recording_booked(blue, mark(8, 49_000), ["Oil", "Tires"])) fails e
+      and e.message.contains("below the 50,000")
+    oil_change = recording_booked(blue, mark(8, 50_800), ["Oil"])
+    expect blue.ann.send(oil_change) fails e and e.kind is :forbidden
+    expect booked(blue) == "2027-03-09: Oil 200, Tires 1200"
+
+    id = blue.manager.send(oil_change)
+    expect logged(blue)[0].work == [ListedWork { name: "Oil", miles_given_up: 200 }]
+    expect booked(blue) == "nothing" and proposed(blue) == "2027-03-21: Tires"
+    blue.manager.send(Server.visits.delete(blue.van_id, id))
+    expect booked(blue) == "nothing" and proposed(blue) == "2027-03-11: Oil, Tires"
+  })
+}
+
+test "a booking that has been moved or canceled can't be recorded from an old screen" {
+  play(() => {
+    blue = booked_blue()
+    oil_change = recording_booked(blue, mark(0, 50_000), ["Oil"])
+    move_to(blue, march(10))
+    expect blue.manager.send(oil_change) fails e and e.code == "changed_elsewhere"
+    blue.manager.send(canceling(blue))
+    expect blue.manager.send(oil_change) fails e and e.kind is :not_found
+    book(blue, march(9), ["Oil", "Tires"], message: "Drop off by 8")
+    expect blue.manager.send(oil_change) fails e and e.code == "changed_elsewhere"
+    expect logged(blue).is_empty()
   })
 }

@@ -18,13 +18,14 @@ import ./people
 import ./privacy
 import ./routes
 import ./state { database }
+import ./visits
 
 // No query can look inside a bill except by asking access.bill.
 claim never uses private_rows.read_as except [access.bill]
 
-// A booking's day changes, or it ends, only when a manager moves it or cancels it.
+// A booking's day changes, or it ends, only when a manager moves it, cancels it or records it.
 claim never uses state.State.put_booking except [bookings.add, bookings.update, bookings.add_job]
-claim never uses state.State.end_booking except [bookings.cancel]
+claim never uses state.State.end_booking except [bookings.cancel, visits.record_booked]
 
 fn main() {
   system.private_file_modes()  // so that this machine's other users can't read what it saves

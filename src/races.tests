@@ -143,3 +143,20 @@ test "a booking that's moved and canceled at once is only moved, or only cancele
     }
   })
 }
+
+test "a van that's booked and retired at once is only booked, or only retired" (timing: Timing) {
+  play(() => {
+    (red, (mo, _)) = (open_depot(), invited("mo", :manager))
+    replies = race(timing, i => match i {
+      0 => mo.post_call(Server.bookings.add(red.van_id, Booking { date: march(9), job_ids: [] }))
+      else => red.manager.post_call(Server.vans.set_retired(red.van_id, true))
+    })
+
+    van = red.van()
+    if van.is_retired {
+      expect winner(replies, "is retired") == 1 and van.plan.booking is none
+    } else {
+      expect winner(replies, "has a booking") == 0 and van.plan.booking is not none
+    }
+  })
+}

@@ -2,11 +2,12 @@
 import calls { Seen }
 import server/backend { Staff, Tx, User }
 import server/private_rows { Private }
-import ../share/details { Cost, Label, Note }
+import ../share/details { Booking, Cost, Label, Note }
 import ../share/odometer { Day, Mark, Miles }
 import ../share/planning { Job, Plan }
 import ./access
 import ./account
+import ./bookings
 import ./fleet
 import ./readings
 import ./state { Bill, State, Visit, Work, rows_of }
@@ -94,6 +95,30 @@ export mutation record(
   id = readings.enter(edit db, edit tx, van.id, mark)
   db.visits.insert((van.id, id), visit)
   db.bills.insert((van.id, id), Private(van.id, Bill { cost, note }))
+  id
+}
+
+// Records a visit as the booked one, which ends the booking whichever jobs were done.
+// allow(mass-assignment): `seen_booking` is only compared.
+export mutation record_booked(
+  manager: Staff,
+  edit db: State,
+  edit tx: Tx,
+  van_id: Text,
+  seen_booking: Seen<Booking>,
+  seen_jobs: Seen<List<Job>>,
+  report: Report,
+) -> Text {
+  claim if succeeds {
+    (old db).bookings.row(van_id) == seen_booking.value
+      and db.bookings.row(van_id) is none
+      and db.visits.row((van_id, result)) is not none
+  }
+
+  van = access.managed_van(db, manager, van_id)
+  bookings.check_unchanged(db, van.id, seen_booking)
+  id = record(manager, edit db, edit tx, van_id, seen_jobs, report)
+  db.end_booking(van.id)
   id
 }
 
