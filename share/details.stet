@@ -40,10 +40,11 @@ pub data JobDetails {
 // A day that has been agreed with the garage.
 pub data Booking {
   date: Day,
-  job_ids: List<Text>,  // A repair has none.
+  job_ids: List<Text>,    // A repair has none.
   message: Message = "",  // for the van's drivers
 
-  // The server sets this, so that a booking that's changed and changed back isn't taken for the same.
+  // The server sets this, so that a booking that's changed and changed back isn't taken for the
+  // same.
   revision: Text = "",
 }
 

@@ -209,6 +209,19 @@ pub fn Plan.jobs(self) -> List<Job> {
   @forecasts.map(forecast => forecast.job).sorted_by(job => job.id[..])
 }
 
+// In the order that they fall due.
+pub fn Plan.booked_jobs(self) -> List<Forecast> {
+  booking = @booking else return []
+  @forecasts.filter(forecast => booking.job_ids.has(forecast.job.id))
+}
+
+pub fn Plan.booking_has_passed(self) -> Bool { @booking is some(booking) and booking.date < @today }
+
+// If the overdue jobs are all booked for today, the proposal is about others.
+pub fn Plan.proposes_overdue_job(self) -> Bool {
+  @visit is some(visit) and visit.jobs.any(forecast => forecast.days_late(@today) is not none)
+}
+
 pub fn Plan.overdue_count(self) -> Int {
   @forecasts.count(forecast => forecast.due is some(due) and due.date < @today)
 }

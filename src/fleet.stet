@@ -72,7 +72,13 @@ pub fn plan_for(db: State, van: OpenVan, now: Moment) -> Plan {
     result.forecasts.is_empty() and result.visit is none
   } else {
     jobs = jobs_of(db, van).map(job => fitted_to(db.marks(van.id), job))
-    result == planning.plan(jobs, result.trend, result.today, db.settings.gather_days, booking: db.bookings.row(van.id))
+    result == planning.plan(
+      jobs,
+      result.trend,
+      result.today,
+      db.settings.gather_days,
+      booking: db.bookings.row(van.id),
+    )
   }
 
   // No job of a van that's in service is left out.

@@ -27,11 +27,13 @@ spec fn drives(user: User, db: State, van_id: Text) -> Bool {
 }
 
 spec fn have_same_van(one: State, other: State, van_id: Text) -> Bool {
-  identical(one.vans.row(van_id), other.vans.row(van_id)) and identical(one.bookings.row(van_id), other.bookings.row(van_id)) and every id: Text {
-    identical(one.readings.row((van_id, id)), other.readings.row((van_id, id)))
-      and identical(one.jobs.row((van_id, id)), other.jobs.row((van_id, id)))
-      and identical(one.visits.row((van_id, id)), other.visits.row((van_id, id)))
-  }
+  identical(one.vans.row(van_id), other.vans.row(van_id))
+    and identical(one.bookings.row(van_id), other.bookings.row(van_id))
+    and every id: Text {
+      identical(one.readings.row((van_id, id)), other.readings.row((van_id, id)))
+        and identical(one.jobs.row((van_id, id)), other.jobs.row((van_id, id)))
+        and identical(one.visits.row((van_id, id)), other.visits.row((van_id, id)))
+    }
 }
 
 type Outcome<T, E> = replied(T) | refused(E)

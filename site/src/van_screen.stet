@@ -12,6 +12,7 @@ import ./jobs_table { JobsTable }
 import ../../share/planning { Plan }
 import ../../src/account
 import ../../src/fleet { VanSummary }
+import ./booking_card { BookingCard }
 import ./layout { Shell }
 import ./van_header { VanHeader }
 import ./visit_card { VisitCard }
@@ -48,7 +49,7 @@ view VanScreen(id: Text, edit tab: Tab = :plan) at "/vans/{id}" in Shell {
     match @tab {
       :plan if @van.is_retired => <p class="empty">"Nothing is planned for a retired van."</p>
       :plan => {
-        <NextVisit van={@van}/>
+        <NextVisits van={@van} may_manage={@may_manage}/>
         <JobsTable van={@van} saved_jobs={@saved_jobs} may_manage={@may_manage}/>
       }
       :log => <PastVisits van_id={id} log={@log} may_manage={@may_manage}/>
@@ -100,14 +101,21 @@ view Figures(plan: Plan) {
   </dl>
 }
 
-view NextVisit(van: VanSummary) {
+view NextVisits(van: VanSummary, may_manage: Bool) {
+  if van.plan.booking is some(booking) {
+    <BookingCard van={van} booking={booking} may_manage={may_manage}>
+      if van.plan.visit is none { <PrintButton/> }
+    </BookingCard>
+  }
   if van.plan.visit is some(visit) {
-    <VisitCard plan={van.plan} visit={visit}>
-      <button class="ghost wide-only" on.click={Window.print()}>
-        <Icon name={icons.printer}/>"Print"
-      </button>
-    </VisitCard>
-  } else if not van.plan.forecasts.is_empty() {
+    <VisitCard plan={van.plan} visit={visit}><PrintButton/></VisitCard>
+  } else if van.plan.booking is none and not van.plan.forecasts.is_empty() {
     <p class="alert">"No visit is needed while this van stays parked."</p>
   }
+}
+
+view PrintButton() {
+  <button class="ghost wide-only" on.click={Window.print()}>
+    <Icon name={icons.printer}/>"Print"
+  </button>
 }

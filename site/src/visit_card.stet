@@ -10,7 +10,7 @@ pub view VisitCard(plan: Plan, visit: Proposal, children: view()) {
 
   <article class="card stack visit" aria-label="Proposed visit">
     <div class="row">
-      <DateTile date={visit.date} is_urgent={plan.overdue_count() > 0}/>
+      <DateTile date={visit.date} is_urgent={plan.proposes_overdue_job()}/>
       <hgroup>
         <h2>"Garage visit {wording.from_today(visit.date, plan.today)}"</h2>
         <p>
@@ -38,6 +38,13 @@ view VisitJob(plan: Plan, date: Date, forecast: Forecast) {
   <li>
     <div>
       <strong>{forecast.job.name}</strong><small>{wording.due(forecast, plan.today)}</small>
+      if plan.booking is some(booking)
+          and booking.job_ids.has(forecast.job.id)
+          and not plan.booking_has_passed() {
+        <small class="warning also-booked">
+          "Also booked for {wording.date(booking.date, plan.today)}, which is too late"
+        </small>
+      }
     </div>
     <Wear
       used={plan.trend.miles_on(date) - forecast.job.schedule.last_done.miles}
@@ -67,8 +74,8 @@ view Wear(used: Int, given_up: Int) {
   </span>
 }
 
-pub view DateTile(date: Date, is_urgent: Bool) {
-  <div class="date-tile" class.urgent={is_urgent}>
+pub view DateTile(date: Date, is_urgent: Bool, is_booked: Bool = false) {
+  <div class="date-tile" class.booked={is_booked} class.urgent={is_urgent}>
     <span>{locale.date(date, :short_month)}</span>
     <b>{date.day}</b>
   </div>
