@@ -2,7 +2,10 @@
 import test_tabs { BrowserTab, css }
 import server/scenarios { wait }
 import ./account { signed_in }
-import ./bookings { book, booked, booked_blue, depot_with_blue, march, move_to }
+import ./bookings {
+  book, booked, booked_blue, canceling, delete_job, depot_with_blue, march, move_to, saved_booking,
+  with_new_van,
+}
 import ./main { play }
 import ./readings { report }
 import ./vans { Depot }
@@ -98,5 +101,117 @@ test "a manager is stopped from canceling a booking that was moved as they decid
     wait(each(0s, 1m))
     tab.click("Cancel it")
     expect booked(blue).starts_with("2027-03-10") and tab.has_text(css("body"), "changed")
+  })
+}
+
+// ## The forms
+
+fn form_figures(tab: BrowserTab) -> List<Text> { tab.texts(css("dialog .figure")) }
+
+test "the form starts from the proposal, and shows how early or late each job would be" {
+  play(() => {
+    blue = depot_with_blue()
+    tab = van_screen(blue)
+    tab.click("Book a visit")
+    expect tab.value("Day") == "2027-03-11"
+    expect form_figures(tab) == ["Gives up 0 mi", "Gives up 1,000 mi", "Would give up 6,000 mi"]
+    tab.type("Day", "2027-03-14")
+    expect form_figures(tab) == ["3 days late", "Gives up 700 mi", "Would give up 5,700 mi"]
+
+    tab.type("Day", "2027-03-09")
+    tab.type("Message for drivers", "a".repeat(201))
+    tab.click("Save booking")
+    expect tab.is_visible("Keep this to 200 characters.")
+    tab.type("Message for drivers", "Drop off by 8")
+    tab.set_network(each(:ok, :lost_reply(1)))
+    tab.click("Save booking")
+    wait(45s)
+    expect tab.count(css("dialog")) == 0 and not tab.is_visible("Book a visit")
+    expect booked(blue) == "2027-03-09: Oil 200, Tires 1200" and tab.is_visible("Drop off by 8")
+  })
+}
+
+test "a van with no jobs is booked for a repair, once a day with room is chosen" {
+  play(() => {
+    tab = van_screen(with_new_van(booked_blue(), "Red"))
+    tab.click("Book a visit")
+    tab.type("Day", "2027-03-09")
+    tab.click("Save booking")
+    expect tab.is_visible("That day is full. Already booked: Blue.")
+    tab.type("Day", "2027-03-10")
+    tab.click("Save booking")
+    expect tab.is_visible("Booked visit in 9 days")
+      and tab.is_visible("No recurring jobs are booked.")
+  })
+}
+
+test "a manager moves a booking and changes its jobs" {
+  play(() => {
+    blue = booked_blue()
+    tab = van_screen(blue)
+    tab.click("Change booking")
+    tab.type("Day", "2027-03-13")
+    tab.click(css("label", text: "Oil"))
+    expect form_figures(tab)
+      == ["Would be 2 days late", "Gives up 800 mi", "Would give up 5,800 mi"]
+    tab.click("Save booking")
+    expect booked(blue) == "2027-03-13: Tires 800" and tab.is_visible("Drop off by 8")
+
+    tab.click("Cancel booking")  // Their own change doesn't stop them.
+    tab.click("Cancel it")
+    expect booked(blue) == "nothing"
+  })
+}
+
+test "a new message doesn't undo a move that was made while its form was open" {
+  play(() => {
+    blue = booked_blue()
+    tab = van_screen(blue)
+    tab.click("Change booking")
+    tab.type("Message for drivers", "Drop off by 9")
+    move_to(blue, march(10))
+    wait(each(0s, 1m))
+    tab.click("Save booking")
+    expect saved_booking(blue).message == "Drop off by 8" and tab.value("Day") == "2027-03-10"
+    tab.click("Save booking")
+    expect saved_booking(blue).message == "Drop off by 9" and saved_booking(blue).date == march(10)
+  })
+}
+
+test "a form whose booking has been canceled says so, and doesn't bring it back" {
+  play(() => {
+    blue = booked_blue()
+    tab = van_screen(blue)
+    tab.click("Change booking")
+    tab.type("Day", "2027-03-10")
+    blue.manager.send(canceling(blue))
+    wait(each(0s, 1m))
+    tab.click("Save booking")
+    expect tab.screen().contains("That booking has been canceled or recorded.")
+    expect booked(blue) == "nothing"
+  })
+}
+
+test "a booking can still be saved if a ticked job is deleted while its form is open" {
+  play(() => {
+    is_new = each(true, false)
+    blue = if is_new { depot_with_blue() } else { booked_blue() }
+    tab = van_screen(blue)
+    tab.click(if is_new { "Book a visit" } else { "Change booking" })
+    tab.type("Day", "2027-03-10")
+    tab.click(css("label", text: "Inspection"))
+    (deleted, left) =
+      each(("Inspection", "Oil 100, Tires 1100"), ("Oil", "Tires 1100, Inspection 6100"))
+    delete_job(blue, deleted)
+    wait(10s)
+    tab.click("Save booking")
+    if not is_new and deleted == "Oil" {
+      // That changed the saved booking, so the first press is refused.
+      expect booked(blue) == "2027-03-09: Tires 1200"
+      tab.click("Keep mine")
+      tab.click("Save booking")
+    }
+
+    expect booked(blue) == "2027-03-10: {left}"
   })
 }

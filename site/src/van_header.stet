@@ -6,6 +6,7 @@ import widgets/menus
 import ./visit_form { RecordVisitDialog }
 import ../../src/fleet { VanSummary }
 import ../../src/vans
+import ./booking_forms { NewBookingDialog }
 import ./van_forms { DriversDialog, EditVanDialog }
 
 pub view VanHeader(van: VanSummary, may_manage: Bool) {
@@ -40,6 +41,7 @@ pub fn drivers(van: VanSummary) -> Text {
 
 view VanActions(van: VanSummary) {
   var is_recording = false
+  var is_booking = false
   var is_editing = false
   var is_choosing_drivers = false
 
@@ -54,6 +56,11 @@ view VanActions(van: VanSummary) {
     <button class="primary" on.click={@is_recording = true}>
       <Icon name={icons.clipboard_check}/>"Record a visit"
     </button>
+    if van.plan.booking is none {
+      <button on.click={@is_booking = true}>
+        <Icon name={icons.calendar_plus}/>"Book a visit"
+      </button>
+    }
     <button on.click={@is_choosing_drivers = true}><Icon name={icons.users}/>"Drivers"</button>
     <menus.Menu class="icon" aria-label="More">
       view label() { <Icon name={icons.ellipsis}/> }
@@ -63,6 +70,9 @@ view VanActions(van: VanSummary) {
   </div>
   if @is_recording {
     <RecordVisitDialog van={van} on.close={@is_recording = false}/>
+  }
+  if @is_booking {
+    <NewBookingDialog van={van} on.close={@is_booking = false}/>
   }
   if @is_editing {
     <EditVanDialog van={van} on.close={@is_editing = false}/>

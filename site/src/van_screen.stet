@@ -9,10 +9,12 @@ import ./reading_form { ReadingForm }
 import ./readings_table { ReadingsTable }
 import ../../src/jobs
 import ./jobs_table { JobsTable }
+import ../../share/details { Booking }
 import ../../share/planning { Plan }
 import ../../src/account
 import ../../src/fleet { VanSummary }
 import ./booking_card { BookingCard }
+import ./booking_forms { EditBookingDialog }
 import ./layout { Shell }
 import ./van_header { VanHeader }
 import ./visit_card { VisitCard }
@@ -102,8 +104,15 @@ view Figures(plan: Plan) {
 }
 
 view NextVisits(van: VanSummary, may_manage: Bool) {
+  // The booking that a form was opened on. If someone else ends it, the form keeps what was typed,
+  // and saving it says what happened.
+  var changing: Booking? = none
+
   if van.plan.booking is some(booking) {
     <BookingCard van={van} booking={booking} may_manage={may_manage}>
+      if may_manage {
+        <button on.click={@changing = booking}>"Change booking"</button>
+      }
       if van.plan.visit is none { <PrintButton/> }
     </BookingCard>
   }
@@ -111,6 +120,13 @@ view NextVisits(van: VanSummary, may_manage: Bool) {
     <VisitCard plan={van.plan} visit={visit}><PrintButton/></VisitCard>
   } else if van.plan.booking is none and not van.plan.forecasts.is_empty() {
     <p class="alert">"No visit is needed while this van stays parked."</p>
+  }
+  if @changing is some(opened) {
+    <EditBookingDialog
+      van={van}
+      booking={van.plan.booking else opened}
+      on.close={@changing = none}
+    />
   }
 }
 
