@@ -81,7 +81,7 @@ test "a driver can't tell that another van is booked" with scenarios {
     )
 
     // The test can't find these calls' arguments by itself.
-    (seen, no_jobs) = (calls.Seen.of(repair), calls.Seen.of(red.van().plan.jobs()))
+    (seen, no_jobs) = (calls.Seen.of(some(copy repair)), calls.Seen.of(red.van().plan.jobs()))
     done = visits.Report { date: march(1), miles: 50_000, job_ids: [], other_work: "Clutch" }
     _ = red.ann.post_call(Server.bookings.add_job(red.van_id, seen, "a job"))
     _ = red.ann.post_call(Server.visits.record_booked(red.van_id, seen, no_jobs, done))

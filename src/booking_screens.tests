@@ -9,6 +9,7 @@ import ./bookings {
 import ./main { play }
 import ./readings { report }
 import ./vans { Depot }
+import ./visits { logged }
 
 with scenarios, test_tabs
 
@@ -213,5 +214,52 @@ test "a booking can still be saved if a ticked job is deleted while its form is 
     }
 
     expect booked(blue) == "2027-03-10: {left}"
+  })
+}
+
+// ## Recording it
+
+test "the booked visit's form starts with its jobs and its day, or today if that's sooner" {
+  play(() => {
+    blue = booked_blue()
+    (days, date) = each((2, march(3)), (8, march(9)), (11, march(9)))
+    wait(24h * days)
+    tab = van_screen(blue)
+    tab.click("Record booked visit")
+    expect tab.value("Day") == "{date}"
+    tab.type("Odometer then", "50800")
+    tab.click("Save visit")
+    expect logged(blue).map(visit => visit.work.map(it => it.name)) == [["Oil", "Tires"]]
+    expect booked(blue) == "nothing" and tab.count(css("dialog, .booking")) == 0
+  })
+}
+
+test "the form for any other visit says that the booking will stay" {
+  play(() => {
+    blue = booked_blue()
+    tab = van_screen(blue)
+    tab.click("Record a visit")
+    expect tab.has_text(css("dialog"), "The booking for Mar 9 will stay.")
+    tab.type("Odometer then", "50000")
+    tab.click("Save visit")
+    expect logged(blue).map(visit => visit.work.map(it => it.name)) == [["Inspection"]]
+    expect booked(blue) == "2027-03-09: Oil 200, Tires 1200"
+  })
+}
+
+test "a manager is stopped if the booking is moved or canceled while they record it" {
+  play(() => {
+    blue = booked_blue()
+    tab = van_screen(blue)
+    tab.click("Record booked visit")
+    tab.type("Odometer then", "50100")
+    is_moved = each(true, false)
+    if is_moved { move_to(blue, march(10)) } else { blue.manager.send(canceling(blue)) }
+    wait(each(0s, 1m))
+    tab.click("Save visit")
+    expect tab.has_text(css("dialog"), if is_moved { "changed" } else { "has been canceled" })
+    expect logged(blue).is_empty() and tab.value("Odometer then") == "50100"
+    tab.click("Save visit")
+    expect logged(blue).is_empty() != is_moved
   })
 }

@@ -42,13 +42,13 @@ export mutation add_job(
   edit db: State,
   edit tx: Tx,
   van_id: Text,
-  seen: Seen<Booking>,
+  seen: Seen<Booking?>,
   job_id: Text,
 ) {
   claim if succeeds {
     (old db).bookings.row(van_id) == seen.value
       and db.bookings.row(van_id) is some(saved)
-      and saved.date == seen.value.date
+      and seen.value?.date == saved.date
       and saved.job_ids.has(job_id)
   }
 
@@ -61,7 +61,7 @@ export mutation add_job(
 }
 
 // allow(mass-assignment): `seen` is only compared.
-export mutation cancel(manager: Staff, edit db: State, van_id: Text, seen: Seen<Booking>) {
+export mutation cancel(manager: Staff, edit db: State, van_id: Text, seen: Seen<Booking?>) {
   claim if succeeds {
     (old db).bookings.row(van_id) == seen.value and db.bookings.row(van_id) is none
   }
@@ -71,7 +71,7 @@ export mutation cancel(manager: Staff, edit db: State, van_id: Text, seen: Seen<
   db.end_booking(van.id)
 }
 
-pub fn check_unchanged(db: State, van_id: Str, seen: Seen<Booking>) {
+pub fn check_unchanged(db: State, van_id: Str, seen: Seen<Booking?>) {
   seen.check_unchanged(
     booking_of(db, van_id),
     message: "That booking has changed since you saw it. Check it, and try again.",

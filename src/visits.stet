@@ -105,7 +105,7 @@ export mutation record_booked(
   edit db: State,
   edit tx: Tx,
   van_id: Text,
-  seen_booking: Seen<Booking>,
+  seen_booking: Seen<Booking?>,
   seen_jobs: Seen<List<Job>>,
   report: Report,
 ) -> Text {

@@ -13,7 +13,7 @@ import ./wording
 
 // The children are its other buttons.
 pub view BookingCard(van: VanSummary, booking: Booking, may_manage: Bool, children: view()) {
-  live decision = calls.deciding_on(booking)
+  live decision = calls.deciding_on(van.plan.booking)
   live plan = van.plan
 
   fn cancel() {

@@ -18,6 +18,7 @@ import ./booking_forms { EditBookingDialog }
 import ./layout { Shell }
 import ./van_header { VanHeader }
 import ./visit_card { VisitCard }
+import ./visit_form { RecordVisitDialog }
 import ./wording
 
 table Tab  | label: Str {
@@ -107,10 +108,12 @@ view NextVisits(van: VanSummary, may_manage: Bool) {
   // The booking that a form was opened on. If someone else ends it, the form keeps what was typed,
   // and saving it says what happened.
   var changing: Booking? = none
+  var recording: Booking? = none
 
   if van.plan.booking is some(booking) {
     <BookingCard van={van} booking={booking} may_manage={may_manage}>
       if may_manage {
+        <button on.click={@recording = booking}>"Record booked visit"</button>
         <button on.click={@changing = booking}>"Change booking"</button>
       }
       if van.plan.visit is none { <PrintButton/> }
@@ -120,6 +123,13 @@ view NextVisits(van: VanSummary, may_manage: Bool) {
     <VisitCard plan={van.plan} visit={visit}><PrintButton/></VisitCard>
   } else if van.plan.booking is none and not van.plan.forecasts.is_empty() {
     <p class="alert">"No visit is needed while this van stays parked."</p>
+  }
+  if @recording is some(opened) {
+    <RecordVisitDialog
+      van={van}
+      booking={van.plan.booking else opened}
+      on.close={@recording = none}
+    />
   }
   if @changing is some(opened) {
     <EditBookingDialog

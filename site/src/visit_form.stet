@@ -2,6 +2,7 @@
 import calls
 import editing { Draft }
 import widgets/toasts
+import ../../share/details { Booking }
 import ../../share/odometer { Mark }
 import ../../share/planning { Job, Plan }
 import ../../src/fleet { VanSummary }
@@ -11,30 +12,53 @@ import ./layout { Field }
 import ./reading_form
 import ./wording
 
-// The proposed jobs start out ticked. The mileage starts out blank, so that an estimate can't be
-// saved as if it had been read.
-pub view RecordVisitDialog(van: VanSummary, on.close) {
+// With a booking, this records the booked visit. Its jobs start out ticked, or else the proposed
+// ones do. The mileage starts out blank, so that an estimate can't be saved as if it had been read.
+pub view RecordVisitDialog(van: VanSummary, booking: Booking? = none, on.close) {
   live decision = calls.deciding_on(van.plan.jobs())
+  live booking_decision = calls.deciding_on(booking)
   var draft = Draft<Report>.blank().preset((edit new) => {
     if odometer.Day.of(van.plan.today) is some(today) { new.date.set(today) }
     if van.plan.visit is some(visit) { new.job_ids.set(visit.jobs.map(it => it.job.id)) }
+    if booking is some(booked) {
+      if booked.date < van.plan.today { new.date.set(booked.date) }
+      new.job_ids.set(booked.job_ids)
+    }
   })
 
   fn save(report: Report) {
-    seen = copy @decision.seen
+    (seen, seen_booking) = (copy @decision.seen, copy @booking_decision.seen)
     mark = Mark { date: report.date, miles: report.miles }
     marks = await reading_form.marks_around(van, mark.date)
     if not await reading_form.is_meant(marks, mark, van.plan.today) { return }
 
     // The draft keeps the tick of a job that has since been deleted, though its box has gone.
     job_ids = report.job_ids.filter(id => seen.value.any(job => job.id == id))
-    _ = await Server.visits.record(van.id, seen, Report { ..report, job_ids })
+    done = Report { ..report, job_ids }
+    if booking is none {
+      _ = await Server.visits.record(van.id, seen, done)
+    } else {
+      _ = await Server.visits.record_booked(van.id, seen_booking, seen, done)
+    }
+
     toasts.show("The visit is in the log.", kind: :success)
     await on.close()
   }
 
-  <FormDialog title="Record a visit" on.close={on.close()}>
+  <FormDialog
+    title={if booking is none { "Record a visit" } else { "Record the booked visit" }}
+    on.close={on.close()}
+  >
     <form edits={edit @draft} key={van.id} on.submit={await save(form)}>
+      if booking is some(booked) {
+        <p class="muted">
+          "Saving ends the booking for {wording.date(booked.date, van.plan.today)}."
+        </p>
+      } else if van.plan.booking is some(other) {
+        <p class="alert">
+          "The booking for {wording.date(other.date, van.plan.today)} will stay. If this was that visit, use Record booked visit instead."
+        </p>
+      }
       <div class="pair">
         <Field label="Day" type="date" value={edit @draft.date} required/>
         <Field
