@@ -217,6 +217,11 @@ pub fn Plan.booked_jobs(self) -> List<Forecast> {
 
 pub fn Plan.booking_has_passed(self) -> Bool { @booking is some(booking) and booking.date < @today }
 
+// The earlier of the booked day and the proposed one.
+pub fn Plan.first_day(self) -> Date? {
+  [@booking?.date, @visit?.date].filter_map(date => date).min()
+}
+
 // If the overdue jobs are all booked for today, the proposal is about others.
 pub fn Plan.proposes_overdue_job(self) -> Bool {
   @visit is some(visit) and visit.jobs.any(forecast => forecast.days_late(@today) is not none)

@@ -12,7 +12,7 @@
 @media print { .screen-only { display: none } }
 
 .own-vans { display: grid; grid-template-columns: repeat(auto-fill, minmax(min(100%, 24rem), 1fr)); align-items: start; gap: 1.25rem }
-.coming-up { display: flex; align-items: center; gap: 1rem; padding-top: 1rem; border-top: 1px solid var(--border) }
+.coming-up { display: grid; justify-items: start; gap: .75rem; padding-top: 1rem; border-top: 1px solid var(--border) }
 .van-panel { gap: 2rem; --column-width: 21rem }
 .van-panel > section { margin-top: 0 }
 .next { margin: 0 }

@@ -1,12 +1,15 @@
 // Bookings, through the page.
 import test_tabs { BrowserTab, css }
 import server/scenarios { wait }
+import ../share/odometer { mark }
 import ./account { signed_in }
 import ./bookings {
   book, booked, booked_blue, canceling, delete_job, depot_with_blue, march, move_to, saved_booking,
   with_new_van,
 }
+import ./jobs { add_job, job }
 import ./main { play }
+import ./people { invited }
 import ./readings { report }
 import ./vans { Depot }
 import ./visits { logged }
@@ -261,5 +264,77 @@ test "a manager is stopped if the booking is moved or canceled while they record
     expect logged(blue).is_empty() and tab.value("Odometer then") == "50100"
     tab.click("Save visit")
     expect logged(blue).is_empty() != is_moved
+  })
+}
+
+// ## The first screen
+
+fn trips(tab: BrowserTab) -> List<Text> { tab.texts(css(".kind, .flag, .next")) }
+
+test "the fleet is ordered by each van's earlier day, and its totals count the bookings" {
+  play(() => {
+    blue = booked_blue()
+    [red, green, white] = ["Red", "Green", "White"].map(name => with_new_van(blue, name)) else never
+    add_job(red, job("Belt", 900, none, mark(0, 50_000)))
+    add_job(green, job("Pads", 500, none, mark(0, 50_000)))
+    add_job(green, job("Discs", 3_000, none, mark(0, 50_000)))
+    book(green, march(20), ["Pads", "Discs"])
+    book(white, march(2), [])
+
+    tab = blue.manager.open_tab("/")
+    expect tab.texts(css(".van a")) == ["White", "Green", "Blue", "Red"]
+    expect trips(tab) == [
+      "Booked", "Garage tomorrow",
+      "Proposed", "Garage in 5 days: Pads",
+      "Booked", "Booked 14 days late", "Garage in 19 days: Pads, Discs",
+      "Booked", "Garage in 8 days: Oil, Tires",
+      "Proposed", "Garage in 70 days: Inspection",
+      "Proposed", "Garage in 9 days: Belt",
+    ]
+    expect tab.texts(css(".date-tile.booked b")) == ["2", "20", "9"]
+    expect tab.texts(css(".stats dd")) == ["0", "4", "1", "0"]
+  })
+}
+
+test "a booking that has passed is flagged at the top of the fleet, and isn't in its totals" {
+  play(() => {
+    book(with_new_van(depot_with_blue(), "Red"), march(9), [])
+    wait(24h * 11)
+    tab = signed_in("admin").open_tab("/")
+    expect trips(tab) == [
+      "Booked",
+      "Booking has passed",
+      "Garage 3 days ago",
+      "Proposed",
+      "Garage today: Oil, Tires",
+    ]
+    expect tab.texts(css(".stats dd")) == ["1", "1", "1", "2"]
+      and tab.count(css(".booked-day")) == 0
+  })
+}
+
+test "the timeline marks the booked day, and the jobs that it covers" {
+  play(() => {
+    blue = depot_with_blue()
+    book(blue, march(22), ["Tires", "Inspection"])
+    tab = blue.manager.open_tab("/")
+    expect tab.attribute(css(".booked-day"), "style") == "left: 25%;"
+    expect tab.count(css(".dot.gathered")) == 2
+    expect tab.attribute(css(".dot.covered"), "aria-label") == "Inspection: May 10, by the calendar"
+  })
+}
+
+test "a driver's first screen gets their van's booking, and another driver's doesn't" {
+  play(() => {
+    (blue, (bo, bo_id)) = (depot_with_blue(), invited("bo"))
+    blue.manager.send(Server.vans.set_driver(with_new_van(blue, "Red").van_id, bo_id, true))
+    (anns_phone, bos_phone) = (blue.ann.open_tab("/"), bo.open_tab("/"))
+    before = bos_phone.screen()
+    book(blue, march(9), ["Oil", "Tires"], message: "Drop off by 8")
+    wait(10s)
+    expect trips(anns_phone)
+      == ["Booked", "Garage in 8 days: Oil, Tires", "Proposed", "Garage in 70 days: Inspection"]
+    expect anns_phone.texts(css(".date-tile.booked > *, .message")) == ["Mar", "9", "Drop off by 8"]
+    expect bos_phone.screen() == before
   })
 }

@@ -6,10 +6,10 @@ import ./van_header
 import ../../share/odometer { days_between }
 import ../../share/planning { Plan }
 import ../../src/fleet { VanSummary }
+import ./coming_up { ComingUp }
 import ./timeline { Timeline, TimelineAxis }
 import ./van_forms { NewVanDialog }
 import ./van_header { Plate }
-import ./visit_card { DateTile }
 import ./wording
 
 pub view FleetOverview(vans: [VanSummary]) {
@@ -32,11 +32,11 @@ pub view FleetOverview(vans: [VanSummary]) {
     <Totals plans={@in_service.map(van => van.plan)}/>
     <section>
       <div class="lane heading">
-        <h2>"Proposed visits"</h2><TimelineAxis today={first.plan.today}/>
+        <h2>"Garage visits"</h2><TimelineAxis today={first.plan.today}/>
       </div>
       for van in @in_service { <VanLane van={van}/> }
       <p class="muted legend">
-        "Each dot is a day when a job falls due. The shaded ones are done in one trip, at the wrench."
+        "Each dot is a day when a job falls due. The shaded ones are proposed for one trip, at the wrench. The green squares are covered by the booking, at the calendar."
       </p>
     </section>
   } else {
@@ -62,21 +62,35 @@ pub view FleetOverview(vans: [VanSummary]) {
 }
 
 fn urgency(plan: Plan) -> (Int, Int) {
-  visit = plan.visit else return (Int.max_value(), 0)
-  (days_between(plan.today, visit.date), -plan.overdue_count())
+  date = plan.first_day() else return (Int.max_value(), 0)
+  (days_between(plan.today, date), -plan.overdue_count())
+}
+
+// How many jobs each of a van's visits in the next 30 days has. One that's booked too late counts
+// only where it's proposed.
+fn job_counts_soon(plan: Plan) -> List<Int> {
+  var counts = List<Int>()
+  if plan.booking is some(booking) and 0 <= days_between(plan.today, booking.date) <= 30 {
+    counts.push(plan.forecasts.count(it => it.is_covered(plan.booking, plan.today)))
+  }
+
+  if plan.visit is some(visit) and days_between(plan.today, visit.date) <= 30 {
+    counts.push(visit.jobs.size)
+  }
+
+  counts
 }
 
 view Totals(plans: [Plan]) {
   live overdue = plans.sum(plan => plan.overdue_count())
   live unread = plans.count(plan => plan.needs_reading())
-  live soon = plans
-    .filter(plan => plan.visit is some(visit) and days_between(plan.today, visit.date) <= 30)
-    .filter_map(plan => plan.visit)
+  live soon = plans.map(job_counts_soon).filter(counts => not counts.is_empty())
+  live trips_saved = @soon.sum(counts => counts.sum(jobs => max(0, jobs - 1)))
 
   <dl class="stats">
     <div><dt>"Overdue jobs"</dt><dd class.danger={@overdue > 0}>{@overdue}</dd></div>
     <div><dt>"Vans due within 30 days"</dt><dd>{@soon.size}</dd></div>
-    <div><dt>"Trips their visits save"</dt><dd>{@soon.sum(visit => visit.jobs.size - 1)}</dd></div>
+    <div><dt>"Trips their visits save"</dt><dd>{@trips_saved}</dd></div>
     <div><dt>"Vans that need a reading"</dt><dd class.warning={@unread > 0}>{@unread}</dd></div>
   </dl>
 }
@@ -86,22 +100,17 @@ view VanLane(van: VanSummary) {
   live overdue = @plan.overdue_count()
 
   <div class="lane van">
-    <div class="summary">
-      if @plan.visit is some(visit) {
-        <DateTile date={visit.date} is_urgent={@overdue > 0}/>
-      } else {
-        <span class="no-date"><Icon name={icons.calendar}/></span>
-      }
-      <div class="about">
+    <div class="about">
+      <div>
         <div class="row">
           <a href="/vans/{van.id}">{van.details.name}</a>
           <Plate text={van.details.plate}/>
           if @overdue > 0 { <span class="badge danger">"{@overdue} overdue"</span> }
           if @plan.needs_reading() { <span class="badge warning">"Needs a reading"</span> }
         </div>
-        <p class="next">{wording.next_visit(@plan)}</p>
         <small class="muted">"{wording.newest_reading(@plan)} · {van_header.drivers(van)}"</small>
       </div>
+      <ComingUp plan={@plan}/>
     </div>
     <Timeline plan={@plan}/>
   </div>

@@ -3,11 +3,11 @@
 import icons { Icon }
 import ../../src/account
 import ../../src/fleet { VanSummary }
+import ./coming_up { ComingUp }
 import ./fleet_overview { FleetOverview }
 import ./layout { Shell }
 import ./reading_form { ReadingForm }
 import ./van_header { Plate }
-import ./visit_card { DateTile }
 import ./wording
 
 view Home() at "/" in Shell {
@@ -41,13 +41,8 @@ view OwnVan(van: VanSummary) {
     </hgroup>
     <ReadingForm van={van}/>
     <div class="coming-up">
-      if van.plan.visit is some(visit) {
-        <DateTile date={visit.date} is_urgent={van.plan.overdue_count() > 0}/>
-      }
-      <div>
-        <p class="next">{wording.next_visit(van.plan)}</p>
-        <a href="/vans/{van.id}?tab=readings">"Past readings and jobs"</a>
-      </div>
+      <ComingUp plan={van.plan} shows_message={true}/>
+      <a href="/vans/{van.id}?tab=readings">"Past readings and jobs"</a>
     </div>
   </div>
 }

@@ -1,5 +1,5 @@
 // A van's next twelve weeks, drawn as a road. Each day that has jobs due is a dot, and a band runs
-// from the proposed visit to the last job that it gathers.
+// from the proposed visit to the last job that it gathers. A calendar marks the booked day.
 import icons { Icon }
 import locale
 import time { Date }
@@ -27,18 +27,24 @@ fn jobs_by_day(plan: Plan) -> Map<Date, List<Forecast>> {
 }
 
 pub view Timeline(plan: Plan) {
-  <div class="road" class.urgent={plan.overdue_count() > 0}>
+  <div class="road" class.urgent={plan.proposes_overdue_job()}>
     if plan.visit is some(visit) and days_between(plan.today, visit.date) <= days_shown {
       start = position(visit.date, plan.today)
       end = position(visit.jobs.last()?.due?.date else visit.date, plan.today)
       <span class="band" style.left="{start}%" style.width="{end - start}%"></span>
       <span class="garage" style.left="{start}%"><Icon name={icons.wrench}/></span>
     }
+    if plan.booking is some(booking) and 0 <= days_between(plan.today, booking.date) <= days_shown {
+      <span class="booked-day" style.left="{position(booking.date, plan.today)}%">
+        <Icon name={icons.calendar_check}/>
+      </span>
+    }
     for date, forecasts in jobs_by_day(plan) key date.day_number() {
       label = forecasts.map(it => "{it.job.name}: {wording.due(it, plan.today)}").join(". ")
       <span
         class="dot"
         class.gathered={plan.visit is some(visit) and forecasts.any(it => visit.jobs.has(it))}
+        class.covered={forecasts.all(it => it.is_covered(plan.booking, plan.today))}
         style.left="{position(date, plan.today)}%"
         role="img"
         aria-label={label}

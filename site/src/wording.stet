@@ -49,10 +49,9 @@ pub fn due(forecast: Forecast, today: Date) -> Text {
   }
 }
 
-pub fn next_visit(plan: Plan) -> Text {
-  if plan.forecasts.is_empty() { return "No jobs yet" }
-  visit = plan.visit else return "Nothing is due while it's parked"
-  "Garage {from_today(visit.date, plan.today)}: {visit.jobs.map(it => Text(it.job.name)).join(", ")}"
+pub fn visit(day: Date, jobs: [Forecast], today: Date) -> Text {
+  when = "Garage {from_today(day, today)}"
+  if jobs.is_empty() { when } else { "{when}: {jobs.map(it => Text(it.job.name)).join(", ")}" }
 }
 
 // What's wrong with a van's booking, if anything.

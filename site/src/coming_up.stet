@@ -1,0 +1,43 @@
+// A van's booked and proposed visits in brief, for the first screen.
+import ../../share/planning { Plan }
+import ./booking_card { BookingFlag, BookingMessage }
+import ./visit_card { DateTile }
+import ./wording
+
+// The earlier one comes first.
+pub view ComingUp(plan: Plan, shows_message: Bool = false) {
+  live is_booking_first = plan.booking?.date == plan.first_day()
+
+  if @is_booking_first { <Booked plan={plan} shows_message={shows_message}/> }
+  if plan.visit is some(visit) {
+    <div class="trip">
+      <DateTile date={visit.date} is_urgent={plan.proposes_overdue_job()}/>
+      <div>
+        <small class="kind muted">"Proposed"</small>
+        <p class="next">{wording.visit(visit.date, visit.jobs, plan.today)}</p>
+      </div>
+    </div>
+  } else if plan.booking is none {
+    <p class="next">
+      if plan.forecasts.is_empty() { "No jobs yet" } else { "Nothing is due while it's parked" }
+    </p>
+  }
+  if not @is_booking_first { <Booked plan={plan} shows_message={shows_message}/> }
+}
+
+view Booked(plan: Plan, shows_message: Bool) {
+  booking = plan.booking else return
+
+  <div class="trip">
+    <DateTile
+      date={booking.date}
+      is_booked={true}
+      is_urgent={wording.booking_flag(plan) is not none}
+    />
+    <div>
+      <div class="row"><small class="kind">"Booked"</small><BookingFlag plan={plan}/></div>
+      <p class="next">{wording.visit(booking.date, plan.booked_jobs(), plan.today)}</p>
+      if shows_message { <BookingMessage text={booking.message}/> }
+    </div>
+  </div>
+}
