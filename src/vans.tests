@@ -179,6 +179,7 @@ test "each form that's dismissed asks first, just if something was entered" with
       ("Add a job", "Job name"),
       ("Change Oil/Edit job", "Job name"),
       ("Record a visit", "Garage"),
+      ("Book a visit", "Message for drivers"),
     )
 
     tab = depot.manager.open_tab("/vans/{depot.van_id}")
