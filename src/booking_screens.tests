@@ -50,7 +50,7 @@ test "a job that's booked too late is flagged, and its proposal says that it's a
     expect tab.texts(css(".flag")) == ["Booked 5 days late"]
     expect booked_jobs(tab) == ["Oil", "5 days late", "Tires", "Gives up 480 mi"]
     expect tab.texts(css(".visit li > div > *"))
-      == ["Oil", "About Mar 4, at 51,000 mi", "Also booked for Mar 9, which is too late"]
+      == ["Oil", "About Mar 4, at 51,000 mi", "Also booked for Mar 9"]
   })
 }
 

@@ -8,4 +8,4 @@ span.figure { font-weight: 600 }
 .offers li { flex-wrap: wrap }
 .offers li > div { flex: 1 1 11rem }
 .message { display: flex; gap: .5rem; margin: 0; overflow-wrap: anywhere }
-.message svg { flex: none; margin-top: .2em; color: var(--muted-foreground) }
+.bubble { flex: none; margin-top: .2em; color: var(--muted-foreground) }

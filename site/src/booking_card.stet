@@ -116,6 +116,6 @@ pub view BookingFlag(plan: Plan) {
 
 pub view BookingMessage(text: Str) {
   if not text.is_blank() {
-    <p class="message"><Icon name={icons.message_square}/>{text}</p>
+    <p class="message"><Icon name={icons.message_square} class="bubble"/>{text}</p>
   }
 }

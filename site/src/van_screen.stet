@@ -127,7 +127,7 @@ view NextVisits(van: VanSummary, may_manage: Bool) {
   if @recording is some(opened) {
     <RecordVisitDialog
       van={van}
-      booking={van.plan.booking else opened}
+      booking={copy (van.plan.booking else opened)}
       on.close={@recording = none}
     />
   }

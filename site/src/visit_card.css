@@ -4,6 +4,7 @@ li { align-items: center }
 .wear { flex: 0 0 42%; color: var(--muted-foreground); font-size: .8rem; white-space: nowrap }
 .bar { display: inline-flex; width: 65%; height: .55rem; margin-right: .6rem; overflow: hidden; border-radius: 1rem; background: #f2b632 }
 .bar span { background: var(--primary-text) }
+.also-booked { color: var(--foreground); font-weight: 600; white-space: normal }
 .total { padding: .65rem .9rem; border-radius: var(--radius); background: var(--muted); font-weight: 600 }
 
 .date-tile {

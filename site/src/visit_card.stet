@@ -41,8 +41,8 @@ view VisitJob(plan: Plan, date: Date, forecast: Forecast) {
       if plan.booking is some(booking)
           and booking.job_ids.has(forecast.job.id)
           and not plan.booking_has_passed() {
-        <small class="warning also-booked">
-          "Also booked for {wording.date(booking.date, plan.today)}, which is too late"
+        <small class="also-booked">
+          "Also booked for {wording.date(booking.date, plan.today)}"
         </small>
       }
     </div>
