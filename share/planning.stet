@@ -108,8 +108,23 @@ pub fn plan(
 
   uncovered = forecasts.filter(forecast => not forecast.is_covered(booking, today))
   visit = propose(uncovered, today, gather_days)
+  if visit is some(proposal) {
+    proof filter_twice(
+      forecasts,
+      forecast => not forecast.is_covered(booking, today),
+      forecast => forecast.due is some(due)
+        and due.date.day_number() <= proposal.date.day_number() + gather_days,
+    )
+  }
+
   offers = offers_for(booking, forecasts, today, gather_days)
   Plan { today, trend, forecasts, visit, booking, offers }
+}
+
+proof fn filter_twice(all: [Forecast], first: fn(Forecast) -> Bool, second: fn(Forecast) -> Bool) {
+  claim identical(all.filter(first).filter(second), all.filter(it => first(it) and second(it)))
+
+  if all.size > 0 { filter_twice(all[..all.size - 1], first, second) }
 }
 
 pub fn Forecast.is_covered(self, booking: Booking?, today: Date) -> Bool {
@@ -126,6 +141,22 @@ pub fn Forecast.is_covered(self, booking: Booking?, today: Date) -> Bool {
 }
 
 fn propose(forecasts: [Forecast], today: Date, gather_days: GatherDays) -> Proposal? {
+  claim (result is none) == every forecast in forecasts { forecast.due is none }
+  claim if result is some(visit) {
+    (every forecast in forecasts {
+      if forecast.due is some(due) { visit.date <= max(due.date, today) }
+    })
+      and any forecast in forecasts {
+        forecast.due is some(due) and visit.date == max(due.date, today)
+      }
+  }
+
+  claim if result is some(visit) {
+    visit.jobs == forecasts.filter(forecast => {
+      forecast.due is some(due) and due.date.day_number() <= visit.date.day_number() + gather_days
+    })
+  }
+
   earliest =
     try forecasts.filter_map(forecast => forecast.due?.date).min_by(date => date.day_number())
   date = max(earliest, today)

@@ -11,6 +11,7 @@ const most_days_ahead = 365
 
 // allow(mass-assignment): `save` sets the revision, and a manager may choose the rest.
 export mutation add(manager: Staff, edit db: State, edit tx: Tx, van_id: Text, booking: Booking) {
+  claim db.bookings.differs_only_at((old db).bookings, van_id)
   claim if succeeds {
     (old db).bookings.row(van_id) is none and is_saved(db, van_id, booking)
   }
@@ -28,6 +29,9 @@ export mutation update(
   van_id: Text,
   change: Edit<Booking>,
 ) -> Booking {
+  claim db.bookings.differs_only_at((old db).bookings, van_id)
+  claim if succeeds { db.bookings.row(van_id) == result }
+
   van = access.managed_van(db, manager, van_id)
   saved = booking_of(db, van.id)
   wanted = change.over(saved)
@@ -45,6 +49,7 @@ export mutation add_job(
   seen: Seen<Booking?>,
   job_id: Text,
 ) {
+  claim db.bookings.differs_only_at((old db).bookings, van_id)
   claim if succeeds {
     (old db).bookings.row(van_id) == seen.value
       and db.bookings.row(van_id) is some(saved)
@@ -62,6 +67,7 @@ export mutation add_job(
 
 // allow(mass-assignment): `seen` is only compared.
 export mutation cancel(manager: Staff, edit db: State, van_id: Text, seen: Seen<Booking?>) {
+  claim db.bookings.differs_only_at((old db).bookings, van_id)
   claim if succeeds {
     (old db).bookings.row(van_id) == seen.value and db.bookings.row(van_id) is none
   }

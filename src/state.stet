@@ -76,16 +76,10 @@ pub BookingIndexes is store.Indexes<Text, Booking> {
 pub fn State.vans_booked_on(self, date: Date) -> Int { @bookings.count_by(it => it.date, date) }
 
 pub fn State.put_booking(edit self, van_id: Str, booking: Booking) {
-  claim @bookings.differs_only_at(old @bookings, van_id)
-
   @bookings.put(van_id, booking)
 }
 
-pub fn State.end_booking(edit self, van_id: Str) {
-  claim @bookings.differs_only_at(old @bookings, van_id)
-
-  @bookings.remove(van_id)
-}
+pub fn State.end_booking(edit self, van_id: Str) { @bookings.remove(van_id) }
 
 pub fn State.unbook_job(edit self, van_id: Str, job_id: Str) {
   // Any code may call this, so it mustn't move or end a booking.

@@ -109,6 +109,7 @@ export mutation record_booked(
   seen_jobs: Seen<List<Job>>,
   report: Report,
 ) -> Text {
+  claim db.bookings.differs_only_at((old db).bookings, van_id)
   claim if succeeds {
     (old db).bookings.row(van_id) == seen_booking.value
       and db.bookings.row(van_id) is none
