@@ -73,7 +73,14 @@ pub BookingIndexes is store.Indexes<Text, Booking> {
   fn add_keys(edit self, _van_id: Text, booking: Booking) { @date.add(booking.date) }
 }
 
-pub fn State.vans_booked_on(self, date: Date) -> Int { @bookings.count_by(it => it.date, date) }
+pub fn State.vans_booked_on(self, date: Date) -> Int {
+  // The rule and the mutations all count with this index, so only this would notice a wrong one.
+  claim every van_id: Text {
+    @bookings.rows_with(it => it.date, date).has(van_id) == (@bookings.row(van_id)?.date == date)
+  }
+
+  @bookings.count_by(it => it.date, date)
+}
 
 pub fn State.put_booking(edit self, van_id: Str, booking: Booking) {
   @bookings.put(van_id, booking)
