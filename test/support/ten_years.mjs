@@ -52,6 +52,44 @@ async function driveForTenYears() {
   console.timeEnd("planning");
   assert.equal(van.plan.visit.date, day(10));
   assert.equal((await call("readings/list", { van_id })).length, 3_651);
+  return { van_id, day };
+}
+
+// 120 vans with the longest names all ask for one day at once.
+async function fillOneDay(date) {
+  const settings = await call("fleet_settings/get", {});
+  await call("fleet_settings/update", { change: { was: settings, now: { ...settings, vans_per_day: 99 } } });
+  const vans = [];
+  for (let number = 100; number < 220; number++) {
+    const name = `${"🚐".repeat(57)}${number}`;
+    vans.push({ name, van_id: await call("vans/add", { details: { name }, miles: 0 }) });
+  }
+
+  const booking = { date, job_ids: [], message: "🔧".repeat(200) };
+  const replies = await Promise.allSettled(vans.map(({ van_id }) => call("bookings/add", { van_id, booking })));
+  const booked = vans.filter((_, i) => replies[i].status === "fulfilled");
+  assert.equal(booked.length, 99);
+  for (const { reason } of replies.filter((reply) => reply.status === "rejected")) {
+    assert.ok(booked.every(({ name }) => reason.message.includes(name)), reason.message);
+  }
+}
+
+async function bookEveryJob(van_id, day) {
+  const last_done = { date: day(-50), miles: 395_000 };
+  for (let number = 1; number < 500; number++) {
+    await call("jobs/add", { van_id, details: { name: `Job ${number}`, every_miles: 6_000 + number, last_done } });
+  }
+
+  const job_ids = (await call("jobs/list", { van_id })).map((job) => job.id);
+  console.time("booking, planning and recording");
+  await call("bookings/add", { van_id, booking: { date: day(8), job_ids } });
+  const [{ plan }] = await call("fleet/list", {});
+  assert.ok(!plan.visit);
+  const seen_jobs = job_ids.map((id) => plan.forecasts.find(({ job }) => job.id === id).job);
+  const report = { date: day(0), miles: 400_000, job_ids };
+  await call("visits/record_booked", { van_id, seen_booking: plan.booking, seen_jobs, report });
+  console.timeEnd("booking, planning and recording");
+  assert.ok(!(await call("fleet/one", { id: van_id })).plan.booking);
 }
 
 const folder = mkdtempSync(`${tmpdir()}/one-trip-`);
@@ -60,7 +98,9 @@ const server = spawn(process.argv[2], { env, stdio: "ignore", timeout: 300_000 }
 const exited = once(server, "exit");
 try {
   await waitUntilUp();
-  await driveForTenYears();
+  const { van_id, day } = await driveForTenYears();
+  await fillOneDay(day(365));
+  await bookEveryJob(van_id, day);
 } finally {
   server.kill();
   await exited;
