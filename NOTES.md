@@ -63,7 +63,7 @@ Vans:
 - A visit may be proposed for any day of the week. It's said to save one trip for each job after its first.
 - A booking's form starts from the proposal. Its message for drivers is optional, and has up to 200 characters.
 - Changing, canceling or recording a booking is refused if it has changed since the manager saw it, even if it has been changed back.
-- Each booked job shows the miles that it would give up, counted as for a proposal, or how many days late it would be, by the latest estimate. A late booking is allowed and flagged, even if it's for today. A job that's booked too late to be covered is also proposed, and says so there.
+- Each booked job shows the miles that it would give up, counted as for a proposal, or how many days late it would be, by the latest estimate. A late booking is allowed, and flagged with the most days that any of its jobs is late, even if it's for today. A job that's booked too late to be covered is also proposed, and says so there.
 - A job outside a booking is offered for adding if it falls due from the booked day to the end of the look-ahead after it.
 - A day is full once it has as many bookings as the fleet's setting allows: 1 to 99, and 1 at first. The refusal names the vans. Lowering the limit keeps existing bookings, and one that stays on its day can still be changed. Proposals ignore the limit.
 - A visit that's recorded as the booked one starts with the booked jobs and day, or today if that's sooner. Saving it ends the booking, whichever jobs were done, and deleting it doesn't bring the booking back. Any other visit leaves the booking alone.
