@@ -84,6 +84,8 @@ test "a driver can't tell that another van is booked" with scenarios {
     (seen, no_jobs) = (calls.Seen.of(some(copy repair)), calls.Seen.of(red.van().plan.jobs()))
     done = visits.Report { date: march(1), miles: 50_000, job_ids: [], other_work: "Clutch" }
     _ = red.ann.post_call(Server.bookings.add_job(red.van_id, seen, "a job"))
+    _ = red.ann.post_call(Server.bookings.update(red.van_id, calls.Edit.of(repair, repair)))
+    _ = red.ann.post_call(Server.bookings.cancel(red.van_id, seen))
     _ = red.ann.post_call(Server.visits.record_booked(red.van_id, seen, no_jobs, done))
   })
 }
