@@ -40,7 +40,7 @@ These hold for calls that return. They take Stet's libraries on trust, and that 
 
 **What's accepted** (src/readings.stet and src/visits.stet): a reading is accepted just if its van is in service, it's from a manager or one of the van's drivers, its day has come, and it fits the van's other readings. It's saved as it was given. A visit that's accepted is saved with the day, mileage and jobs that were reported.
 
-**What happens to a booking** (src/bookings.stet and src/main.stet): a new one is saved as it was given, and never replaces another. Only the mutation that changes a booking can move it, and only those that cancel or record it can end it. Adding a job or deleting one doesn't move it, and none of these calls moves or ends another van's. Canceling it, recording it or adding an offered job succeeds only if it's still as the manager saw it. The check of a new day refuses only one that's full or out of range.
+**What happens to a booking** (src/bookings.stet and src/main.stet): a new one is saved as it was given, and never replaces another. Only the mutation that changes a booking can move it, and only those that cancel or record it can end it. No claim stops other code from calling those mutations, though none does. Adding a job or deleting one doesn't move it, and none of these calls moves or ends another van's. Canceling it, recording it or adding an offered job succeeds only if it's still as the manager saw it. The check of a new day refuses only one that's full or out of range.
 
 **What a driver is told** (src/privacy.stet): no reply or refusal depends on a van that isn't theirs or its booking, a retired van, or any visit's cost or note. That covers the five queries and two mutations about vans that a driver may call, and a new one needs its own proof. It leaves out timing, the time that's in a new reading's id or a booking's revision, and the signal that tells open pages that something has changed. Only one function can open a cost or a note, in any export, and it gives a driver nothing (src/access.stet).
 
