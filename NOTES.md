@@ -1,12 +1,5 @@
 # Notes
 
-## Open questions
-The booking ticket leaves these open. Each says what the app does until the owner decides otherwise.
-
-- **May a booking whose day has passed be changed without moving it?** Its jobs and message may, and it stays flagged. A day is only checked when it's chosen. The alternative is to make the manager move it first.
-- **Does a booking whose day has passed still show what its jobs would give up?** No, it only lists them, since the estimate doesn't run backward from a newer reading. The form that records it has the real figures.
-- **Do the fleet's totals count bookings?** Yes, unless their day has passed. A van is "due within 30 days" if it's booked or proposed by then, and a booking saves a trip for each job that it covers after the first. Otherwise booking a van would take it out of both.
-
 ## Rules that must always hold
 Who may do what:
 - A **visitor** sees only the sign-in form. People get in by invitation.
@@ -67,9 +60,10 @@ Vans:
 - A job outside a booking is offered for adding if it falls due from the booked day to the end of the look-ahead after it.
 - A day is full once it has as many bookings as the fleet's setting allows: 1 to 99, and 1 at first. The refusal names the vans. Lowering the limit keeps existing bookings, and one that stays on its day can still be changed. Proposals ignore the limit.
 - A visit that's recorded as the booked one starts with the booked jobs and day, or today if that's sooner. Saving it ends the booking, whichever jobs were done, and deleting it doesn't bring the booking back. Any other visit leaves the booking alone.
-- A booking whose day has passed covers and offers nothing, and is flagged until it's recorded, moved or canceled.
+- A booking whose day has passed covers and offers nothing, and is flagged until it's recorded, moved or canceled. Its jobs and message can be changed without moving it, since a day is only checked when it's chosen. It lists its jobs without what they'd give up, since the estimate doesn't run backward from a newer reading.
 - Deleting a job takes it out of the booking, which stays.
 - The fleet is ordered by each van's earlier day, booked or proposed, so a booking whose day has passed comes first.
+- The fleet's totals count bookings, unless their day has passed. A van is "due within 30 days" if it's booked or proposed by then, and a booking saves a trip for each job that it covers after the first.
 - The log keeps a job's name and the miles that it gave up as they were when the visit was recorded, even if the job is later changed or deleted.
 - No two vans have the same name, even if one is retired, and nor do two jobs of one van.
 - Changing the currency relabels costs, and doesn't convert them.
