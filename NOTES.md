@@ -1,5 +1,11 @@
 # Notes
 
+## Open questions
+The ticket on shut days asks for "the nearest open day". That can be after a job's due date, or before today, which SPEC.md and the rules below forbid. The ticket doesn't lift those rules, so they win where the two clash. Each question says what the app does until the owner decides otherwise.
+
+- **May a proposal move to a later day, if that's the nearest open one?** No, since its first job would then be late. It goes back to the last open day instead. With weekends shut, a job that's due on Sunday is proposed for Friday, and not Monday.
+- **What if the garage is shut from today until the proposal's day?** The proposal stays on its shut day, and the van's screen says that the garage is shut then. So on a shut Saturday, an overdue job is still proposed for today, and one that's due on Sunday for Sunday. The alternative is the next open day, with the job late.
+
 ## Rules that must always hold
 Who may do what:
 - A **visitor** sees only the sign-in form. People get in by invitation.
@@ -18,10 +24,15 @@ Visits:
 - No job counts from miles that the readings show its van hadn't done by then.
 - A booking never hides a job: each job with a due date is either covered, or its van has a visit proposed by that date.
 - An overdue job is booked for today or proposed for today, and no visit is proposed for a day that has passed.
-- The proposal is made from just the jobs that aren't covered. It's on their earliest due date, or today if that has passed, and has those that fall due by then or soon after.
+- The proposal is made from just the jobs that aren't covered. It starts on their earliest due date, or today if that has passed, and has those that fall due by then or soon after. Only a shut day moves it from there.
 - A recorded visit's mileage is a reading too, and obeys the same rules. It's removed only by deleting the visit, and so are the visit's cost and note.
 - A job isn't logged twice at the same day and mileage.
 - A recorded visit can't be edited. It's deleted and recorded again.
+
+Shut days:
+- At least one day of the week is always open.
+- A proposal that falls on an open day stays there. One that falls on a shut day moves to the last open day before it, or stays if that has passed.
+- Changing the shut days never changes a due date, which jobs are proposed, or a booking and what it covers and offers.
 
 Bookings:
 - A van has one booking at most, with only its own jobs, or none. A retired van has no booking, so a booked one can't be retired.
@@ -53,7 +64,9 @@ Vans:
 - A visit may have any of the van's jobs, proposed or not, or only other work. Each job counts from its latest visit, or from when the manager said it was last done if that's later. Deleting a visit puts its jobs back.
 - A visit is refused if the van's jobs have changed since the manager saw them, as when someone else has just recorded it. So is one whose day, mileage and work are already in the log.
 - Less than a day's driving counts as no miles given up. A visit from before a job was last done, by its day or its mileage, gets no figure for it.
-- A visit may be proposed for any day of the week. It's said to save one trip for each job after its first.
+- A manager chooses the days of the week when the garage is shut, for the whole fleet. None is at first, and choosing all seven is refused. Bookings, readings and recorded visits may still be on any day.
+- A moved proposal's new day counts everywhere: in the miles given up and days early, the fleet's order and totals, and the booking's form. Only the look-ahead counts from the old day, which the van's screen names.
+- A proposed visit is said to save one trip for each job after its first.
 - A booking's form starts from the proposal. Its message for drivers is optional, and has up to 200 characters.
 - Changing, canceling or recording a booking is refused if it has changed since the manager saw it, even if it has been changed back.
 - Each booked job shows the miles that it would give up, counted as for a proposal, or how many days late it would be, by the latest estimate. A late booking is allowed, and flagged with the most days that any of its jobs is late, even if it's for today. A job that's booked too late to be covered is also proposed, and says so there.
