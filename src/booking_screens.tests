@@ -286,13 +286,22 @@ test "the fleet is ordered by each van's earlier day, and its totals count the b
     expect trips(tab) == [
       "Booked", "Garage tomorrow",
       "Proposed", "Garage in 5 days: Pads",
-      "Booked", "Booked 14 days late", "Garage in 19 days: Pads, Discs",
+      "Booked 14 days late", "Garage in 19 days: Pads, Discs",
       "Booked", "Garage in 8 days: Oil, Tires",
       "Proposed", "Garage in 70 days: Inspection",
       "Proposed", "Garage in 9 days: Belt",
     ]
     expect tab.texts(css(".date-tile.booked b")) == ["2", "20", "9"]
     expect tab.texts(css(".stats dd")) == ["0", "4", "1", "0"]
+  })
+}
+
+test "a late booking says Booked once, to a manager and to a driver" {
+  play(() => {
+    blue = depot_with_blue()
+    book(blue, march(16), ["Oil"])
+    tab = signed_in(each("admin", "ann")).open_tab("/")
+    expect tab.texts(css(".kind, .flag")) == ["Proposed", "Booked 5 days late"]
   })
 }
 

@@ -27,15 +27,17 @@ pub view ComingUp(plan: Plan, shows_message: Bool = false) {
 
 view Booked(plan: Plan, shows_message: Bool) {
   booking = plan.booking else return
+  is_flagged = wording.booking_flag(plan) is not none
+  is_late = is_flagged and not plan.booking_has_passed()
 
   <div class="trip">
-    <DateTile
-      date={booking.date}
-      is_booked={true}
-      is_urgent={wording.booking_flag(plan) is not none}
-    />
+    <DateTile date={booking.date} is_booked={true} is_urgent={is_flagged}/>
     <div>
-      <div class="row"><small class="kind">"Booked"</small><BookingFlag plan={plan}/></div>
+      <div class="row">
+        // A late booking's flag begins with the same word.
+        if not is_late { <small class="kind">"Booked"</small> }
+        <BookingFlag plan={plan}/>
+      </div>
       <p class="next">{wording.visit(booking.date, plan.booked_jobs(), plan.today)}</p>
       if shows_message { <BookingMessage text={booking.message}/> }
     </div>
