@@ -1,6 +1,7 @@
 import test_tabs
 import time
-import server/scenarios { TestClient }
+import server/scenarios { TestClient, kill, start }
+import ../share/opening { Weekday }
 import ./account { joined, sign_in_by_form, signed_in }
 import ./main { play }
 
@@ -45,6 +46,41 @@ test "a manager says how many vans may be booked on one day" with test_tabs {
   })
 }
 
+const seven_refused = "Leave at least one day open, so that visits can be proposed for it."
+
+test "a manager shuts six days but not seven, and that lasts through a restart" with test_tabs {
+  play(() => {
+    manager = signed_in("admin")
+    tab = manager.open_tab("/settings")
+    expect Weekday.all.all(day => not tab.is_checked(day.label))
+    six = Weekday.all.filter(day => day != :thursday)
+    for day in six { tab.click(day.label) }
+    tab.click("Save")
+    tab.click("Thursday")
+    tab.click("Save")
+    expect tab.is_visible(seven_refused)
+
+    kill()
+    start([])
+    expect manager.send(Server.fleet_settings.get()) == Settings { shut_days: six }
+    reopened = manager.open_tab("/settings")
+    for day in six { reopened.click(day.label) }
+    reopened.click("Save")
+    expect manager.send(Server.fleet_settings.get()) == Settings {}
+  })
+}
+
+test "the server refuses all seven days too, if the form is bypassed" {
+  play(() => {
+    manager = signed_in("admin")
+    six = Settings { shut_days: Weekday.all.filter(day => day != :thursday) }
+    call = Server.fleet_settings.update(Edit.of(Settings {}, six))
+    reply = manager.post(call.path, call.body.replace(`"friday"`, `"thursday","friday"`))
+    expect 400 <= reply.status() < 500 and reply.contains(seven_refused)
+    expect manager.send(Server.fleet_settings.get()) == Settings {}
+  })
+}
+
 test "the fleet's day begins at its own midnight, in summer and winter" {
   (zone, midnight, date) = each(
     ("America/Chicago", "2027-03-14T06:00:00Z", "2027-03-14"),
@@ -59,7 +95,8 @@ test "the fleet's day begins at its own midnight, in summer and winter" {
 
 test "a driver can't change the settings" {
   play(() => {
-    change = Edit.of(Settings {}, Settings { gather_days: 0 })
+    change =
+      Edit.of(Settings {}, each(Settings { gather_days: 0 }, Settings { shut_days: [:sunday] }))
     expect joined("ann").send(Server.fleet_settings.update(change)) fails e and e.kind is :forbidden
   })
 }

@@ -6,6 +6,8 @@ import server/scenarios { Reply, wait }
 import ../share/details { Booking }
 import ../share/odometer { day, mark }
 import ./bookings { book, canceling, march, moving, saved_booking, with_new_van }
+import ./account { signed_in }
+import ./fleet_settings { Settings }
 import ./jobs { depot_with_jobs }
 import ./main { play }
 import ./people { invited }
@@ -158,5 +160,21 @@ test "a van that's booked and retired at once is only booked, or only retired" (
     } else {
       expect winner(replies, "has a booking") == 0 and van.plan.booking is not none
     }
+  })
+}
+
+test "two managers can't shut the whole week between them" (timing: Timing) {
+  play(() => {
+    managers = [signed_in("admin"), invited("mo", :manager).0]
+    wanted = [
+      Settings { shut_days: [:monday, :tuesday, :wednesday, :thursday] },
+      Settings { shut_days: [:friday, :saturday, :sunday] },
+    ]
+    replies = race(timing, i => {
+      managers[i].post_call(Server.fleet_settings.update(calls.Edit.of(Settings {}, wanted[i])))
+    })
+
+    saved = managers[0].send(Server.fleet_settings.get())
+    expect saved == wanted[winner(replies, "changed_elsewhere")]
   })
 }

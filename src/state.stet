@@ -9,6 +9,7 @@ import server/saved_state
 import server/store
 import ../share/odometer
 import ../share/odometer { Mark }
+import ../share/opening { ShutDays }
 import ../share/planning { GatherDays }
 import ../share/details {
   Booking, Cost, Currency, JobDetails, Label, Name, Note, VanDetails, VansPerDay,
@@ -39,6 +40,7 @@ pub data Settings {
   zone: Text = "UTC",
   currency: Currency = :dollars,
   vans_per_day: VansPerDay = 1,  // How many may be booked on one day.
+  shut_days: ShutDays = [],
 }
 
 pub Settings is Json

@@ -4,6 +4,7 @@ import text_search
 import widgets/combobox
 import widgets/toasts
 import ../../share/details { Currency }
+import ../../share/opening { Weekday }
 import ../../src/fleet_settings
 import ./layout { Field, Shell }
 
@@ -37,6 +38,20 @@ view SettingsScreen() at "/settings" in Shell {
       value={edit @draft.vans_per_day}
       required
     />
+    <fieldset>
+      <legend>"Days when the garage is shut"</legend>
+      <div class="row">
+        for day in Weekday.all {
+          <label>
+            <input type="checkbox" value={day.name} checked={edit @draft.shut_days}/>
+            {day.label}
+          </label>
+        }
+      </div>
+      <small class="muted">
+        "A proposed visit moves back to the last open day, unless that has passed. You can still book any day."
+      </small>
+    </fieldset>
     <ZoneField zones={@zones} zone={edit @draft.zone}/>
     <label>
       "Currency"
