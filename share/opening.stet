@@ -1,5 +1,6 @@
 // The days of the week when the garage is shut.
 import json { Json }
+import time { Date }
 
 pub table Weekday | label: Str {
   monday          | "Monday"
@@ -15,3 +16,25 @@ pub Weekday is Json
 
 pub type ShutDays = List<Weekday>
   where it.size <= 6, "Leave at least one day open, so that visits can be proposed for it."
+
+pub fn is_shut(shut_days: ShutDays, date: Date) -> Bool {
+  shut_days.has(Weekday.all[date.weekday() - 1])
+}
+
+// The last day from `first` to `last` on which the garage is open.
+pub fn last_open_day(shut_days: ShutDays, first: Date, last: Date) -> Date? {
+  claim if result is some(open) { first <= open <= last and not is_shut(shut_days, open) }
+  claim every date: Date {
+    if first <= date <= last and not is_shut(shut_days, date) {
+      result is some(open) and date <= open
+    }
+  }
+
+  var date = last
+  while date >= first {
+    if not is_shut(shut_days, date) { return date }
+    date = try date.plus_days(-1)
+  }
+
+  none
+}

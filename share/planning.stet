@@ -2,6 +2,7 @@
 import time { Date }
 import ./details { Booking, Name }
 import ./odometer { Mark, Trend, days_between }
+import ./opening { ShutDays, is_shut, last_open_day }
 import ./schedule { Due, Schedule }
 
 // How long after a visit a job may fall due, and still be brought forward to it.
@@ -9,7 +10,16 @@ pub type GatherDays = Int where 0 <= it <= 90, "Enter a whole number of days, fr
 
 pub data Job { key id: Text, name: Name, schedule: Schedule }
 pub data Forecast { job: Job, due: Due? }
-pub data Proposal { date: Date, jobs: List<Forecast> }
+
+pub data Proposal {
+  date: Date,
+  jobs: List<Forecast>,
+  moved_from: Date? = none,      // The shut day that it would have been on.
+  is_on_shut_day: Bool = false,  // There was no open day to move it to.
+}
+
+// The day that it would be on if the garage never shut.
+pub spec fn Proposal.unmoved_date(self) -> Date { @moved_from else @date }
 
 // What lies ahead for a van. The forecasts are in the order that they fall due.
 pub data Plan {
@@ -27,6 +37,7 @@ pub fn plan(
   today: Date,
   gather_days: GatherDays,
   booking: Booking? = none,
+  shut_days: ShutDays = [],
 ) -> Plan {
   claim result.today == today and result.trend == trend and result.booking == booking
 
@@ -58,21 +69,45 @@ pub fn plan(
     forecast.due is none or forecast.is_covered(booking, today)
   }
 
-  // The visit is today or on a later due date, and a job that isn't covered has fallen due by then.
+  // Before any move, the visit is on the first due date of a job that isn't covered, or today if
+  // that has passed.
   claim if result.visit is some(visit) {
     any forecast in result.forecasts {
       not forecast.is_covered(booking, today)
         and forecast.due is some(due)
-        and visit.date == max(due.date, today)
+        and visit.unmoved_date() == max(due.date, today)
+    }
+      and every forecast in result.forecasts {
+        if forecast.due is some(due) and not forecast.is_covered(booking, today) {
+          visit.unmoved_date() <= max(due.date, today)
+        }
+      }
+  }
+
+  // It's only moved off a shut day, and to an earlier one that's open.
+  claim if result.visit is some(visit) and visit.moved_from is some(shut) {
+    is_shut(shut_days, shut) and visit.date < shut and not is_shut(shut_days, visit.date)
+  }
+
+  // If any day from today to then is open, the visit is on the last of those.
+  claim if result.visit is some(visit) {
+    every date: Date {
+      if today <= date <= visit.unmoved_date() and not is_shut(shut_days, date) {
+        date <= visit.date and not is_shut(shut_days, visit.date)
+      }
     }
   }
 
-  // It has just the jobs that aren't covered and fall due by then or soon after, each once.
+  // Nobody is sent to a shut garage without being told.
+  claim if result.visit is some(visit) { visit.is_on_shut_day == is_shut(shut_days, visit.date) }
+
+  // It has just the jobs that aren't covered and fall due by the unmoved day or soon after, each
+  // once.
   claim if result.visit is some(visit) {
     visit.jobs == result.forecasts.filter(forecast => {
       not forecast.is_covered(booking, today)
         and forecast.due is some(due)
-        and due.date.day_number() <= visit.date.day_number() + gather_days
+        and due.date.day_number() <= visit.unmoved_date().day_number() + gather_days
     })
   }
 
@@ -107,8 +142,8 @@ pub fn plan(
   }
 
   uncovered = forecasts.filter(forecast => not forecast.is_covered(booking, today))
-  visit = propose(uncovered, today, gather_days)
-  if visit is some(proposal) {
+  unmoved = propose(uncovered, today, gather_days)
+  if unmoved is some(proposal) {
     proof filter_twice(
       forecasts,
       forecast => not forecast.is_covered(booking, today),
@@ -117,6 +152,7 @@ pub fn plan(
     )
   }
 
+  visit = unmoved.map(proposal => proposal.moved_off(shut_days, today))
   offers = offers_for(booking, forecasts, today, gather_days)
   Plan { today, trend, forecasts, visit, booking, offers }
 }
@@ -163,6 +199,15 @@ fn propose(forecasts: [Forecast], today: Date, gather_days: GatherDays) -> Propo
   jobs =
     forecasts.filter(forecast => forecast.days_after(date) is some(days) and days <= gather_days)
   Proposal { date, jobs }
+}
+
+// A later day may be nearer, but the first job would be late for it, so a visit only moves back.
+fn Proposal.moved_off(self, shut_days: ShutDays, today: Date) -> Proposal {
+  match last_open_day(shut_days, today, @date) {
+    none => Proposal { date: @date, jobs: @jobs, is_on_shut_day: true }
+    some(date) if date == @date => Proposal { date, jobs: @jobs }
+    some(date) => Proposal { date, jobs: @jobs, moved_from: @date }
+  }
 }
 
 fn offers_for(

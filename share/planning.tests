@@ -1,4 +1,5 @@
 import ./odometer { day, mark }
+import ./opening { Weekday }
 import ./schedule { driving, repeating }
 
 // At 100 miles a day from 50,000, this falls due `miles / 100` days after day 0.
@@ -55,8 +56,9 @@ test "any jobs and readings can be planned, on any day" (
   guess: odometer.Miles,
   today: Date,
   days: GatherDays,
+  shut_days: ShutDays,
 ) {
-  planned = plan(jobs, odometer.trend(marks, guess) else return, today, days)
+  planned = plan(jobs, odometer.trend(marks, guess) else return, today, days, shut_days: shut_days)
   for forecast in planned.forecasts { expect planned.miles_given_up(forecast) >= 0 }
 }
 
@@ -129,4 +131,50 @@ test "a booked van's proposal is the one that it would get with just the jobs th
 
   expect plan(jobs, driving(100), day(0), days, booking: booking).visit
     == plan(uncovered, driving(100), day(0), days).visit
+}
+
+// ## With shut days
+// Day 0 is a Monday.
+
+fn oil_visit(due_on: Int, today: Int, shut_days: ShutDays) -> Proposal {
+  planned = plan([due_in("Oil", due_on * 100)], driving(100), day(today), 21, shut_days: shut_days)
+  planned.visit else panic("there's no visit")
+}
+
+test "a job that's due on Sunday is proposed for Friday, since Monday would be late" {
+  visit = oil_visit(13, each(0, 11), [:saturday, :sunday])
+  expect visit.date == day(11) and visit.moved_from == day(13)
+}
+
+test "a visit stays on its shut day once the last open one has passed" {
+  (due_on, today, proposed_on) = each((13, 12, 13), (12, 12, 12), (3, 12, 12), (3, 13, 13))
+  visit = oil_visit(due_on, today, [:saturday, :sunday])
+  expect visit.date == day(proposed_on) and visit.moved_from is none and visit.is_on_shut_day
+}
+
+test "a visit can be planned for the calendar's first day, though that's shut" {
+  first = Date { year: 0, month: 1, day: 1 }
+  visit =
+    plan([due_in("Oil", -100)], driving(100), first, 21, shut_days: [:saturday]).visit else never
+  expect visit.date == first and visit.is_on_shut_day
+}
+
+test "in any week, a visit is on the nearest open day that hasn't passed and isn't late" {
+  for week in 0..127 {
+    shut = [0, 1, 2, 3, 4, 5, 6].filter(offset => (week >> offset) & 1 == 1)
+    shut_days = ShutDays.of(shut.map(offset => Weekday.all[offset])) else never
+    for today in 0..7 {
+      for due_on in today - 1..=today + 14 {
+        unmoved = max(due_on, today)
+        open = List.filled_by(15, i => unmoved - 7 + i).filter(it => not shut.has(it.floor_mod(7)))
+        nearest_first = open.sorted_by(it => ((it - unmoved).abs(), it))
+        allowed = nearest_first.first_where(it => it == today or today < it <= due_on)
+
+        visit = oil_visit(due_on, today, shut_days)
+        expect visit.date == day(allowed else unmoved)
+        expect visit.moved_from == if visit.date == day(unmoved) { none } else { day(unmoved) }
+        expect visit.is_on_shut_day == (allowed is none)
+      }
+    }
+  }
 }

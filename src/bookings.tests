@@ -87,7 +87,7 @@ fn offered(depot: Depot) -> Text {
   figures(plan, plan.offers, saved_booking(depot).date)
 }
 
-fn figures(plan: Plan, forecasts: [Forecast], date: Date) -> Text {
+pub fn figures(plan: Plan, forecasts: [Forecast], date: Date) -> Text {
   each_job = forecasts.map(it => match it.days_late(date) {
     some(days) => "{it.job.name} {days} late"
     none => "{it.job.name} {plan.miles_given_up_on(it, date)}"

@@ -78,6 +78,7 @@ pub fn plan_for(db: State, van: OpenVan, now: Moment) -> Plan {
       result.today,
       db.settings.gather_days,
       booking: db.bookings.row(van.id),
+      shut_days: db.settings.shut_days,
     )
   }
 
@@ -106,7 +107,14 @@ pub fn plan_for(db: State, van: OpenVan, now: Moment) -> Plan {
   }
 
   booking = db.bookings.get(van.id)
-  planning.plan(jobs, trend, db.settings.today(now), db.settings.gather_days, booking: booking)
+  planning.plan(
+    jobs,
+    trend,
+    db.settings.today(now),
+    db.settings.gather_days,
+    booking: booking,
+    shut_days: db.settings.shut_days,
+  )
 }
 
 // When a job was last done fitted the readings as it was entered, but they may have changed since.
