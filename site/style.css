@@ -6,6 +6,7 @@
 .short-form { max-width: 32rem }
 .form-dialog { width: 34rem; text-align: start; white-space: normal }
 .pair { display: grid; grid-template-columns: repeat(2, minmax(0, 1fr)); gap: 1rem }
+.weekdays { display: grid; grid-template-columns: repeat(auto-fill, minmax(7rem, 1fr)); gap: .5rem }
 .chips { --gap: .4rem }
 .two-lines { display: grid; padding-block: .25rem }
 .two-lines small { color: var(--muted-foreground); font-weight: 400 }

@@ -1,17 +1,21 @@
 // How the days when the garage is shut move a proposal. Blue's Oil is due on Thursday, March 11.
 import calls { Edit }
-import server/scenarios { kill, start }
+import test_tabs { css }
+import server/scenarios { kill, start, wait }
 import ../share/details { JobDetails }
 import ../share/odometer { mark }
 import ../share/opening { ShutDays }
 import ../share/schedule { MileInterval }
-import ./bookings { book, booked, depot_with_blue, figures, job_named, march, saved_booking }
+import ./account { signed_in }
+import ./bookings {
+  book, booked, depot_with_blue, figures, job_named, march, saved_booking, with_new_van,
+}
 import ./fleet_settings { Settings, change_settings }
 import ./main { play }
 import ./readings { report }
 import ./vans { Depot }
 import ./visits { logged, recording }
-import ./jobs
+import ./jobs { add_job, job }
 
 with scenarios
 
@@ -96,5 +100,82 @@ test "a reading and a visit are saved on a shut day" {
     _ = report(blue, 50_010)
     _ = blue.manager.send(recording(blue, mark(0, 50_020), ["Oil"]))
     expect logged(blue).map(visit => visit.mark) == [mark(0, 50_020)]
+  })
+}
+
+// ## On the page
+
+test "a van's screen says when its proposal has been moved, and counts from the new day"
+    with test_tabs {
+  play(() => {
+    blue = depot_with_blue()
+    shut(blue, [:saturday, :sunday])
+    tab = blue.manager.open_tab("/vans/{blue.van_id}")
+    expect tab.is_visible("Garage visit in 10 days") and tab.count(css(".shut")) == 0
+
+    shut(blue, [:thursday])
+    wait(10s)
+    expect tab.is_visible("Proposed for Wednesday, March 10, 2027, at about 50,900 mi")
+    expect tab.texts(css(".shut"))
+      == ["Moved from Thursday, March 11, 2027, when the garage is shut."]
+    expect tab.texts(css(".timing")) == ["Gives up 100 mi", "Gives up 1,100 mi"]
+    expect tab.texts(css(".visit li small")) == [
+      "About Mar 11, at 51,000 mi",
+      "1 day early",
+      "About Mar 21, at 52,000 mi",
+      "11 days early",
+    ]
+    expect tab.is_visible("1,200 mi given up in all")
+  })
+}
+
+test "a driver sees the new day, and the booking form starts with it" with test_tabs {
+  play(() => {
+    blue = depot_with_blue()
+    shut(blue, [:saturday, :sunday])
+    set_oil_interval(blue, 5_200)
+    phone = blue.ann.open_tab("/")
+    expect phone.texts(css(".date-tile > *, .next"))
+      == ["Mar", "12", "Garage in 11 days: Oil, Tires"]
+    phone.visit("/vans/{blue.van_id}")
+    expect phone.is_visible("Moved from Saturday, March 13, 2027, when the garage is shut.")
+
+    tab = blue.manager.open_tab("/vans/{blue.van_id}")
+    tab.click("Book a visit")
+    expect tab.value("Day") == "2027-03-12"
+    tab.click("Save booking")
+    expect booked(blue) == "2027-03-12: Oil 100, Tires 900"
+  })
+}
+
+test "an overdue job is still proposed for a shut today, with a warning" with test_tabs {
+  play(() => {
+    blue = depot_with_blue()
+    shut(blue, [:saturday, :sunday])
+    wait(24h * each(12, 13))
+    tab = signed_in("admin").open_tab("/vans/{blue.van_id}")
+    expect tab.is_visible("Garage visit today")
+    expect tab.texts(css(".shut"))
+      == ["The garage is shut that day, but waiting for it to open would make this visit late."]
+  })
+}
+
+test "the fleet's order, totals and timeline go by the new days" with test_tabs {
+  play(() => {
+    blue = depot_with_blue()
+    [red, green] = ["Red", "Green"].map(name => with_new_van(blue, name)) else never
+    book(red, march(10), [])
+    for name in ["Belt", "Pads"] { add_job(green, job(name, 3_100, none, mark(0, 50_000))) }
+    tab = blue.manager.open_tab("/")
+    expect tab.texts(css(".van a")) == ["Red", "Blue", "Green"]
+    expect tab.texts(css(".stats dd")) == ["0", "2", "1", "0"]
+
+    // Green is due in 31 days, on a Thursday too.
+    shut(blue, [:tuesday, :wednesday, :thursday, :friday, :saturday, :sunday])
+    wait(10s)
+    expect tab.texts(css(".van a")) == ["Blue", "Red", "Green"]
+    expect tab.texts(css(".date-tile b")) == ["8", "10", "29"]
+    expect tab.texts(css(".stats dd")) == ["0", "3", "2", "0"]
+    expect tab.count(css(`.garage[style^="left: 8.33"], .garage[style^="left: 33.33"]`)) == 2
   })
 }

@@ -40,7 +40,7 @@ view SettingsScreen() at "/settings" in Shell {
     />
     <fieldset>
       <legend>"Days when the garage is shut"</legend>
-      <div class="row">
+      <div class="weekdays">
         for day in Weekday.all {
           <label>
             <input type="checkbox" value={day.name} checked={edit @draft.shut_days}/>

@@ -5,6 +5,7 @@ li { align-items: center }
 .bar { display: inline-flex; width: 65%; height: .55rem; margin-right: .6rem; overflow: hidden; border-radius: 1rem; background: #f2b632 }
 .bar span { background: var(--primary-text) }
 .also-booked { color: var(--foreground); font-weight: 600; white-space: normal }
+.shut { margin: 0 }
 .total { padding: .65rem .9rem; border-radius: var(--radius); background: var(--muted); font-weight: 600 }
 
 .date-tile {

@@ -19,6 +19,15 @@ pub view VisitCard(plan: Plan, visit: Proposal, children: view()) {
       </hgroup>
       <div class="row end screen-only">children()</div>
     </div>
+    if visit.moved_from is some(shut) {
+      <div class="alert shut">
+        "Moved from {locale.date(shut, :full)}, when the garage is shut."
+      </div>
+    } else if visit.is_on_shut_day {
+      <div class="alert warning shut">
+        "The garage is shut that day, but waiting for it to open would make this visit late."
+      </div>
+    }
     <ul class="list">
       for forecast in visit.jobs key forecast.job.id {
         <VisitJob plan={plan} date={visit.date} forecast={forecast}/>
