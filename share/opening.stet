@@ -17,6 +17,10 @@ pub Weekday is Json
 pub type ShutDays = List<Weekday>
   where it.size <= 6, "Leave at least one day open, so that visits can be proposed for it."
 
+pub proof fn some_day_is_open(shut_days: ShutDays) {
+  claim any day: Weekday { not shut_days.has(day) }
+}
+
 pub fn is_shut(shut_days: ShutDays, date: Date) -> Bool {
   shut_days.has(Weekday.all[date.weekday() - 1])
 }

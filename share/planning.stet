@@ -157,6 +157,23 @@ pub fn plan(
   Plan { today, trend, forecasts, visit, booking, offers }
 }
 
+// Compares a plan with the one that the van would get if the garage never shut.
+pub proof fn shut_days_only_move_the_visit(
+  jobs: [Job],
+  trend: Trend,
+  today: Date,
+  gather_days: GatherDays,
+  booking: Booking?,
+  shut_days: ShutDays,
+) {
+  spec usual = plan(jobs, trend, today, gather_days, booking: booking)
+  spec planned = plan(jobs, trend, today, gather_days, booking: booking, shut_days: shut_days)
+
+  claim planned.forecasts == usual.forecasts and planned.visit?.jobs == usual.visit?.jobs
+  claim planned.booking == usual.booking and planned.offers == usual.offers
+  claim if usual.visit is some(visit) and not is_shut(shut_days, visit.date) { planned == usual }
+}
+
 proof fn filter_twice(all: [Forecast], first: fn(Forecast) -> Bool, second: fn(Forecast) -> Bool) {
   claim identical(all.filter(first).filter(second), all.filter(it => first(it) and second(it)))
 
