@@ -55,10 +55,14 @@ async function driveForTenYears() {
   return { van_id, day };
 }
 
+async function changeSettings(changes) {
+  const was = await call("fleet_settings/get", {});
+  await call("fleet_settings/update", { change: { was, now: { ...was, ...changes } } });
+}
+
 // 120 vans with the longest names all ask for one day at once.
 async function fillOneDay(date) {
-  const settings = await call("fleet_settings/get", {});
-  await call("fleet_settings/update", { change: { was: settings, now: { ...settings, vans_per_day: 99 } } });
+  await changeSettings({ vans_per_day: 99 });
   const vans = [];
   for (let number = 100; number < 220; number++) {
     const name = `${"🚐".repeat(57)}${number}`;
@@ -74,12 +78,24 @@ async function fillOneDay(date) {
   }
 }
 
-async function bookEveryJob(van_id, day) {
+async function addJobs(van_id, day) {
   const last_done = { date: day(-50), miles: 395_000 };
   for (let number = 1; number < 500; number++) {
     await call("jobs/add", { van_id, details: { name: `Job ${number}`, every_miles: 6_000 + number, last_done } });
   }
+}
 
+// This moves the visit as far as it can go.
+async function shutSixDays(day) {
+  const weekday = (offset) => new Date(day(offset)).toLocaleDateString("en", { weekday: "long", timeZone: "UTC" });
+  await changeSettings({ shut_days: [5, 6, 7, 8, 9, 10].map((offset) => weekday(offset).toLowerCase()) });
+  console.time("planning around shut days");
+  const [{ plan: { visit } }] = await call("fleet/list", {});
+  console.timeEnd("planning around shut days");
+  assert.deepEqual([visit.date, visit.moved_from, visit.jobs.length], [day(4), day(10), 500]);
+}
+
+async function bookEveryJob(van_id, day) {
   const job_ids = (await call("jobs/list", { van_id })).map((job) => job.id);
   console.time("booking, planning and recording");
   await call("bookings/add", { van_id, booking: { date: day(8), job_ids } });
@@ -100,6 +116,8 @@ try {
   await waitUntilUp();
   const { van_id, day } = await driveForTenYears();
   await fillOneDay(day(365));
+  await addJobs(van_id, day);
+  await shutSixDays(day);
   await bookEveryJob(van_id, day);
 } finally {
   server.kill();
