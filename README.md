@@ -1,6 +1,6 @@
 # One Trip to the Garage
 
-A service log for a few vans. Drivers enter odometer readings, and the app estimates when each recurring job falls due. It proposes one garage visit on the earliest date, adds the jobs that would follow soon after, and shows the manager how many miles each gives up. The manager then books a day with the garage, which the van's drivers see, and whatever the booking doesn't cover is still proposed. NOTES.md has the rules, and the open questions.
+A service log for a few vans. Drivers enter odometer readings, and the app estimates when each recurring job falls due. It proposes one garage visit on the earliest date, adds the jobs that would follow soon after, and shows the manager how many miles each gives up. If the garage is shut on that day of the week, the visit moves back to the last open day. The manager then books a day with the garage, which the van's drivers see, and whatever the booking doesn't cover is still proposed. NOTES.md has the rules, and the open questions.
 
 ## Starting it
 It's written in Stet, and running or testing it here needs Node 22.15 or later.
@@ -16,17 +16,19 @@ Sign in at http://127.0.0.1:8081, add a van and its jobs, and invite drivers und
 ## What's proved
 These hold for calls that return. They take Stet's libraries on trust, and that sign-in found the right person.
 
-**A plan,** for any readings, jobs and date (share/):
+**A plan,** for any readings, jobs, shut days and date (share/):
 - It starts from the newest reading, which is the latest day's highest. Its pace is the recent mileage that NOTES.md defines, or the manager's guess until the readings span a week. It goes back over eight weeks only if newer readings don't span one. The guess is also used if an older reading makes that mileage negative, which the rules below prevent.
 - A job's due date is never after its months run out, or after the van would pass its miles at that pace. It's today at the latest once a reading has reached those miles. Until then, it's no sooner than it has to be, up to the end of the year 9999. If the newest reading is past those miles, and the job was done on an earlier day, it fell due before that reading's day.
 - A booking never hides a job. Each one with a due date is either covered, as NOTES.md defines it, or has a visit proposed by that date. An overdue job is booked for today or proposed for today.
-- There's a proposal if any job that isn't covered has a due date. It's on the earliest of those, or today if that has passed, and has just those of them that fall due by the end of the look-ahead, each once.
+- There's a proposal if any job that isn't covered has a due date. It starts on the earliest of those, or today if that has passed, and has just those of them that fall due by the end of the look-ahead from there, each once.
+- If that day is shut, the proposal moves to the last open day before it, and is marked with the day that it left. If every day from today to then is shut, it stays, and is marked as on a shut day. It's never on a day that has passed.
+- Shut days change no due date, proposed job, booking or offer. If the proposal falls on an open day, the whole plan is just as it would be with none shut.
 - A booking is offered just the other jobs that fall due from its day to the end of the look-ahead, and none once its day has passed.
 - A job is late by the days from its due date to the booked day, and never if it has no due date.
 - On a proposed or booked day, an early job gives up the miles to whichever of its limits is nearer, and any other gives up none. To within a mile, that's what the van drives in the days that the job is early, and less than a day's more, unless the visit is before the newest reading or the job isn't due before the calendar ends.
 - At a recorded visit, no job gives up more miles than its interval.
 
-**What a plan is given** (src/fleet.stet): just its own van's readings, all of its jobs, its booking, and the fleet's look-ahead. Each job counts from its latest visit, or from when the manager said it was last done if that's later. If the readings show that the van hadn't done those miles by then, it counts from the most that they allow. A retired van gets no proposal. The fleet's query and a van's both give each van this plan, for the time of the call.
+**What a plan is given** (src/fleet.stet): just its own van's readings, all of its jobs, its booking, and the fleet's look-ahead and shut days. Each job counts from its latest visit, or from when the manager said it was last done if that's later. If the readings show that the van hadn't done those miles by then, it counts from the most that they allow. A retired van gets no proposal. The fleet's query and a van's both give each van this plan, for the time of the call.
 
 **Every change that the server can save** (src/state.stet):
 - Drivers enter and remove readings only for their own vans, and only in their own name.
@@ -42,24 +44,27 @@ These hold for calls that return. They take Stet's libraries on trust, and that 
 
 **What happens to a booking** (src/bookings.stet and src/main.stet): a new one is saved as it was given, and never replaces another. Only the mutation that changes a booking can move it, and only those that cancel or record it can end it. No claim stops other code from calling those mutations, though none does. Adding a job or deleting one doesn't move it, and none of these calls moves or ends another van's. Canceling it, recording it or adding an offered job succeeds only if it's still as the manager saw it. The check of a new day refuses only one that's full or out of range.
 
+**The settings** (src/fleet_settings.stet and share/opening.stet): changing them leaves every van, booking, job, reading and visit as it was. The shut days' type holds six at most, which always leaves a day of the week open.
+
 **What a driver is told** (src/privacy.stet): no reply or refusal depends on a van that isn't theirs or its booking, a retired van, or any visit's cost or note. That covers the five queries and two mutations about vans that a driver may call, and a new one needs its own proof. It leaves out timing, the time that's in a new reading's id or a booking's revision, and the signal that tells open pages that something has changed. Only one function can open a cost or a note, in any export, and it gives a driver nothing (src/access.stet).
 
 ## What's checked as it runs
-The rules in src/state.stet are also checked at every change. Their proofs don't cover rows that another release saved, so a new release won't start unless every van has a reading, every visit has its reading and its bill, and every booking is for a van in service and its own jobs. It doesn't check that old readings are in order.
+The rules in src/state.stet are also checked at every change. Their proofs don't cover rows that another release saved, so a new release won't start unless every van has a reading, every visit has its reading and its bill, and every booking is for a van in service and its own jobs. It doesn't check that old readings are in order. The limit of six shut days is checked as each call is read.
 
 ## What's only tested
 - Today's date in the fleet's time zone, which the proofs take as given.
+- Which day of the week a date is, and so whether it's shut. All 127 choices of shut days are compared with a slow model.
 - How long ago an overdue job passed its miles.
 - That each query shows all that it should, and that the log keeps the miles given up, the cost and the rest of a report.
 - That a good visit, booking, job or van is accepted, and the other reasons for refusing one: a name that's taken, a job with no interval or a last service that doesn't fit the readings, other work that's already logged, or a screen that's out of date.
 - That a change to a booking is saved as it was typed, and is refused from an old screen. So is any call about a booking that was changed and changed back.
 - When a booking is flagged, and the fleet's order and totals.
-- That a reading, a booking or a visit is saved once through lost replies, and lasts through a restart. Seven races between two people are each run some 200 times by `stet test --thorough`, which is a sample of their orders. A script has 120 vans ask the built server for one day at once.
+- That a reading, a booking or a visit is saved once through lost replies, and lasts through a restart, as the shut days do. Eight races between two people are each run some 200 times by `stet test --thorough`, which is a sample of their orders. A script has 120 vans ask the built server for one day at once.
 - That the remaining routes tell a driver nothing of other vans, costs or email addresses. src/access.tests compares the whole server's replies with and without each secret.
 - Accounts, and everything on the page.
 
 ## Finding your way
-- share/ has the arithmetic, as pure functions. Read odometer, schedule and planning, in that order.
+- share/ has the arithmetic, as pure functions. Read odometer, schedule, opening and planning, in that order.
 - src/ is the server. state.stet has the data and its rules, access.stet says who may see what, privacy.stet proves what drivers aren't told, and the rest export what the page calls.
 - site/ is the page, which starts in site/src/app.stet.
 
@@ -71,6 +76,6 @@ Stet's pages are experimental, and `stet doc KNOWN.pages` lists their known bugs
 For a hosting service, run `stet release --verify --target x86_64-linux-gnu` and then `stet deploy docker`, which adds a Dockerfile and out/backup. Ship everything in out/, and give it these settings. `stet doc DEPLOY BACKUPS` has the rest.
 - HOST=0.0.0.0 serves other machines, and PORT is 8080 by default. HOSTS lists the names that people call it by, separated by commas, such as notes.example.com or a router's nas.lan or nas.fritz.box. The server refuses any other, apart from an address or a local name such as localhost.
 - STET_BEHIND_PROXY=https says that a proxy in front of it handles TLS. With no proxy, as on a local network, set it to `none`. Passwords and cookies then travel unencrypted.
-- DATA is the folder that it saves in, which has to be on a disk that lasts. After the first start, set DATA_THERE=1, so that it won't start empty if that disk is missing. Back it up with `out/backup --from FOLDER --to NEW_FOLDER`, and never with cp. A release from before bookings can't open data that this one has saved, so going back takes a backup.
+- DATA is the folder that it saves in, which has to be on a disk that lasts. After the first start, set DATA_THERE=1, so that it won't start empty if that disk is missing. Back it up with `out/backup --from FOLDER --to NEW_FOLDER`, and never with cp. A release from before shut days can't open data that this one has saved, so going back takes a backup.
 - ADMIN_EMAIL and ADMIN_PASSWORD add an admin. Use an address that's yours, since its mail can reset the password. If no admin can sign in, a new address adds another.
 - SMTP is the mail relay's HOST:PORT, and SMTP_LOGIN is user:password@HOST if it needs a login. MAIL_FROM is the sender's address, and SITE_URL is where a mail's links lead.
