@@ -68,6 +68,9 @@ export mutation remove(user: User, edit db: State, van_id: Text, id: Text) {
 
 // Saves a reading and returns its id. A refusal undoes the whole change, including the insert.
 pub fn enter(edit db: State, edit tx: Tx, van_id: Str, mark: Mark) -> Text {
+  // Without this, the prover can't reliably show that a recorded visit leaves its van a reading.
+  claim if succeeds { db.readings.count_under(van_id) > 0 }
+
   id = tx.new_id()
   db.readings.insert((van_id, id), Reading { mark, entered_by: tx.user_id })
   check_fits(db, van_id, mark, tx.now)
