@@ -14,49 +14,67 @@ Sign in at http://127.0.0.1:8081, add a van and its jobs, and invite drivers und
     stet accept            # records the saved types, after they change
 
 ## What's proved
-These hold for calls that return. They take Stet's libraries on trust, and that sign-in found the right person.
+The proofs are about the server and its arithmetic, and not about what the page shows. They hold for calls that finish, and they trust Stet's libraries and its sign-in. They also take two things as given: today's date, and whether a date falls on one of the shut days.
 
-**A plan,** for any readings, jobs, shut days and date (share/):
-- It starts from the newest reading, which is the latest day's highest. Its pace is the recent mileage that NOTES.md defines, or the manager's guess until the readings span a week. It goes back over eight weeks only if newer readings don't span one. The guess is also used if an older reading makes that mileage negative, which the rules below prevent.
-- A job's due date is never after its months run out, or after the van would pass its miles at that pace. It's today at the latest once a reading has reached those miles. Until then, it's no sooner than it has to be, up to the end of the year 9999. If the newest reading is past those miles, and the job was done on an earlier day, it fell due before that reading's day.
-- A booking never hides a job. Each one with a due date is either covered, as NOTES.md defines it, or has a visit proposed by that date. An overdue job is booked for today or proposed for today.
-- There's a proposal if any job that isn't covered has a due date. It starts on the earliest of those, or today if that has passed, and has just those of them that fall due by the end of the look-ahead from there, each once.
-- If that day is shut, the proposal moves to the last open day before it, and is marked with the day that it left. If every day from today to then is shut, it stays, and is marked as on a shut day. It's never on a day that has passed.
-- Shut days change no due date, proposed job, booking or offer. If the proposal falls on an open day, the whole plan is just as it would be with none shut.
+**Due dates** (share/odometer.stet and share/schedule.stet)
+- An estimate starts from the van's newest reading, which is the latest day's highest. It runs on at the van's pace: the recent mileage that NOTES.md defines, or the manager's guess until the readings span a week. The pace goes back over eight weeks only if newer readings don't span one.
+- A job is due on the last day before it would pass its miles at that pace, or when its months run out, whichever is sooner. No date is later than the year 9999.
+- Once a reading has reached a job's miles, it's due today at the latest. If the newest reading is past them, the job fell due before that reading's day, unless it was done that day or later.
+- Nothing proves that a job falls due after the day that it was last done, and with an old reading it may not (REVIEWS.md).
+
+**Proposals and bookings** (share/planning.stet)
+- A booking never hides a job. Each job with a due date is either covered by the booking, as NOTES.md defines it, or its van has a visit proposed by that date. An overdue job is booked for today or proposed for today.
+- A visit is proposed if any job that isn't covered has a due date. It's on the earliest of those dates, or today if that has passed. It has just the jobs that aren't covered and fall due by the end of the look-ahead from that day, each once.
+- If that day is shut, the visit moves to the last open day before it, and keeps a note of the day that it left. If every day from today to then is shut, it stays, and is marked as on a shut day. It's never on a day that has passed.
+- Shut days change no due date, proposed job, booking or offer, and a proposal that falls on an open day doesn't change at all.
 - A booking is offered just the other jobs that fall due from its day to the end of the look-ahead, and none once its day has passed.
-- A job is late by the days from its due date to the booked day, and never if it has no due date.
-- On a proposed or booked day, an early job gives up the miles to whichever of its limits is nearer, and any other gives up none. To within a mile, that's what the van drives in the days that the job is early, and less than a day's more, unless the visit is before the newest reading or the job isn't due before the calendar ends.
-- At a recorded visit, no job gives up more miles than its interval.
+- A booked job is late by the days from its due date to the booked day. One with no due date is never late.
 
-**What a plan is given** (src/fleet.stet): just its own van's readings, all of its jobs, its booking, and the fleet's look-ahead and shut days. Each job counts from its latest visit, or from when the manager said it was last done if that's later. If the readings show that the van hadn't done those miles by then, it counts from the most that they allow. A retired van gets no proposal. The fleet's query and a van's both give each van this plan, for the time of the call.
+**Miles given up** (share/schedule.stet and share/planning.stet)
+- A job that's proposed or booked early gives up the miles left until it falls due, by its miles or its months. One that's already due by then gives up none.
+- Those miles agree with the days that it's early, to within a day's driving and a mile. That leaves out a visit from before the newest reading, and a job that isn't due before the end of 9999.
+- At a recorded visit, a job that's due every so many miles never gives up more than that many.
 
-**Every change that the server can save** (src/state.stet):
+**What each van's plan is made from** (src/fleet.stet)
+- It uses just that van's readings, all of its jobs, its booking, and the fleet's look-ahead and shut days. The fleet's screen and the van's are both sent this plan.
+- Each job counts from its latest visit, or from when the manager said it was last done if that's later. If the readings show that the van hadn't done those miles by then, it counts from the most that they allow.
+- A retired van gets no proposal.
+
+**Every change that the server can save** (src/state.stet)
 - Drivers enter and remove readings only for their own vans, and only in their own name.
-- No reading is added that's below an earlier day's, above a later day's, or after the fleet's today.
+- No reading is added that's below an earlier day's, above a later day's, or for a day that hasn't come.
 - Only managers change vans, their drivers, jobs, bookings, visits, settings and other people's names.
 - No booking is made or moved onto a full day, a day that has passed, or one over 365 days ahead.
 - A booked van is in service, and its booking has only its own jobs.
-- Every van has a reading. Every visit has a bill, and a reading of its day and mileage. A visit is never edited, and those are deleted with it.
+- Every van has a reading. Every visit has one of its own day and mileage, which is deleted with it, as are its cost and note.
+- A recorded visit is never edited. That's proved of its day, mileage, work and garage, but not of its cost and note.
 - No visit is added with a job that the log already has at that day and mileage.
-- A van is never deleted. A retired one takes no changes from anyone, except that it can be put back in service, and loses a driver whose invitation is withdrawn.
+- A van is never deleted. A retired one takes no changes, except that it can be put back in service, and loses a driver whose invitation is withdrawn.
 
-**What's accepted** (src/readings.stet and src/visits.stet): a reading is accepted just if its van is in service, it's from a manager or one of the van's drivers, its day has come, and it fits the van's other readings. It's saved as it was given. A visit that's accepted is saved with the day, mileage and jobs that were reported.
+**What's saved** (src/readings.stet, src/visits.stet, src/bookings.stet, src/fleet_settings.stet and src/main.stet)
+- A reading is accepted if its van is in service, it's from a manager or one of the van's drivers, its day has come, and it fits the van's other readings. Any other is refused. It's saved as it was given.
+- A visit is saved with the day, mileage and jobs that were reported. That's proved for "Record a visit". For "Record booked visit", it's only proved that a visit is saved and the booking ends.
+- A new booking is saved as it was given, and never replaces another.
+- Only "Change booking" moves a booking, and only canceling or recording it ends it. None of them touches another van's. The proof wouldn't notice new code that called one of those, or that changed bookings from inside src/state.stet.
+- Canceling a booking, recording it or adding an offered job succeeds only if the booking is still as the manager saw it.
+- Changing the settings leaves every van, booking, job, reading and visit as it was. With six shut days at most, one day of the week is always open (share/opening.stet).
 
-**What happens to a booking** (src/bookings.stet and src/main.stet): a new one is saved as it was given, and never replaces another. Only the mutation that changes a booking can move it, and only those that cancel or record it can end it. No claim stops other code from calling those mutations, though none does. Adding a job or deleting one doesn't move it, and none of these calls moves or ends another van's. Canceling it, recording it or adding an offered job succeeds only if it's still as the manager saw it. The check of a new day refuses only one that's full or out of range.
-
-**The settings** (src/fleet_settings.stet and share/opening.stet): changing them leaves every van, booking, job, reading and visit as it was. The shut days' type holds six at most, which always leaves a day of the week open.
-
-**What a driver is told** (src/privacy.stet): no reply or refusal depends on a van that isn't theirs or its booking, a retired van, or any visit's cost or note. That covers the five queries and two mutations about vans that a driver may call, and a new one needs its own proof. It leaves out timing, the time that's in a new reading's id or a booking's revision, and the signal that tells open pages that something has changed. Only one function can open a cost or a note, in any export, and it gives a driver nothing (src/access.stet).
+**What a driver is told** (src/privacy.stet and src/access.stet)
+- Nothing that the server tells a driver about vans, even in a refusal, depends on another's van or its booking, a retired van, or any visit's cost or note. That's proved for each of the seven calls about vans that a driver may make, and a new call needs its own proof.
+- Only one function can read a cost or a note, and it gives a driver nothing.
+- The proofs leave out clues about time: how long a reply takes, the time that's in a new reading's id or a booking's revision, and the signal that tells open pages that something has changed.
 
 ## What's checked as it runs
-The rules in src/state.stet are also checked at every change. Their proofs don't cover rows that another release saved, so a new release won't start unless every van has a reading, every visit has its reading and its bill, and every booking is for a van in service and its own jobs. It doesn't check that old readings are in order. The limit of six shut days is checked as each call is read.
+The rules in src/state.stet are also checked at every change. Their proofs don't cover rows that another release saved, so a new release won't start unless every van has a reading, every visit has its reading and the record of its cost and note, and every booking is for a van in service and its own jobs. It doesn't check that old readings are in order. The limit of six shut days is checked as each call is read.
 
 ## What's only tested
 - Today's date in the fleet's time zone, which the proofs take as given.
 - Which day of the week a date is, and so whether it's shut. All 127 choices of shut days are compared with a slow model.
 - How long ago an overdue job passed its miles.
 - That each query shows all that it should, and that the log keeps the miles given up, the cost and the rest of a report.
-- That a good visit, booking, job or van is accepted, and the other reasons for refusing one: a name that's taken, a job with no interval or a last service that doesn't fit the readings, other work that's already logged, or a screen that's out of date.
+- That a booked visit is recorded with the day, mileage and jobs that were reported, and that the settings are saved as they were chosen.
+- That a good visit, booking, job or van is accepted, including a booking on any day that has room.
+- The other reasons for refusing one of those: a name that's taken, a job with no interval or a last service that doesn't fit the readings, other work that's already logged, or a screen that's out of date.
 - That a change to a booking is saved as it was typed, and is refused from an old screen. So is any call about a booking that was changed and changed back.
 - When a booking is flagged, and the fleet's order and totals.
 - That a reading, a booking or a visit is saved once through lost replies, and lasts through a restart, as the shut days do. Eight races between two people are each run some 200 times by `stet test --thorough`, which is a sample of their orders. A script has 120 vans ask the built server for one day at once.
