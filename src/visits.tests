@@ -2,6 +2,7 @@ import test_tabs { css }
 import server/scenarios { kill, start, wait }
 import ../share/details { JobDetails }
 import ../share/odometer { day, mark }
+import ./bookings { booked_blue, depot_with_blue }
 import ./jobs { depot_with_jobs, proposed }
 import ./main { play }
 import ./readings { saved_marks }
@@ -260,6 +261,21 @@ test "a visit can still be saved if a ticked job is deleted while its form is op
     expect logged(depot).is_empty() and tab.has_text(css("body"), "changed")
     tab.click("Save visit")
     expect logged(depot).flat_map(visit => visit.work.map(it => it.name)) == ["Tires", "Inspection"]
+  })
+}
+
+test "logging a puncture logs no job, whether or not the van is booked" with test_tabs {
+  play(() => {
+    blue = if each(true, false) { booked_blue() } else { depot_with_blue() }
+    jobs_before = blue.van().plan.jobs()
+    tab = blue.manager.open_tab("/vans/{blue.van_id}")
+    tab.click("Record a visit")
+    tab.type("Odometer then", "50020")
+    tab.type("Other work", "Puncture")
+    tab.click("Save visit")
+    tab.click("Service log")
+    expect tab.texts(css(".work li")) == ["Puncture"]
+    expect blue.van().plan.jobs() == jobs_before
   })
 }
 
