@@ -2,8 +2,8 @@ import test_tabs { css }
 import server/scenarios { kill, start, wait }
 import ../share/details { JobDetails }
 import ../share/odometer { day, mark }
-import ./bookings { booked_blue, depot_with_blue }
-import ./jobs { depot_with_jobs, proposed }
+import ./bookings { book, booked_blue, depot_with_blue }
+import ./jobs { add_job, depot_with_jobs, proposed }
 import ./main { play }
 import ./readings { saved_marks }
 import ./vans { Depot }
@@ -276,6 +276,36 @@ test "logging a puncture logs no job, whether or not the van is booked" with tes
     tab.click("Service log")
     expect tab.texts(css(".work li")) == ["Puncture"]
     expect blue.van().plan.jobs() == jobs_before
+  })
+}
+
+type DaysOff = Int where -30 <= it <= 60
+data DrawnJob { due_on: DaysOff, is_booked: Bool, is_clicked: Bool }
+
+test "a visit logs just the jobs that the manager ticked or booked, whenever they're due" (
+  drawn: [DrawnJob; 3],
+  is_booked_visit: Bool,
+) with test_tabs {
+  set_time_limit(5m)
+  play(() => {
+    depot = vans.open_depot()
+    var booked = List<Str>(), clicked = List<Str>(), expected = List<Text>()
+    for i, name in ["Oil", "Tires", "Belt"] {
+      DrawnJob { due_on, is_booked, is_clicked } = drawn[i]
+      add_job(depot, jobs.job(name, 10_000 + due_on * 100, none, mark(-100, 40_000)))
+      if is_booked { booked.push(name) }
+      if is_clicked { clicked.push(name) }
+      if is_clicked != (is_booked and is_booked_visit) { expected.push(name) }
+    }
+
+    if is_booked_visit or not booked.is_empty() { book(depot, day(8), booked) }
+    tab = depot.manager.open_tab("/vans/{depot.van_id}")
+    tab.click(if is_booked_visit { "Record booked visit" } else { "Record a visit" })
+    for name in clicked { tab.click(css("label", text: name)) }
+    tab.type("Odometer then", "50020")
+    tab.type("Other work", "Horn")
+    tab.click("Save visit")
+    expect logged(depot).map(visit => visit.work.map(it => it.name)) == [expected]
   })
 }
 
