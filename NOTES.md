@@ -26,6 +26,7 @@ Visits:
 - An overdue job is booked for today or proposed for today, and no visit is proposed for a day that has passed.
 - The proposal is made from just the jobs that aren't covered. It starts on their earliest due date, or today if that has passed, and has those that fall due by then or soon after. Only a shut day moves it from there.
 - A recorded visit's mileage is a reading too, and obeys the same rules. It's removed only by deleting the visit, and so are the visit's cost and note.
+- A visit logs only jobs that the manager ticked or booked. So Record a visit starts with no job ticked, even an overdue one.
 - A job isn't logged twice at the same day and mileage.
 - A recorded visit can't be edited. It's deleted and recorded again.
 

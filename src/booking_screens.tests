@@ -244,6 +244,7 @@ test "the form for any other visit says that the booking will stay" {
     tab.click("Record a visit")
     expect tab.has_text(css("dialog"), "The booking for Mar 9 will stay.")
     tab.type("Odometer then", "50000")
+    tab.click(css("label", text: "Inspection"))
     tab.click("Save visit")
     expect logged(blue).map(visit => visit.work.map(it => it.name)) == [["Inspection"]]
     expect booked(blue) == "2027-03-09: Oil 200, Tires 1200"

@@ -1,4 +1,4 @@
-import test_tabs { css }
+import test_tabs { BrowserTab, css }
 import server/scenarios { kill, start, wait }
 import ../share/details { JobDetails }
 import ../share/odometer { day, mark }
@@ -193,6 +193,10 @@ test "a driver reads the log, but can't record or delete a visit" {
 
 // ## Through the page
 
+fn tick(tab: BrowserTab, names: [Str]) {
+  for name in names { tab.click(css("label", text: name)) }
+}
+
 test "a manager records what was really done, reads it in the log, and deletes it" with test_tabs {
   play(() => {
     depot = depot_with_jobs()
@@ -200,7 +204,7 @@ test "a manager records what was really done, reads it in the log, and deletes i
     tab = depot.manager.open_tab("/vans/{depot.van_id}")
     tab.click("Record a visit")
     tab.type("Odometer then", "50100")
-    tab.click(css("label", text: "Inspection"))
+    tick(tab, ["Oil", "Tires"])
     expect tab.texts(css(".given-up")) == [
       "Gives up 900 mi",
       "Gives up 2,150 mi",
@@ -241,6 +245,7 @@ test "a manager is stopped if a visit is recorded while their form is open" with
     tab = people.invited("mo", :manager).0.open_tab("/vans/{depot.van_id}")
     tab.click("Record a visit")
     tab.type("Odometer then", "50101")
+    tick(tab, ["Oil", "Tires", "Inspection"])
     _ = depot.manager.send(recording(depot, mark(0, 50_100), ["Oil", "Tires", "Inspection"]))
     wait(each(0s, 1m))
     tab.click("Save visit")
@@ -254,6 +259,7 @@ test "a visit can still be saved if a ticked job is deleted while its form is op
     tab = depot.manager.open_tab("/vans/{depot.van_id}")
     tab.click("Record a visit")
     tab.type("Odometer then", "50100")
+    tick(tab, ["Oil", "Tires", "Inspection"])
     oil = copy depot.manager.send(Server.jobs.list(depot.van_id))[2]
     depot.manager.send(Server.jobs.delete(depot.van_id, Seen.of(oil)))
     wait(10s)
@@ -301,7 +307,7 @@ test "a visit logs just the jobs that the manager ticked or booked, whenever the
     if is_booked_visit or not booked.is_empty() { book(depot, day(8), booked) }
     tab = depot.manager.open_tab("/vans/{depot.van_id}")
     tab.click(if is_booked_visit { "Record booked visit" } else { "Record a visit" })
-    for name in clicked { tab.click(css("label", text: name)) }
+    tick(tab, clicked)
     tab.type("Odometer then", "50020")
     tab.type("Other work", "Horn")
     tab.click("Save visit")
@@ -336,6 +342,7 @@ test "a visit is saved with just the ticks that show, however the jobs have chan
     tab.click("Record a visit")
     tab.type("Odometer then", "50100")
     tab.type("Other work", "Horn")
+    tick(tab, ["Oil", "Tires", "Inspection"])
     for i, job in depot.manager.send(listing) { change_job(depot, job, changes[i]) }
     wait(10s)
     if changes.any(change => change is not :kept) { tab.click("Save visit") }
@@ -353,6 +360,7 @@ test "a manager is asked about a visit whose mileage has lost a digit" with test
     tab = depot.manager.open_tab("/vans/{depot.van_id}")
     tab.click("Record a visit")
     tab.type("Odometer then", "5010")
+    tick(tab, ["Oil"])
     tab.click("Save visit")
     expect tab.is_visible("That's 44,990 mi less than was read today.")
     tab.click("Let me check")
@@ -382,7 +390,6 @@ test "a one-off repair is logged without restarting any job" with test_tabs {
     tab.click("Save")
     tab.visit("/vans/{depot.van_id}?tab=log")
     tab.click("Record a visit")
-    for name in ["Oil", "Tires", "Inspection"] { tab.click(css("label", text: name)) }
     tab.type("Odometer then", "50000")
     tab.click("Save visit")
     expect tab.is_visible("Tick a job, or say what other work was done.")

@@ -12,14 +12,13 @@ import ./layout { Field }
 import ./reading_form
 import ./wording
 
-// With a booking, this records the booked visit. Its jobs start out ticked, or else the proposed
-// ones do. The mileage starts out blank, so that an estimate can't be saved as if it had been read.
+// With a booking, this records the booked visit, and only its jobs start out ticked. Neither the
+// proposed jobs nor the mileage are filled in, so that an estimate can't be saved as a fact.
 pub view RecordVisitDialog(van: VanSummary, booking: Booking? = none, on.close) {
   live decision = calls.deciding_on(van.plan.jobs())
   live booking_decision = calls.deciding_on(booking)
   var draft = Draft<Report>.blank().preset((edit new) => {
     if odometer.Day.of(van.plan.today) is some(today) { new.date.set(today) }
-    if van.plan.visit is some(visit) { new.job_ids.set(visit.jobs.map(it => it.job.id)) }
     if booking is some(booked) {
       if booked.date < van.plan.today { new.date.set(booked.date) }
       new.job_ids.set(booked.job_ids)
