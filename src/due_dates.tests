@@ -1,0 +1,77 @@
+// Due dates, when the readings are few, old or already past a job's miles. Blue read 47,200 on
+// February 1 and 50,000 on March 1, and its Oil is due at 51,000.
+import calls { Edit, Seen }
+import test_tabs { BrowserTab, css }
+import time
+import server/scenarios { wait }
+import ../share/details { VanDetails }
+import ../share/odometer { day, days_between, mark }
+import ./account { signed_in }
+import ./bookings { depot_with_blue }
+import ./jobs { add_job, job }
+import ./main { play }
+import ./readings { report }
+import ./vans { Depot, open_depot }
+import ./visits { Report }
+
+with scenarios
+
+// Waits for a day of 2027, and signs in again, since that may be months off.
+fn wait_until(edit depot: Depot, month: Int, day_of_month: Int) {
+  date = time.Date.of(2027, month, day_of_month) else never
+  wait(24h * days_between(depot.van().plan.today, date))
+  depot.manager = signed_in("admin")
+  depot.ann = signed_in("ann")
+}
+
+fn due(depot: Depot, name: Str) -> Text {
+  forecasts = depot.van().plan.forecasts
+  forecast = forecasts.first_where(it => it.job.name == name) else panic("there's no such job")
+  forecast.due.map(it => "{it.date}") else "never"
+}
+
+fn van_screen(depot: Depot) -> BrowserTab { depot.manager.open_tab("/vans/{depot.van_id}") }
+
+// ## After a long gap
+
+fn weekly_figure(depot: Depot) -> List<Text> { van_screen(depot).texts(css(".stats dd"))[2..4] }
+
+test "a repair from years ago doesn't put a job off, unless the guess is slower" with test_tabs {
+  play(() => {
+    red = open_depot()
+    add_job(red, job("Oil", 5_000, none, mark(-40, 46_000)))
+    clutch = Report { date: day(-1_826), miles: 30_000, job_ids: [], other_work: "Clutch" }
+    _ = red.manager.send(Server.visits.record(red.van_id, Seen.of(red.van().plan.jobs()), clutch))
+    expect due(red, "Oil") == "2027-03-11"
+    expect weekly_figure(red) == ["700 mi", "A guess, because of a long gap in the readings"]
+
+    slower = Edit.of(red.van().details, VanDetails { name: "Red", weekly_miles: 70 })
+    _ = red.manager.send(Server.vans.update(red.van_id, slower))
+    expect due(red, "Oil") == "2027-05-31"
+    expect weekly_figure(red) == ["77 mi", "From 1826 days of readings"]
+  })
+}
+
+test "a van that's back from retirement goes by the guess" {
+  play(() => {
+    var blue = depot_with_blue()
+    blue.manager.send(Server.vans.set_retired(blue.van_id, true))
+    wait_until(edit blue, 6, 1)
+    blue.manager.send(Server.vans.set_retired(blue.van_id, false))
+    _ = report(blue, 50_000)
+    expect due(blue, "Oil") == "2027-06-11"
+    wait_until(edit blue, 6, 7)
+    _ = report(blue, 50_900)
+    expect due(blue, "Oil") == "2027-06-08" and due(blue, "Tires") == "2027-06-18"
+  })
+}
+
+test "a van that hasn't moved for 56 days is parked, and after 57 the guess stands in" {
+  play(() => {
+    var blue = depot_with_blue()
+    (read_on, oil) = each((26, "never"), (27, "2027-05-07"))
+    wait_until(edit blue, 4, read_on)
+    _ = report(blue, 50_000)
+    expect due(blue, "Oil") == oil
+  })
+}
