@@ -133,6 +133,12 @@ pub fn trend(marks: [Mark], weekly_guess: Miles) -> Trend? {
     }
   }
 
+  // Only recent readings can show that a van is slower than its manager thinks, so a gap never puts
+  // a job off.
+  claim if result is some(found) and found.pace.miles * 7 < weekly_guess * found.pace.days {
+    any mark in marks { 7 <= days_between(mark.date, found.newest.date) <= 56 }
+  }
+
   last = try newest(marks)
   match measured_pace(marks, last) {
     some(pace) => Trend { newest: last, pace }
