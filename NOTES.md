@@ -47,6 +47,7 @@ Vans:
 
 ## Other rules
 - Recent mileage is the miles between the newest reading and the last one that's 28 to 56 days older. If there's none, it's from the oldest that's 7 to 27 days older, and failing that from the last one before the gap. Until the readings span 7 days, the manager's guess at the van's weekly miles stands in, even if they already show far more.
+- When recent mileage would be measured from a reading over 56 days older than the newest, the guess stands in if it's faster, and the van's screen says why. So a van that's parked and read less often than that is taken to be moving, unless its guess is 0.
 - "Soon after" a visit means within the look-ahead, which is 21 days at first. A manager can set 0 to 90, for the whole fleet.
 - A job whose months run out before its miles gives up the miles that the van is expected to cover between the visit and that date.
 - A reading may be below one from the same day, since two drivers may report out of order. The day's highest counts, so one that's too high has to be removed.

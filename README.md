@@ -1,6 +1,6 @@
 # One Trip to the Garage
 
-A service log for a few vans. Drivers enter odometer readings, and the app estimates when each recurring job falls due. It proposes one garage visit on the earliest date, adds the jobs that would follow soon after, and shows the manager how many miles each gives up. If the garage is shut on that day of the week, the visit moves back to the last open day. The manager then books a day with the garage, which the van's drivers see, and whatever the booking doesn't cover is still proposed. NOTES.md has the rules, and the open questions.
+A service log for a few vans. Drivers enter odometer readings, and the app estimates when each recurring job falls due. If it would have to go back over 56 days to measure a van's pace, it uses the manager's weekly guess where that's faster. It proposes one garage visit on the earliest date, adds the jobs that would follow soon after, and shows the manager how many miles each gives up. If the garage is shut on that day of the week, the visit moves back to the last open day. The manager then books a day with the garage, which the van's drivers see, and whatever the booking doesn't cover is still proposed. NOTES.md has the rules, and the open questions.
 
 ## Starting it
 It's written in Stet, and running or testing it here needs Node 22.15 or later.
@@ -17,7 +17,8 @@ Sign in at http://127.0.0.1:8081, add a van and its jobs, and invite drivers und
 The proofs are about the server and its arithmetic, and not about what the page shows. They hold for calls that finish, and they trust Stet's libraries and its sign-in. They also take two things as given: today's date, and whether a date falls on one of the shut days.
 
 **Due dates** (share/odometer.stet and share/schedule.stet)
-- An estimate starts from the van's newest reading, which is the latest day's highest. It runs on at the van's pace: the recent mileage that NOTES.md defines, or the manager's guess until the readings span a week. The pace goes back over eight weeks only if newer readings don't span one.
+- An estimate starts from the van's newest reading, which is the latest day's highest. It runs on at the van's pace: the recent mileage that NOTES.md defines, or the manager's guess until the readings span a week.
+- The pace is measured from a reading over 56 days older than the newest only if newer readings don't span a week. The manager's guess then stands in if it's faster, so a long gap never makes a van slower than its guess.
 - A job is due on the last day before it would pass its miles at that pace, or when its months run out, whichever is sooner. No date is later than the year 9999.
 - Once a reading has reached a job's miles, it's due today at the latest. If the newest reading is past them, the job fell due before that reading's day, unless it was done that day or later.
 - Nothing proves that a job falls due after the day that it was last done, and with an old reading it may not (REVIEWS.md).

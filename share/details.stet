@@ -27,7 +27,7 @@ pub data VanDetails {
   name: Name,
   plate: Label = "",
   model: Label = "",
-  weekly_miles: WeeklyMiles = 400,  // A guess, for use until there are enough readings.
+  weekly_miles: WeeklyMiles = 400,  // A guess, for when there are too few recent readings.
 }
 
 pub data JobDetails {

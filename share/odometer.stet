@@ -90,7 +90,8 @@ pub const recent_days = 28
 // Over less than a week, one long day would set the pace.
 pub const least_days = 7
 
-// A reading that's older than this only sets the pace if no newer one can.
+// A reading that's older than this only sets the pace if no newer one can, and the manager's guess
+// is no faster.
 const stale_days = 56
 
 pub type Span = Int where 1 <= it <= 3_652_425  // The calendar has no more days than this.
@@ -100,8 +101,13 @@ pub data Pace { miles: Miles, days: Span }
 
 pub fn Pace.weekly_miles(self) -> Int { (@miles * 7 + @days / 2) / @days }
 
+fn Pace.is_slower_than(self, other: Pace) -> Bool { @miles * other.days < other.miles * @days }
+
+// Where a pace comes from.
+pub type Basis = readings | guess_in_first_week | guess_after_gap
+
 // Where an odometer was last seen, and how fast it's climbing.
-pub data Trend { newest: Mark, pace: Pace, is_measured: Bool = true }
+pub data Trend { newest: Mark, pace: Pace, basis: Basis = :readings }
 
 pub fn trend(marks: [Mark], weekly_guess: Miles) -> Trend? {
   claim (result is none) == marks.is_empty()
@@ -109,15 +115,27 @@ pub fn trend(marks: [Mark], weekly_guess: Miles) -> Trend? {
 
   // The manager's guess stands in until the readings span a week.
   claim if result is some(found) and every mark in marks { mark.miles <= found.newest.miles } {
-    found.is_measured == any mark in marks { days_between(mark.date, found.newest.date) >= 7 }
+    (found.basis is :guess_in_first_week)
+      == every mark in marks { days_between(mark.date, found.newest.date) < 7 }
   }
 
-  claim if result is some(found) and not found.is_measured {
+  // From then on, it only stands in for a slower pace from over eight weeks back.
+  claim if result is some(found) and found.basis is :guess_after_gap {
+    (every mark in marks { not (7 <= days_between(mark.date, found.newest.date) <= 56) })
+      and any first in marks {
+        days = days_between(first.date, found.newest.date)
+        days > 56
+          and begins_recent_mileage(first, marks, found.newest.date)
+          and (found.newest.miles - first.miles) * 7 < weekly_guess * days
+      }
+  }
+
+  claim if result is some(found) and found.basis is not :readings {
     found.pace == Pace { miles: weekly_guess, days: 7 }
   }
 
-  // From then on, the pace is what the van has covered since its recent mileage began.
-  claim if result is some(found) and found.is_measured {
+  // Otherwise, the pace is what the van has covered since its recent mileage began.
+  claim if result is some(found) and found.basis is :readings {
     any first in marks {
       begins_recent_mileage(first, marks, found.newest.date)
         and found.pace.miles == found.newest.miles - first.miles
@@ -140,9 +158,15 @@ pub fn trend(marks: [Mark], weekly_guess: Miles) -> Trend? {
   }
 
   last = try newest(marks)
+  guess = Pace { miles: weekly_guess, days: 7 }
   match measured_pace(marks, last) {
+    none => Trend { newest: last, pace: guess, basis: :guess_in_first_week }
+    some(pace) if pace.days > stale_days and pace.is_slower_than(guess) => Trend {
+      newest: last,
+      pace: guess,
+      basis: :guess_after_gap,
+    }
     some(pace) => Trend { newest: last, pace }
-    none => Trend { newest: last, pace: Pace { miles: weekly_guess, days: 7 }, is_measured: false }
   }
 }
 

@@ -44,9 +44,22 @@ test "the pace goes back over eight weeks only if the newer readings don't span 
 
 test "the guess stands in until the readings span a week" {
   expect trend([], 350) is none
-  expect trend([mark(-6, 0), mark(0, 900)], 350)
-    == Trend { newest: mark(0, 900), pace: Pace { miles: 350, days: 7 }, is_measured: false }
+  expect trend([mark(-6, 0), mark(0, 900)], 350) == Trend {
+    newest: mark(0, 900),
+    pace: Pace { miles: 350, days: 7 },
+    basis: :guess_in_first_week,
+  }
+
   expect trend([mark(-7, 0), mark(-7, 60), mark(0, 900)], 350)?.pace == Pace { miles: 840, days: 7 }
+}
+
+test "after a gap of over eight weeks, the guess stands in just if it's faster" {
+  marks = [mark(-70, 0), mark(-6, 6_000), mark(0, 7_000)]
+  expect trend(marks, 701)
+    == Trend { newest: mark(0, 7_000), pace: Pace { miles: 701, days: 7 }, basis: :guess_after_gap }
+  expect trend(marks, each(0, 700))
+    == Trend { newest: mark(0, 7_000), pace: Pace { miles: 7_000, days: 70 } }
+  expect trend(marks + [mark(each(-7, -56), 6_000)], 10_000)?.basis == Basis.readings
 }
 
 test "an estimate runs on from the newest reading" {

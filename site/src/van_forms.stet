@@ -56,7 +56,7 @@ view VanFields(edit van: Draft<VanDetails>) {
   <Field label="Make and model" value={edit @van.model}/>
   <Field
     label="Miles in a usual week"
-    hint="A guess will do. It's only used until there's a week of readings."
+    hint="A guess will do. It's used until there's a week of readings, and again after a long gap in them, if it's faster than they show."
     inputmode="numeric"
     value={edit @van.weekly_miles}
     required

@@ -85,10 +85,10 @@ view Figures(plan: Plan) {
       <dt>"Each week"</dt>
       <dd>{wording.miles(@trend.pace.weekly_miles())}</dd>
       <dd>
-        if @trend.is_measured {
-          "From {@trend.pace.days} days of readings"
-        } else {
-          "A guess, until there's a week of readings"
+        match @trend.basis {
+          :readings => "From {@trend.pace.days} days of readings"
+          :guess_in_first_week => "A guess, until there's a week of readings"
+          :guess_after_gap => "A guess, because of a long gap in the readings"
         }
       </dd>
     </div>
