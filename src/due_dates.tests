@@ -4,13 +4,14 @@ import calls { Edit, Seen }
 import test_tabs { BrowserTab, css }
 import time
 import server/scenarios { wait }
-import ../share/details { VanDetails }
+import ../share/details { JobDetails, VanDetails }
 import ../share/odometer { day, days_between, mark }
 import ./account { signed_in }
-import ./bookings { depot_with_blue }
-import ./jobs { add_job, job }
+import ./bookings { book, booked, depot_with_blue, job_named }
+import ./fleet_settings { Settings, change_settings }
+import ./jobs { add_job, job, proposed }
 import ./main { play }
-import ./readings { report }
+import ./readings { report, saved_marks }
 import ./vans { Depot, open_depot }
 import ./visits { Report }
 
@@ -73,5 +74,41 @@ test "a van that hasn't moved for 56 days is parked, and after 57 the guess stan
     wait_until(edit blue, 4, read_on)
     _ = report(blue, 50_000)
     expect due(blue, "Oil") == oil
+  })
+}
+
+// ## A job that was done since the newest reading
+
+// It's April 30, which is day 60, and nobody has read Blue since March 1.
+fn blue_with_fresh_oil() -> Depot {
+  var blue = depot_with_blue()
+  wait_until(edit blue, 4, 30)
+  oil = job_named(blue, "Oil")
+  change = Edit.of(oil.details, JobDetails { ..oil.details, last_done: mark(60, 50_000) })
+  _ = blue.manager.send(Server.jobs.update(blue.van_id, oil.id, change))
+  blue
+}
+
+test "a job that was done today counts from today, and the others still count from the reading" {
+  play(() => {
+    blue = blue_with_fresh_oil()
+    expect due(blue, "Oil") == "2027-06-19" and due(blue, "Tires") == "2027-03-21"
+    expect proposed(blue) == "2027-04-30: Tires, Inspection"
+    add_job(blue, job("Belt", 3_000, none, mark(60, 50_000)))
+    expect due(blue, "Belt") == "2027-05-30"
+    book(blue, day(100), ["Oil"])
+    expect booked(blue) == "2027-06-09: Oil 1000"
+    expect saved_marks(blue) == [mark(0, 50_000), mark(-28, 47_200)]
+  })
+}
+
+test "a proposal shows that a job that was done today has all of its miles left" with test_tabs {
+  play(() => {
+    blue = blue_with_fresh_oil()
+    change_settings(blue.manager, Settings { gather_days: 50 })
+    tab = van_screen(blue)
+    expect tab.texts(css(".timing"))
+      == ["40 days overdue", "Gives up 1,000 mi", "Gives up 5,000 mi"]
+    expect tab.texts(css(".wear")) == ["100% used", "97% used", "0% used"]
   })
 }
