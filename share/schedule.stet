@@ -43,6 +43,9 @@ fn Schedule.date_reached(self, trend: Trend, miles_over: odometer.Miles) -> Date
 
 // Returns none for a job that goes only by miles, on a van that isn't moving toward them.
 pub fn Schedule.due(self, trend: Trend, today: Date) -> Due? {
+  // It's never before the job was last done.
+  claim if result is some(due) { due.date >= @last_done.date }
+
   // It's never after the job's months have run out.
   claim if @every_months is some(months) and @last_done.date.plus_months(months) is some(limit) {
     result is some(due) and due.date <= limit
