@@ -17,11 +17,11 @@ Sign in at http://127.0.0.1:8081, add a van and its jobs, and invite drivers und
 The proofs are about the server and its arithmetic, and not about what the page shows. They hold for calls that finish, and they trust Stet's libraries and its sign-in. They also take two things as given: today's date, and whether a date falls on one of the shut days.
 
 **Due dates** (share/odometer.stet and share/schedule.stet)
-- An estimate starts from the van's newest reading, which is the latest day's highest. It runs on at the van's pace: the recent mileage that NOTES.md defines, or the manager's guess until the readings span a week.
+- An estimate starts from the van's newest reading, which is the latest day's highest. It runs on at the van's pace: the recent mileage that NOTES.md defines, or the manager's guess until the readings span a week. A job that was done on a later day than that reading runs on from that day, from the reading's miles.
 - The pace is measured from a reading over 56 days older than the newest only if newer readings don't span a week. The manager's guess then stands in if it's faster, so a long gap never makes a van slower than its guess.
 - A job is due on the last day before it would pass its miles at that pace, or when its months run out, whichever is sooner. No date is later than the year 9999.
-- Once a reading has reached a job's miles, it's due today at the latest. If the newest reading is past them, the job fell due before that reading's day, unless it was done that day or later.
-- Nothing proves that a job falls due after the day that it was last done, and with an old reading it may not (REVIEWS.md).
+- Once a reading has reached a job's miles, it's due today at the latest, unless a change of time zone has left it last done after today. If the newest reading is past them, the job fell due before that reading's day, unless it was done that day or later.
+- No job falls due before the day that it was last done.
 
 **Proposals and bookings** (share/planning.stet)
 - A booking never hides a job. Each job with a due date is either covered by the booking, as NOTES.md defines it, or its van has a visit proposed by that date. An overdue job is booked for today or proposed for today.
@@ -33,7 +33,7 @@ The proofs are about the server and its arithmetic, and not about what the page 
 
 **Miles given up** (share/schedule.stet and share/planning.stet)
 - A job that's proposed or booked early gives up the miles left until it falls due, by its miles or its months. One that's already due by then gives up none.
-- Those miles agree with the days that it's early, to within a day's driving and a mile. That leaves out a visit from before the newest reading, and a job that isn't due before the end of 9999.
+- Those miles agree with the days that it's early, to within a day's driving and a mile. That leaves out a visit from before the newest reading or the job's last service, and a job that isn't due before the end of 9999.
 - At a recorded visit, a job that's due every so many miles never gives up more than that many.
 
 **What each van's plan is made from** (src/fleet.stet)

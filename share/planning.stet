@@ -258,7 +258,7 @@ pub fn Forecast.days_late(self, date: Date) -> Int? {
 pub fn Plan.miles_given_up(self, forecast: Forecast) -> Int {
   // Only a job that's done early gives up anything, and that's counted from the estimated odometer.
   claim if @visit is some(visit) and not (forecast.due is some(due) and due.date <= visit.date) {
-    odometer_then = @trend.miles_on(visit.date)
+    odometer_then = forecast.job.schedule.miles_on(@trend, visit.date)
     result == forecast.job.schedule.miles_given_up(@trend.pace, visit.date, odometer_then)
   } else {
     result == 0
@@ -273,11 +273,13 @@ pub fn Plan.miles_given_up_on(self, forecast: Forecast, date: Date) -> Int {
   claim if forecast.due is some(due) and due.date <= date {
     result == 0
   } else {
-    result == forecast.job.schedule.miles_given_up(@trend.pace, date, @trend.miles_on(date))
+    odometer_then = forecast.job.schedule.miles_on(@trend, date)
+    result == forecast.job.schedule.miles_given_up(@trend.pace, date, odometer_then)
   }
 
   if forecast.due is some(due) and due.date <= date { return 0 }
-  forecast.job.schedule.miles_given_up(@trend.pace, date, @trend.miles_on(date))
+  schedule = forecast.job.schedule
+  schedule.miles_given_up(@trend.pace, date, schedule.miles_on(@trend, date))
 }
 
 // What a job gives up at a real visit. That isn't known for one from before it was last done.

@@ -152,11 +152,12 @@ test "a visit stays on its shut day once the last open one has passed" {
   expect visit.date == day(proposed_on) and visit.moved_from is none and visit.is_on_shut_day
 }
 
-test "a visit can be planned for the calendar's first day, though that's shut" {
+test "a visit can be planned on the calendar's first day, though that's shut" {
   first = Date { year: 0, month: 1, day: 1 }
   visit =
     plan([due_in("Oil", -100)], driving(100), first, 21, shut_days: [:saturday]).visit else never
-  expect visit.date == first and visit.is_on_shut_day
+  expect visit.date == day(-300)  // That's when the job was last done.
+  expect last_open_day([:saturday], first, first) is none
 }
 
 test "in any week, a visit is on the nearest open day that hasn't passed and isn't late" {

@@ -21,13 +21,32 @@ pub fn Schedule.calendar_date(self) -> Date? {
   @last_done.date.plus_months(try @every_months) else last_date
 }
 
+// A job's estimate runs on from the newest reading's miles. If it was done since that reading, the
+// days before it was done don't count against it.
+fn Schedule.start_of_estimate(self, trend: Trend) -> Mark {
+  Mark { date: max(trend.newest.date, @last_done.date), miles: trend.newest.miles }
+}
+
+// Estimates the odometer, as this job counts it.
+pub fn Schedule.miles_on(self, trend: Trend, date: Date) -> Int {
+  // The plan's claims call this too, so only this one would notice a wrong answer.
+  spec covered = result - trend.newest.miles
+  spec days = max(0, days_between(max(trend.newest.date, @last_done.date), date))
+  claim covered * trend.pace.days <= days * trend.pace.miles < (covered + 1) * trend.pace.days
+
+  Trend { ..trend, newest: @start_of_estimate(trend) }.miles_on(date)
+}
+
 // The last day on which the van is expected to be within the job's miles.
 fn Schedule.mileage_date(self, trend: Trend, today: Date) -> Date? {
-  Trend { newest, pace, .. } = trend
-  miles_left = (try @due_miles()) - newest.miles
-  if miles_left <= 0 { return min(@date_reached(trend, -miles_left), today) }
+  (start, pace) = (@start_of_estimate(trend), trend.pace)
+  miles_left = (try @due_miles()) - start.miles
+  if miles_left <= 0 {
+    return max(min(@date_reached(trend, -miles_left), today), @last_done.date)
+  }
+
   if pace.miles == 0 { return none }
-  newest.date.plus_days(miles_left * pace.days / pace.miles) else last_date
+  start.date.plus_days(miles_left * pace.days / pace.miles) else last_date
 }
 
 // Estimates when the van went past the job's miles, which says how long it has been overdue.
@@ -43,6 +62,8 @@ fn Schedule.date_reached(self, trend: Trend, miles_over: odometer.Miles) -> Date
 
 // Returns none for a job that goes only by miles, on a van that isn't moving toward them.
 pub fn Schedule.due(self, trend: Trend, today: Date) -> Due? {
+  spec start = max(trend.newest.date, @last_done.date)
+
   // It's never before the job was last done.
   claim if result is some(due) { due.date >= @last_done.date }
 
@@ -56,9 +77,8 @@ pub fn Schedule.due(self, trend: Trend, today: Date) -> Due? {
   claim if @every_miles is some(miles) {
     left = @last_done.miles + miles - trend.newest.miles
     match result {
-      some(due) if left <= 0 => due.date <= today
-      some(due) =>
-        days_between(trend.newest.date, due.date) * trend.pace.miles <= left * trend.pace.days
+      some(due) if left <= 0 => due.date <= max(today, @last_done.date)
+      some(due) => days_between(start, due.date) * trend.pace.miles <= left * trend.pace.days
       none => left > 0 and trend.pace.miles == 0
     }
   }
@@ -76,7 +96,7 @@ pub fn Schedule.due(self, trend: Trend, today: Date) -> Due? {
       :months => @every_months is some(months) and @last_done.date.plus_months(months) == due.date
       :miles => @every_miles is some(miles)
         and (trend.newest.miles >= @last_done.miles + miles
-          or (days_between(trend.newest.date, due.date) + 1) * trend.pace.miles
+          or (days_between(start, due.date) + 1) * trend.pace.miles
             > (@last_done.miles + miles - trend.newest.miles) * trend.pace.days)
     }
   }
@@ -125,19 +145,21 @@ pub proof fn miles_agree_with_days(
   visit: Date,
   due: Due,
 ) {
-  require schedule.due(trend, today) == due and trend.newest.date <= visit < due.date < last_date
+  spec start = max(trend.newest.date, schedule.last_done.date)
+
+  require schedule.due(trend, today) == due and start <= visit < due.date < last_date
 
   spec pace = trend.pace
   spec days_early = days_between(visit, due.date)
-  spec given_up = schedule.miles_given_up(pace, visit, trend.miles_on(visit))
+  spec given_up = schedule.miles_given_up(pace, visit, schedule.miles_on(trend, visit))
   claim (given_up + 1) * pace.days > days_early * pace.miles
   claim (given_up - 1) * pace.days < (days_early + 1) * pace.miles
 
   if schedule.due_miles() is some(limit) {
-    spec left = limit - trend.miles_on(visit)
+    spec left = limit - schedule.miles_on(trend, visit)
     prove limit > trend.newest.miles
-    prove days_between(trend.newest.date, due.date) * pace.miles
-      == days_between(trend.newest.date, visit) * pace.miles + days_early * pace.miles
+    prove days_between(start, due.date) * pace.miles
+      == days_between(start, visit) * pace.miles + days_early * pace.miles
     prove left * pace.days >= days_early * pace.miles >= pace.miles
     prove given_up <= left
     prove if due.limit is :miles { (left - 1) * pace.days < (days_early + 1) * pace.miles }

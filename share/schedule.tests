@@ -35,6 +35,18 @@ test "a van that was parked past a job's miles is overdue, even if it was read t
   expect repeating(1_000, none, mark(-90, 48_000)).due(parked, day(0))?.date == day(-28)
 }
 
+test "a job that was done since the newest reading counts from that day, and the reading's miles" {
+  oil = repeating(1_000, none, mark(20, 49_700))
+  expect oil.due(driving(100), day(each(20, 40)))?.date == day(27)
+  expect [19, 20, 21].map(it => oil.miles_on(driving(100), day(it))) == [50_000, 50_000, 50_100]
+}
+
+// Today can be before that day, once the time zone has changed.
+test "a job whose miles were reached before it was last done fell due that day" {
+  oil = repeating(1_000, none, mark(1, each(48_000, 49_000)))
+  expect oil.due(driving(100), day(each(0, 1, 9)))?.date == day(1)
+}
+
 test "a van that barely moves gets a date within the calendar" {
   crawling = Trend { newest: mark(0, 1), pace: Pace { miles: 1, days: 400 } }
   expect repeating(500_000, none, mark(0, 0)).due(crawling, day(0))?.date == last_date

@@ -43,6 +43,7 @@ pub view VisitCard(plan: Plan, visit: Proposal, children: view()) {
 view VisitJob(plan: Plan, date: Date, forecast: Forecast) {
   days_early = forecast.days_after(date) else return
   given_up = plan.miles_given_up(forecast)
+  schedule = forecast.job.schedule
 
   <li>
     <div>
@@ -56,7 +57,7 @@ view VisitJob(plan: Plan, date: Date, forecast: Forecast) {
       }
     </div>
     <Wear
-      used={plan.trend.miles_on(date) - forecast.job.schedule.last_done.miles}
+      used={schedule.miles_on(plan.trend, date) - schedule.last_done.miles}
       given_up={given_up}
     />
     <span class="verdict">
