@@ -112,3 +112,55 @@ test "a proposal shows that a job that was done today has all of its miles left"
     expect tab.texts(css(".wear")) == ["100% used", "97% used", "0% used"]
   })
 }
+
+// ## A job that's past its miles
+
+fn first_timing(depot: Depot) -> Text { van_screen(depot).texts(css(".timing"))[0] }
+
+fn blue_past_its_oil() -> Depot {
+  var blue = depot_with_blue()
+  wait_until(edit blue, 3, 12)
+  _ = report(blue, 51_100)
+  blue
+}
+
+test "a job grows more overdue while its van stands past its miles" with test_tabs {
+  play(() => {
+    var blue = blue_past_its_oil()
+    wait_until(edit blue, 6, 11)
+    for week in 1..=13 {
+      expect due(blue, "Oil") == "2027-03-11"
+      _ = report(blue, 51_100, on: 11 + week * 7)
+    }
+
+    expect first_timing(blue) == "92 days overdue"
+  })
+}
+
+test "five more miles don't change when a job fell due" with test_tabs {
+  play(() => {
+    var blue = blue_past_its_oil()
+    wait_until(edit blue, 4, 12)
+    _ = report(blue, 51_100, on: 41)
+    _ = report(blue, 51_105)
+    expect first_timing(blue) == "32 days overdue"
+  })
+}
+
+test "a job that was short of its miles yesterday fell due yesterday" {
+  play(() => {
+    var blue = depot_with_blue()
+    wait_until(edit blue, 3, 11)
+    _ = report(blue, 50_900, on: 9)
+    _ = report(blue, 51_600)
+    expect due(blue, "Oil") == "2027-03-10" and due(blue, "Tires") == "2027-03-14"
+  })
+}
+
+test "a new van's job fell due between its last service and the first reading" with test_tabs {
+  play(() => {
+    red = open_depot()
+    add_job(red, job("Oil", 5_000, none, mark(-40, 42_000)))
+    expect due(red, "Oil") == "2027-02-14" and first_timing(red) == "15 days overdue"
+  })
+}
