@@ -112,6 +112,61 @@ pub fn Schedule.due(self, trend: Trend, today: Date) -> Due? {
   }
 }
 
+// A due date never contradicts a reading, however old that is.
+pub proof fn due_date_fits_reading(
+  schedule: Schedule,
+  marks: [Mark],
+  trend: Trend,
+  today: Date,
+  mark: Mark,
+) {
+  require odometer.newest(marks) == trend.newest and marks.has(mark)
+
+  spec due = schedule.due(trend, today)
+
+  // A job that was read past its miles had fallen due, unless it was done that day or later.
+  claim if schedule.is_passed_by(mark) {
+    due is some(it) and (it.date < mark.date or it.date == schedule.last_done.date)
+  }
+
+  // Its miles hadn't run out before a day when they still hadn't been passed.
+  claim if due is some(it) and it.limit is :miles and it.date < mark.date <= today {
+    any other in marks { other.date <= mark.date and schedule.is_passed_by(other) }
+  }
+}
+
+// Once a reading is past a job's miles, nothing that's read on a later day changes its due date.
+// Nor does the pace, or the day when it's worked out.
+pub proof fn later_readings_keep_due_date(
+  schedule: Schedule,
+  past: Mark,
+  marks: [Mark],
+  trend: Trend,
+  today: Date,
+  new_marks: [Mark],
+  new_trend: Trend,
+  new_today: Date,
+) {
+  require odometer.newest(marks) == trend.newest and odometer.newest(new_marks) == new_trend.newest
+  require marks.has(past) and (today == new_today or past.date <= today <= new_today)
+  require every mark: Mark {
+    mark.date > past.date or marks.has(mark) == new_marks.has(mark)
+  }
+
+  // The readings also limit the miles that a job counts from.
+  spec was = Schedule { ..schedule, last_done: odometer.lowered_to_fit(marks, schedule.last_done) }
+  spec now = Schedule {
+    ..schedule,
+    last_done: odometer.lowered_to_fit(new_marks, schedule.last_done),
+  }
+
+  claim if was.is_passed_by(past) { was.due(trend, today) == now.due(new_trend, new_today) }
+}
+
+spec fn Schedule.is_passed_by(self, mark: Mark) -> Bool {
+  @every_miles is some(miles) and mark.miles > @last_done.miles + miles
+}
+
 // How much further the van could have gone before the job fell due, if it's done on `date` at
 // `miles`. Less than a day's driving counts as nothing, since that's the day when it's due.
 pub fn Schedule.miles_given_up(self, pace: Pace, date: Date, miles: Int) -> Int {
