@@ -22,6 +22,7 @@ Readings:
 Visits:
 - A job falls due after its miles or its months, whichever comes first.
 - No job falls due before the day that it was last done.
+- Once a reading is past a job's miles, readings for later days never change its due date.
 - No job counts from miles that the readings show its van hadn't done by then.
 - A booking never hides a job: each job with a due date is either covered, or its van has a visit proposed by that date.
 - An overdue job is booked for today or proposed for today, and no visit is proposed for a day that has passed.
@@ -59,6 +60,7 @@ Vans:
 - Timing may tell a driver that something was saved.
 - An estimate runs on from the newest reading, so a job can become overdue while nobody reports. Part of a day is rounded toward the earlier date.
 - If a job was last done on a later day than the newest reading's, its estimate runs on from that day, from the newest reading's miles. So do the miles that it would give up, and the share of it that's used. The van's own estimate, in its chart and a proposal's "at about", still runs from the reading, and so can be past such a job's miles.
+- Once a reading is past a job's miles, it fell due between the first day that was read past them and the last earlier day that has a reading, assuming even driving. Each day's highest counts. The job's last service stands in for that earlier reading if it's newer, as it is if it's higher on the same day, or if there's none. If the van was read past those miles by the day that the job was last done, it fell due that day.
 - A month after January 31 is the last day of February.
 - A job that goes only by miles has no due date while its van stands still, unless it has reached those miles.
 - A van is flagged once its newest reading is over 7 days old.

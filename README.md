@@ -20,7 +20,9 @@ The proofs are about the server and its arithmetic, and not about what the page 
 - An estimate starts from the van's newest reading, which is the latest day's highest. It runs on at the van's pace: the recent mileage that NOTES.md defines, or the manager's guess until the readings span a week. A job that was done on a later day than that reading runs on from that day, from the reading's miles.
 - The pace is measured from a reading over 56 days older than the newest only if newer readings don't span a week. The manager's guess then stands in if it's faster, so a long gap never makes a van slower than its guess.
 - A job is due on the last day before it would pass its miles at that pace, or when its months run out, whichever is sooner. No date is later than the year 9999.
-- Once a reading has reached a job's miles, it's due today at the latest, unless a change of time zone has left it last done after today. If the newest reading is past them, the job fell due before that reading's day, unless it was done that day or later.
+- Once a reading has reached a job's miles, it's due today at the latest, unless a change of time zone has left it last done after today.
+- A due date never contradicts a reading. If any reading is past a job's miles, the job fell due before that reading's day, or else on the day that it was last done. Its miles never run out before a day, up to today, when the van was read and hadn't passed them.
+- Once a reading is past a job's miles, readings for later days never change its due date, and nor does the van's pace.
 - No job falls due before the day that it was last done.
 
 **Proposals and bookings** (share/planning.stet)
@@ -71,7 +73,7 @@ The rules in src/state.stet are also checked at every change. Their proofs don't
 ## What's only tested
 - Today's date in the fleet's time zone, which the proofs take as given.
 - Which day of the week a date is, and so whether it's shut. All 127 choices of shut days are compared with a slow model.
-- How long ago an overdue job passed its miles.
+- Just which day an overdue job passed its miles, between the readings on either side. That's compared with a slow model.
 - That each query shows all that it should, and that the log keeps the miles given up, the cost and the rest of a report.
 - That a booked visit is recorded with the day, mileage and jobs that were reported, and that the settings are saved as they were chosen.
 - That a good visit, booking, job or van is accepted, including a booking on any day that has room.

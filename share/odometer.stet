@@ -38,6 +38,19 @@ pub fn newest(marks: [Mark]) -> Mark? {
 // The first day's highest.
 fn oldest(marks: [Mark]) -> Mark? { marks.min_by(mark => (mark.date.day_number(), -mark.miles)) }
 
+// The highest of the first day that was read past `miles`.
+pub fn first_above(marks: [Mark], miles: Int) -> Mark? {
+  claim (result is none) == every mark in marks { mark.miles <= miles }
+  claim if result is some(first) {
+    marks.has(first) and first.miles > miles and every mark in marks {
+      (if mark.date < first.date { mark.miles <= miles })
+        and (if mark.date == first.date { mark.miles <= first.miles })
+    }
+  }
+
+  oldest(marks.filter(mark => mark.miles > miles))
+}
+
 fn next_after(marks: [Mark], date: Date) -> Mark? { oldest(marks.filter(mark => mark.date > date)) }
 
 // Whether the van can have done `miles` by `date`: it has been read at that many, and it already
@@ -59,6 +72,23 @@ pub fn lowered_to_fit(marks: [Mark], said: Mark) -> Mark {
   by_then = marks.filter(mark => not (next is some(limit) and mark.date > limit.date))
   highest = by_then.max_by(mark => mark.miles) else never
   Mark { ..said, miles: min(said.miles, highest.miles) }
+}
+
+pub spec fn agree_until(marks: [Mark], others: [Mark], date: Date) -> Bool {
+  (every mark in marks { mark.date > date or others.has(mark) })
+    and every mark in others { mark.date > date or marks.has(mark) }
+}
+
+// Once a mark is above the miles that were said, as lowered, later days can't change how far
+// they're lowered.
+pub proof fn later_marks_lower_nothing(marks: [Mark], others: [Mark], above: Mark, said: Mark) {
+  require marks.has(above) and agree_until(marks, others, above.date)
+  require lowered_to_fit(marks, said).miles < above.miles
+  claim lowered_to_fit(others, said) == lowered_to_fit(marks, said)
+
+  spec lowered = lowered_to_fit(marks, said).miles
+  prove can_have_reached(others, said.date, lowered)
+  prove if lowered < said.miles { not can_have_reached(others, said.date, lowered + 1) }
 }
 
 pub fn days_between(earlier: Date, later: Date) -> Int {

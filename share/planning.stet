@@ -1,6 +1,7 @@
 // Gathers a van's jobs into one visit, apart from those that its booking covers.
 import time { Date }
 import ./details { Booking, Name }
+import ./odometer
 import ./odometer { Mark, Trend, days_between }
 import ./opening { ShutDays, is_shut, last_open_day }
 import ./schedule { Due, Schedule }
@@ -33,18 +34,20 @@ pub data Plan {
 
 pub fn plan(
   jobs: [Job],
+  marks: [Mark],
   trend: Trend,
   today: Date,
   gather_days: GatherDays,
   booking: Booking? = none,
   shut_days: ShutDays = [],
 ) -> Plan {
+  proved require odometer.newest(marks) == trend.newest
   claim result.today == today and result.trend == trend and result.booking == booking
 
   // Every job gets its estimate.
   claim is_permutation(result.forecasts, jobs.map(job => Forecast {
     job,
-    due: job.schedule.due(trend, today),
+    due: job.schedule.due(marks, trend, today),
   }))
 
   claim every job in jobs {
@@ -133,7 +136,7 @@ pub fn plan(
     result.offers.is_empty()
   }
 
-  var forecasts = jobs.map(job => Forecast { job, due: job.schedule.due(trend, today) })
+  var forecasts = jobs.map(job => Forecast { job, due: job.schedule.due(marks, trend, today) })
   forecasts.sort_by(forecast => forecast.days_after(today) else Int.max_value())
   prove every i in 1..forecasts.size {
     if forecasts[i].due is some(later) {
@@ -160,14 +163,18 @@ pub fn plan(
 // Compares a plan with the one that the van would get if the garage never shut.
 pub proof fn shut_days_only_move_the_visit(
   jobs: [Job],
+  marks: [Mark],
   trend: Trend,
   today: Date,
   gather_days: GatherDays,
   booking: Booking?,
   shut_days: ShutDays,
 ) {
-  spec usual = plan(jobs, trend, today, gather_days, booking: booking)
-  spec planned = plan(jobs, trend, today, gather_days, booking: booking, shut_days: shut_days)
+  require odometer.newest(marks) == trend.newest
+
+  spec usual = plan(jobs, marks, trend, today, gather_days, booking: booking)
+  spec planned =
+    plan(jobs, marks, trend, today, gather_days, booking: booking, shut_days: shut_days)
 
   claim planned.forecasts == usual.forecasts and planned.visit?.jobs == usual.visit?.jobs
   claim planned.booking == usual.booking and planned.offers == usual.offers

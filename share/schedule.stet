@@ -38,30 +38,60 @@ pub fn Schedule.miles_on(self, trend: Trend, date: Date) -> Int {
 }
 
 // The last day on which the van is expected to be within the job's miles.
-fn Schedule.mileage_date(self, trend: Trend, today: Date) -> Date? {
+fn Schedule.mileage_date(self, marks: [Mark], trend: Trend, today: Date) -> Date? {
   (start, pace) = (@start_of_estimate(trend), trend.pace)
   miles_left = (try @due_miles()) - start.miles
-  if miles_left <= 0 {
-    return max(min(@date_reached(trend, -miles_left), today), @last_done.date)
+  passed = @date_passed(marks)
+  if passed is not none or miles_left <= 0 {
+    // A change of time zone can leave a reading, or the last service, dated after today.
+    return max(min(passed else start.date, today), @last_done.date)
   }
 
   if pace.miles == 0 { return none }
   start.date.plus_days(miles_left * pace.days / pace.miles) else last_date
 }
 
-// Estimates when the van went past the job's miles, which says how long it has been overdue.
-fn Schedule.date_reached(self, trend: Trend, miles_over: odometer.Miles) -> Date {
-  Trend { newest, pace, .. } = trend
-  if miles_over == 0 { return newest.date }
+// Estimates when the van went past the job's miles, if a reading shows that it has. This assumes
+// even driving between the marks on either side, so it doesn't depend on how the van is driven now.
+fn Schedule.date_passed(self, marks: [Mark]) -> Date? {
+  claim never panics
+  claim (result is none) == every mark in marks { not @is_passed_by(mark) }
+  claim if result is some(date) {
+    every mark in marks {
+      not @is_passed_by(mark) or date < mark.date or date == @last_done.date
+    }
+  }
 
-  // A parked van was already past them when it stopped.
-  days_ago = if pace.miles == 0 { pace.days } else { (miles_over * pace.days).ceil_div(pace.miles) }
-  estimate = newest.date.plus_days(-days_ago) else @last_done.date
-  min(max(estimate, @last_done.date), newest.date)
+  claim if result is some(date) {
+    every mark in marks {
+      mark.date <= date or any other in marks { other.date <= mark.date and @is_passed_by(other) }
+    }
+  }
+
+  limit = try @due_miles()
+  past = try odometer.first_above(marks, limit)
+  if past.date <= @last_done.date { return @last_done.date }
+
+  within = @last_mark_before(marks, past.date)
+  pace = Pace { miles: past.miles - within.miles, days: days_between(within.date, past.date) }
+  days = (limit - within.miles) * pace.days / pace.miles
+  prove 0 <= days < pace.days
+  within.date.plus_days(days) else never
+}
+
+// The newest reading from before `date`, or else the job's last service if that's newer.
+fn Schedule.last_mark_before(self, marks: [Mark], date: Date) -> Mark {
+  claim result == @last_done or (marks.has(result) and result.date < date)
+  claim result.is_as_new_as(@last_done)
+  claim every mark in marks { mark.date >= date or result.is_as_new_as(mark) }
+
+  odometer.newest(marks.filter(mark => mark.date < date) + [@last_done]) else never
 }
 
 // Returns none for a job that goes only by miles, on a van that isn't moving toward them.
-pub fn Schedule.due(self, trend: Trend, today: Date) -> Due? {
+pub fn Schedule.due(self, marks: [Mark], trend: Trend, today: Date) -> Due? {
+  proved require odometer.newest(marks) == trend.newest
+
   spec start = max(trend.newest.date, @last_done.date)
 
   // It's never before the job was last done.
@@ -95,13 +125,13 @@ pub fn Schedule.due(self, trend: Trend, today: Date) -> Due? {
     match due.limit {
       :months => @every_months is some(months) and @last_done.date.plus_months(months) == due.date
       :miles => @every_miles is some(miles)
-        and (trend.newest.miles >= @last_done.miles + miles
+        and ((any mark in marks { mark.miles >= @last_done.miles + miles })
           or (days_between(start, due.date) + 1) * trend.pace.miles
             > (@last_done.miles + miles - trend.newest.miles) * trend.pace.days)
     }
   }
 
-  match (@mileage_date(trend, today), @calendar_date()) {
+  match (@mileage_date(marks, trend, today), @calendar_date()) {
     (some(by_miles), some(by_months)) if by_months <= by_miles => Due {
       date: by_months,
       limit: :months,
@@ -122,7 +152,7 @@ pub proof fn due_date_fits_reading(
 ) {
   require odometer.newest(marks) == trend.newest and marks.has(mark)
 
-  spec due = schedule.due(trend, today)
+  spec due = schedule.due(marks, trend, today)
 
   // A job that was read past its miles had fallen due, unless it was done that day or later.
   claim if schedule.is_passed_by(mark) {
@@ -149,9 +179,7 @@ pub proof fn later_readings_keep_due_date(
 ) {
   require odometer.newest(marks) == trend.newest and odometer.newest(new_marks) == new_trend.newest
   require marks.has(past) and (today == new_today or past.date <= today <= new_today)
-  require every mark: Mark {
-    mark.date > past.date or marks.has(mark) == new_marks.has(mark)
-  }
+  require odometer.agree_until(marks, new_marks, past.date)
 
   // The readings also limit the miles that a job counts from.
   spec was = Schedule { ..schedule, last_done: odometer.lowered_to_fit(marks, schedule.last_done) }
@@ -160,7 +188,19 @@ pub proof fn later_readings_keep_due_date(
     last_done: odometer.lowered_to_fit(new_marks, schedule.last_done),
   }
 
-  claim if was.is_passed_by(past) { was.due(trend, today) == now.due(new_trend, new_today) }
+  claim if was.is_passed_by(past) {
+    was.due(marks, trend, today) == now.due(new_marks, new_trend, new_today)
+  }
+
+  if was.is_passed_by(past) {
+    odometer.later_marks_lower_nothing(marks, new_marks, past, schedule.last_done)
+    prove now == was
+    spec limit = was.due_miles() else never
+    spec first = odometer.first_above(marks, limit) else never
+    prove odometer.first_above(new_marks, limit) == first
+    prove was.last_mark_before(marks, first.date) == was.last_mark_before(new_marks, first.date)
+    prove was.date_passed(marks) == was.date_passed(new_marks)
+  }
 }
 
 spec fn Schedule.is_passed_by(self, mark: Mark) -> Bool {
@@ -195,6 +235,7 @@ pub fn Schedule.miles_given_up(self, pace: Pace, date: Date, miles: Int) -> Int 
 // never disagree: to within a mile, they're those days' driving and less than a day's more.
 pub proof fn miles_agree_with_days(
   schedule: Schedule,
+  marks: [Mark],
   trend: Trend,
   today: Date,
   visit: Date,
@@ -202,7 +243,8 @@ pub proof fn miles_agree_with_days(
 ) {
   spec start = max(trend.newest.date, schedule.last_done.date)
 
-  require schedule.due(trend, today) == due and start <= visit < due.date < last_date
+  require odometer.newest(marks) == trend.newest
+  require schedule.due(marks, trend, today) == due and start <= visit < due.date < last_date
 
   spec pace = trend.pace
   spec days_early = days_between(visit, due.date)

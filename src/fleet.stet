@@ -74,6 +74,7 @@ pub fn plan_for(db: State, van: OpenVan, now: Moment) -> Plan {
     jobs = jobs_of(db, van).map(job => fitted_to(db.marks(van.id), job))
     result == planning.plan(
       jobs,
+      db.marks(van.id),
       result.trend,
       result.today,
       db.settings.gather_days,
@@ -109,6 +110,7 @@ pub fn plan_for(db: State, van: OpenVan, now: Moment) -> Plan {
   booking = db.bookings.get(van.id)
   planning.plan(
     jobs,
+    marks,
     trend,
     db.settings.today(now),
     db.settings.gather_days,
