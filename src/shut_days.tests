@@ -1,6 +1,6 @@
 // How the days when the garage is shut move a proposal. Blue's Oil is due on Thursday, March 11.
 import calls { Edit }
-import test_tabs { css }
+import test_tabs { BrowserTab, css }
 import server/scenarios { kill, start, wait }
 import ../share/details { JobDetails }
 import ../share/odometer { mark }
@@ -157,6 +157,30 @@ test "an overdue job is still proposed for a shut today, with a warning" with te
     expect tab.is_visible("Garage visit today")
     expect tab.texts(css(".shut"))
       == ["The garage is shut that day, but waiting for it to open would make this visit late."]
+  })
+}
+
+fn warnings(tab: BrowserTab) -> Int {
+  tab.screen().split_text("The garage is shut that day").list().size - 1
+}
+
+test "a first screen warns of a proposal that stays on a shut day, until it's booked"
+    with test_tabs {
+  play(() => {
+    person = each("ann", "admin")
+    blue = depot_with_blue()
+    shut(blue, [:saturday, :sunday])
+    set_oil_interval(blue, 5_200)
+    early = signed_in(person).open_tab("/")
+    expect early.is_visible("Garage in 11 days: Oil, Tires") and warnings(early) == 0
+    early.close()
+
+    wait(24h * 12)
+    tab = signed_in(person).open_tab("/")
+    expect tab.is_visible("Garage today: Oil, Tires") and warnings(tab) == 1
+    book(blue, march(13), ["Oil", "Tires"])
+    wait(10s)
+    expect tab.is_visible("Garage today: Oil, Tires") and warnings(tab) == 0
   })
 }
 
