@@ -3,8 +3,8 @@ import calls { Edit }
 import test_tabs { BrowserTab, css }
 import server/scenarios { kill, start, wait }
 import ../share/details { JobDetails }
-import ../share/odometer { mark }
-import ../share/opening { ShutDays }
+import ../share/odometer { day, days_between, mark }
+import ../share/opening { ShutDays, Weekday }
 import ../share/schedule { MileInterval }
 import ./account { signed_in }
 import ./bookings {
@@ -181,6 +181,34 @@ test "a first screen warns of a proposal that stays on a shut day, until it's bo
     book(blue, march(13), ["Oil", "Tires"])
     wait(10s)
     expect tab.is_visible("Garage today: Oil, Tires") and warnings(tab) == 0
+  })
+}
+
+type Soon = Int where 0 <= it <= 3
+data DrawnBooking { on: Soon, has_oil: Bool }
+
+// Today is Monday. Oil falls due from yesterday to Wednesday, and Friday to Sunday are open.
+test "each screen that shows a proposal warns just if the garage is shut that day" (
+  is_open: [Bool; 4],
+  days_after_yesterday: Soon,
+  booking: DrawnBooking?,
+) with test_tabs {
+  set_time_limit(5m)
+  play(() => {
+    red = vans.open_depot()
+    due_on = days_after_yesterday - 1
+    add_job(red, job("Oil", 1_000 + due_on * 100, none, mark(-10, 49_000)))
+    shut_on = [0, 1, 2, 3].filter(offset => not is_open[offset])
+    shut(red, ShutDays.of(shut_on.map(offset => Weekday.all[offset])) else never)
+    if booking is some(it) {
+      book(red, day(it.on), if it.has_oil { ["Oil"] } else { [] })
+    }
+
+    is_warned =
+      red.van().plan.visit is some(visit) and shut_on.has(days_between(day(0), visit.date))
+    for (person, path) in [(red.ann, "/"), (red.manager, "/"), (red.ann, "/vans/{red.van_id}")] {
+      expect warnings(person.open_tab(path)) == if is_warned { 1 } else { 0 }
+    }
   })
 }
 
