@@ -72,6 +72,7 @@ Vans:
 - Less than a day's driving counts as no miles given up. A visit from before a job was last done, by its day or its mileage, gets no figure for it.
 - A manager chooses the days of the week when the garage is shut, for the whole fleet. None is at first, and choosing all seven is refused. Bookings, readings and recorded visits may still be on any day.
 - A moved proposal's new day counts everywhere: in the miles given up and days early, the fleet's order and totals, and the booking's form. Only the look-ahead counts from the old day, which the van's screen names.
+- Wherever a proposal stays on a shut day, a driver's first screen, the fleet's and the van's say that the garage is shut then. A booking gets no such warning.
 - A proposed visit is said to save one trip for each job after its first.
 - A booking's form starts from the proposal. Its message for drivers is optional, and has up to 200 characters.
 - Changing, canceling or recording a booking is refused if it has changed since the manager saw it, even if it has been changed back.

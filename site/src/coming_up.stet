@@ -13,7 +13,10 @@ pub view ComingUp(plan: Plan, shows_message: Bool = false) {
     <div class="trip">
       <DateTile date={visit.date} is_urgent={plan.proposes_overdue_job()}/>
       <div>
-        <small class="kind muted">"Proposed"</small>
+        <div class="row">
+          <small class="kind muted">"Proposed"</small>
+          if visit.is_on_shut_day { <span class="badge warning">"The garage is shut that day"</span> }
+        </div>
         <p class="next">{wording.visit(visit.date, visit.jobs, plan.today)}</p>
       </div>
     </div>
