@@ -1,10 +1,7 @@
 # Notes
 
 ## Open questions
-The ticket on shut days asks for "the nearest open day". That can be after a job's due date, or before today, which SPEC.md and the rules below forbid. The ticket doesn't lift those rules, so they win where the two clash. Each question says what the app does until the owner decides otherwise.
-
-- **May a proposal move to a later day, if that's the nearest open one?** No, since its first job would then be late. It goes back to the last open day instead. With weekends shut, a job that's due on Sunday is proposed for Friday, and not Monday.
-- **What if the garage is shut from today until the proposal's day?** The proposal stays on its shut day, and the van's screen says that the garage is shut then. So on a shut Saturday, an overdue job is still proposed for today, and one that's due on Sunday for Sunday. The alternative is the next open day, with the job late.
+None.
 
 ## Rules that must always hold
 Who may do what:
@@ -34,7 +31,8 @@ Visits:
 
 Shut days:
 - At least one day of the week is always open.
-- A proposal that falls on an open day stays there. One that falls on a shut day moves to the last open day before it, or stays if that has passed.
+- A proposal that falls on an open day stays there. One that falls on a shut day moves to the last open day before it, and never to a later one, since its first job would be late. With weekends shut, a job that's due on Sunday is proposed for Friday.
+- If the garage is shut from today until a proposal's day, the proposal stays on that day. So on a shut Saturday, an overdue job is proposed for today, and one that's due on Sunday for Sunday.
 - Changing the shut days never changes a due date, which jobs are proposed, or a booking and what it covers and offers.
 
 Bookings:

@@ -1,6 +1,6 @@
 # One Trip to the Garage
 
-A service log for a few vans. Drivers enter odometer readings, and the app estimates when each recurring job falls due. If it would have to go back over 56 days to measure a van's pace, it uses the manager's weekly guess where that's faster. It proposes one garage visit on the earliest date, adds the jobs that would follow soon after, and shows the manager how many miles each gives up. If the garage is shut on that day of the week, the visit moves back to the last open day. The manager then books a day with the garage, which the van's drivers see, and whatever the booking doesn't cover is still proposed. NOTES.md has the rules, and the open questions.
+A service log for a few vans. Drivers enter odometer readings, and the app estimates when each recurring job falls due. If it would have to go back over 56 days to measure a van's pace, it uses the manager's weekly guess where that's faster. It proposes one garage visit on the earliest date, adds the jobs that would follow soon after, and shows the manager how many miles each gives up. If the garage is shut on that day of the week, the visit moves back to the last open day. The manager then books a day with the garage, which the van's drivers see, and whatever the booking doesn't cover is still proposed. NOTES.md has the rules.
 
 ## Starting it
 It's written in Stet, and running or testing it here needs Node 22.15 or later.
