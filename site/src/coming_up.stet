@@ -15,7 +15,9 @@ pub view ComingUp(plan: Plan, shows_message: Bool = false) {
       <div>
         <div class="row">
           <small class="kind muted">"Proposed"</small>
-          if visit.is_on_shut_day { <span class="badge warning">"The garage is shut that day"</span> }
+          if visit.is_on_shut_day {
+            <span class="badge warning">"The garage is shut that day"</span>
+          }
         </div>
         <p class="next">{wording.visit(visit.date, visit.jobs, plan.today)}</p>
       </div>
