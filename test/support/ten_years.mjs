@@ -95,6 +95,16 @@ async function shutSixDays(day) {
   assert.deepEqual([visit.date, visit.moved_from, visit.jobs.length], [day(4), day(10), 500]);
 }
 
+// Yesterday's reading was short of every job's miles, and today's is far past them.
+async function passEveryJob(van_id, day) {
+  const id = await call("readings/add", { van_id, miles: 500_000, date: day(0) });
+  console.time("planning overdue jobs");
+  const [{ plan: { forecasts } }] = await call("fleet/list", {});
+  console.timeEnd("planning overdue jobs");
+  assert.deepEqual(forecasts.map(({ due }) => due.date), Array(500).fill(day(-1)));
+  await call("readings/remove", { van_id, id });
+}
+
 async function bookEveryJob(van_id, day) {
   const job_ids = (await call("jobs/list", { van_id })).map((job) => job.id);
   console.time("booking, planning and recording");
@@ -118,6 +128,7 @@ try {
   await fillOneDay(day(365));
   await addJobs(van_id, day);
   await shutSixDays(day);
+  await passEveryJob(van_id, day);
   await bookEveryJob(van_id, day);
 } finally {
   server.kill();
