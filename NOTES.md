@@ -60,7 +60,7 @@ Vans:
 - If a job was last done on a later day than the newest reading's, its estimate runs on from that day, from the newest reading's miles. So do the miles that it would give up, and the share of it that's used. The van's own estimate, in its chart and a proposal's "at about", still runs from the reading, and so can be past such a job's miles.
 - Once a reading is past a job's miles, it fell due between the first day that was read past them and the last earlier day that has a reading, assuming even driving. Each day's highest counts. The job's last service stands in for that earlier reading if it's newer, as it is if it's higher on the same day, or if there's none. If the van was read past those miles by the day that the job was last done, it fell due that day.
 - A month after January 31 is the last day of February.
-- A job that goes only by miles has no due date while its van stands still, unless it has reached those miles.
+- A job that goes only by miles has no due date while its van's pace is 0, unless it has reached those miles.
 - A van is flagged once its newest reading is over 7 days old.
 - The page asks before it saves a reading or a visit that means over 1,000 miles a day, from the reading before it or to the one after.
 - Once something has been entered in a dialog's form, Escape or a click outside asks before discarding it. Cancel doesn't ask.

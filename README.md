@@ -19,7 +19,7 @@ The proofs are about the server and its arithmetic, and not about what the page 
 **Due dates** (share/odometer.stet and share/schedule.stet)
 - An estimate starts from the van's newest reading, which is the latest day's highest. It runs on at the van's pace: the recent mileage that NOTES.md defines, or the manager's guess until the readings span a week. A job that was done on a later day than that reading runs on from that day, from the reading's miles.
 - The pace is measured from a reading over 56 days older than the newest only if newer readings don't span a week. The manager's guess then stands in if it's faster, so a long gap never makes a van slower than its guess.
-- A job is due on the last day before it would pass its miles at that pace, or when its months run out, whichever is sooner. No date is later than the year 9999.
+- Until a reading reaches its miles, a job is due on the last day before it would pass them at that pace, or when its months run out, whichever is sooner. No date is later than the year 9999.
 - Once a reading has reached a job's miles, it's due today at the latest, unless a change of time zone has left it last done after today.
 - A due date never contradicts a reading. If any reading is past a job's miles, the job fell due before that reading's day, or else on the day that it was last done. Its miles never run out before a day, up to today, when the van was read and hadn't passed them.
 - Once a reading is past a job's miles, readings for later days never change its due date, and nor does the van's pace.
@@ -34,7 +34,7 @@ The proofs are about the server and its arithmetic, and not about what the page 
 - A booked job is late by the days from its due date to the booked day. One with no due date is never late.
 
 **Miles given up** (share/schedule.stet and share/planning.stet)
-- A job that's proposed or booked early gives up the miles left until it falls due, by its miles or its months. One that's already due by then gives up none.
+- A job that's proposed or booked early gives up the miles left until it falls due, by its miles or its months, counted from the same estimate as its due date. One that's already due by then gives up none.
 - Those miles agree with the days that it's early, to within a day's driving and a mile. That leaves out a visit from before the newest reading or the job's last service, and a job that isn't due before the end of 9999.
 - At a recorded visit, a job that's due every so many miles never gives up more than that many.
 
@@ -75,6 +75,7 @@ The rules in src/state.stet are also checked at every change. Their proofs don't
 - Which day of the week a date is, and so whether it's shut. All 127 choices of shut days are compared with a slow model.
 - Just which day an overdue job passed its miles, between the readings on either side. That's compared with a slow model.
 - That each query shows all that it should, and that the log keeps the miles given up, the cost and the rest of a report.
+- That a visit's form sends only the jobs that the manager ticked or booked, and that each screen warns of a proposal on a shut day. Both are tried with drawn jobs and bookings.
 - That a booked visit is recorded with the day, mileage and jobs that were reported, and that the settings are saved as they were chosen.
 - That a good visit, booking, job or van is accepted, including a booking on any day that has room.
 - The other reasons for refusing one of those: a name that's taken, a job with no interval or a last service that doesn't fit the readings, other work that's already logged, or a screen that's out of date.
