@@ -125,7 +125,8 @@ pub fn Schedule.due(self, marks: [Mark], trend: Trend, today: Date) -> Due? {
     match due.limit {
       :months => @every_months is some(months) and @last_done.date.plus_months(months) == due.date
       :miles => @every_miles is some(miles)
-        and ((any mark in marks { mark.miles >= @last_done.miles + miles })
+        and (trend.newest.miles >= @last_done.miles + miles
+          or (any mark in marks { @is_passed_by(mark) })
           or (days_between(start, due.date) + 1) * trend.pace.miles
             > (@last_done.miles + miles - trend.newest.miles) * trend.pace.days)
     }
@@ -254,7 +255,11 @@ pub proof fn miles_agree_with_days(
 
   if schedule.due_miles() is some(limit) {
     spec left = limit - schedule.miles_on(trend, visit)
-    prove limit > trend.newest.miles
+    prove limit > trend.newest.miles and schedule.date_passed(marks) is none
+    prove if due.limit is :miles {
+      (days_between(start, due.date) + 1) * pace.miles > (limit - trend.newest.miles) * pace.days
+    }
+
     prove days_between(start, due.date) * pace.miles
       == days_between(start, visit) * pace.miles + days_early * pace.miles
     prove left * pace.days >= days_early * pace.miles >= pace.miles
