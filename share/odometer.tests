@@ -1,9 +1,4 @@
-// Day 0 is March 1, 2027, when a scene starts.
-pub fn day(offset: Int) -> Day {
-  Date { year: 2027, month: 3, day: 1 }.plus_days(offset) else never
-}
-
-pub fn mark(offset: Int, miles: Int) -> Mark { Mark { date: day(offset), miles } }
+import ./samples { day, mark }
 
 test "a reading has to lie between the earlier days' and the later days'" {
   marks = [mark(-5, 500), mark(-20, 200), mark(-10, 300), mark(-1, 600)]

@@ -1,6 +1,5 @@
-import ./odometer { day, mark }
 import ./opening { Weekday }
-import ./schedule { driving, read_once, repeating }
+import ./samples { day, driving, mark, read_once, repeating }
 
 // At 100 miles a day from 50,000, this falls due `miles / 100` days after day 0.
 fn due_in(name: Name, miles: Int) -> Job {

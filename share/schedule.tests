@@ -1,15 +1,4 @@
-import ./odometer { day, mark }
-
-// A van that's at 50,000 miles on day 0.
-pub const read_once: List<Mark> = [mark(0, 50_000)]
-
-pub fn driving(daily_miles: Int) -> Trend {
-  Trend { newest: mark(0, 50_000), pace: Pace { miles: daily_miles, days: 1 } }
-}
-
-pub fn repeating(miles: MileInterval?, months: MonthInterval?, last_done: Mark) -> Schedule {
-  Schedule { every_miles: miles, every_months: months, last_done }
-}
+import ./samples { day, driving, mark, read_once, repeating }
 
 test "a job falls due by its miles or its months, whichever comes first" {
   oil = repeating(6_000, 2, mark(-28, 45_050))  // It's due at 51,050 miles, or on April 1.

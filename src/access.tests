@@ -1,19 +1,17 @@
 import server/access_test { Customer }
 import server/scenarios { anonymous }
 import server/two_worlds
-import ./visits { recording }
-import ./jobs { add_job, depot_with_jobs, job }
-import ../share/odometer { mark }
 import ../share/details { Booking, VanDetails }
-import ./readings { report }
-import ./vans { Depot, add_van, open_depot }
-import ./account { joined, signed_in }
-import ./bookings {
-  book, booked_blue, canceling, march, recording_booked, saved_booking, with_new_van,
-}
-import ./main { play }
-import ./people { invited }
+import ../share/samples { march, mark }
+import ./bookings
 import ./fleet
+import ./helpers { Depot, add_job, add_van, book, booked_blue, canceling, depot_with_jobs, id_of, invited, job, joined, open_depot, recording, recording_booked, report, saved_booking, signed_in, with_new_van }
+import ./jobs
+import ./main { play }
+import ./people
+import ./readings
+import ./vans
+import ./visits
 
 // This fails if a user can see or change what's another's, or use what's only for staff. It finds
 // each export by itself, so keep it when you replace the example. If the app is meant to share
@@ -135,7 +133,7 @@ fn set_up_users(name: Str) -> Customer {
   ((clerk, _), (leaver, leaver_id)) =
     (invited("clerk-{name}", :manager), invited("left-{name}", :manager))
   van_id = add_van(admin, "{name}'s van")
-  depot = Depot { manager: copy admin, ann: copy user, ann_id: people.id_of(admin, name), van_id }
+  depot = Depot { manager: copy admin, ann: copy user, ann_id: id_of(admin, name), van_id }
   (oil, tires) = ("{name}'s oil", "{name}'s tires")
   add_job(depot, job(oil, 6_000, 6, mark(-9, 45_000)))
   add_job(depot, job(tires, 8_000, none, mark(-9, 45_000)))

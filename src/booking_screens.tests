@@ -1,18 +1,10 @@
 // Bookings, through the page.
 import test_tabs { BrowserTab, css }
 import server/scenarios { wait }
-import ../share/odometer { mark }
-import ./account { signed_in }
-import ./bookings {
-  book, booked, booked_blue, canceling, delete_job, depot_with_blue, march, move_to, saved_booking,
-  with_new_van,
-}
-import ./jobs { add_job, job }
+import ../share/samples { march, mark }
+import ./helpers { Depot, add_job, book, booked, booked_blue, canceling, delete_job, depot_with_blue, invited, job, logged, move_to, report, saved_booking, signed_in, with_new_van }
 import ./main { play }
-import ./people { invited }
-import ./readings { report }
-import ./vans { Depot }
-import ./visits { logged }
+import ./vans
 
 with scenarios, test_tabs
 

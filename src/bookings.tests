@@ -1,70 +1,15 @@
-import server/scenarios { TestClient, kill, start, wait }
+import server/scenarios { kill, start, wait }
 import ../share/details { Message }
-import ../share/odometer { day, mark }
-import ../share/planning { Forecast, Plan }
-import ./account { signed_in }
-import ./fleet_settings { Settings, change_settings }
-import ./jobs
-import ./jobs { job, proposed }
-import ./main { play }
-import ./people { invited }
-import ./readings { report }
-import ./vans { Depot, add_van }
-import ./visits { ListedWork, Report, logged, recording }
+import ../share/samples { day, march, mark }
 import ./fleet
+import ./fleet_settings { Settings }
+import ./helpers { Depot, book, booked, booked_blue, canceling, change_settings, delete_job, depot_with_blue, figures, invited, job_named, logged, move_to, moving, proposed, recording, recording_booked, report, saved_booking, with_new_van }
+import ./main { play }
+import ./readings
+import ./vans
+import ./visits { ListedWork }
 
 with scenarios
-
-// Ann drives Blue, which does 100 miles a day. Oil is due on March 11, Tires on March 21, and
-// Inspection on May 10.
-pub fn depot_with_blue() -> Depot {
-  (manager, (ann, ann_id)) = (signed_in("admin"), invited("ann"))
-  blue = Depot { van_id: add_van(manager, "Blue"), manager, ann, ann_id }
-  blue.manager.send(Server.vans.set_driver(blue.van_id, blue.ann_id, true))
-  _ = report(blue, 47_200, on: -28)
-  jobs.add_job(blue, job("Oil", 5_000, none, mark(-40, 46_000)))
-  jobs.add_job(blue, job("Tires", 8_000, none, mark(-60, 44_000)))
-  jobs.add_job(blue, job("Inspection", none, 12, mark(-295, 20_000)))
-  blue
-}
-
-pub fn booked_blue() -> Depot {
-  blue = depot_with_blue()
-  book(blue, march(9), ["Oil", "Tires"], message: "Drop off by 8")
-  blue
-}
-
-pub fn march(number: Int) -> odometer.Day { day(number - 1) }
-
-pub fn with_new_van(depot: Depot, name: Str) -> Depot {
-  Depot { ..depot, van_id: add_van(depot.manager, name) }
-}
-
-pub fn job_named(depot: Depot, name: Str) -> jobs.ListedJob {
-  listed = depot.manager.send(Server.jobs.list(depot.van_id))
-  copy (listed.first_where(it => it.details.name == name) else panic("there's no such job"))
-}
-
-pub fn book(depot: Depot, date: odometer.Day, names: [Str], message: Message = "") {
-  job_ids = names.map(name => job_named(depot, name).id)
-  depot.manager.send(Server.bookings.add(depot.van_id, Booking { date, job_ids, message }))
-}
-
-pub fn saved_booking(depot: Depot) -> Booking {
-  depot.van().plan.booking else panic("there's no booking")
-}
-
-// Returns the call that moves the booking, from a screen that's up to date now.
-pub fn moving(depot: Depot, date: odometer.Day) -> calls.ExportCall<Booking> {
-  saved = saved_booking(depot)
-  Server.bookings.update(depot.van_id, Edit.of(saved, Booking { ..saved, date }))
-}
-
-pub fn move_to(depot: Depot, date: odometer.Day) { _ = depot.manager.send(moving(depot, date)) }
-
-pub fn canceling(depot: Depot) -> calls.ExportCall<()> {
-  Server.bookings.cancel(depot.van_id, Seen.of(saved_booking(depot)))
-}
 
 fn set_message(depot: Depot, message: Message) {
   saved = saved_booking(depot)
@@ -74,26 +19,9 @@ fn set_message(depot: Depot, message: Message) {
   })))
 }
 
-// The booked day, and the miles that each job gives up or the days that it's late.
-pub fn booked(depot: Depot) -> Text {
-  plan = depot.van().plan
-  booking = plan.booking else return "nothing"
-  booked_jobs = plan.forecasts.filter(it => booking.job_ids.has(it.job.id))
-  "{booking.date}: {figures(plan, booked_jobs, booking.date)}"
-}
-
 fn offered(depot: Depot) -> Text {
   plan = depot.van().plan
   figures(plan, plan.offers, saved_booking(depot).date)
-}
-
-pub fn figures(plan: Plan, forecasts: [Forecast], date: Date) -> Text {
-  each_job = forecasts.map(it => match it.days_late(date) {
-    some(days) => "{it.job.name} {days} late"
-    none => "{it.job.name} {plan.miles_given_up_on(it, date)}"
-  })
-
-  each_job.join(", ")
 }
 
 test "a booking takes its jobs out of the proposal, and lasts through a restart" {
@@ -263,10 +191,6 @@ test "a full day is still proposed, and has room again once its booking is cance
   })
 }
 
-pub fn delete_job(depot: Depot, name: Str) {
-  depot.manager.send(Server.jobs.delete(depot.van_id, Seen.of(job_named(depot, name))))
-}
-
 test "a booking outlasts another visit and its own jobs, and keeps its van in service" {
   play(() => {
     blue = booked_blue()
@@ -293,14 +217,6 @@ test "deleting a job puts a screen's booking out of date just if it was in it" {
     delete_job(blue, name)
     expect blue.manager.post_call(old_cancel).contains("changed_elsewhere") == (name == "Oil")
   })
-}
-
-// Returns the call that records the booked visit, from a screen that's up to date now.
-pub fn recording_booked(depot: Depot, at: odometer.Mark, names: [Str]) -> calls.ExportCall<Text> {
-  (booking, seen_jobs) = (saved_booking(depot), depot.van().plan.jobs())
-  job_ids = names.map(name => job_named(depot, name).id)
-  done = Report { date: at.date, miles: at.miles, job_ids }
-  Server.visits.record_booked(depot.van_id, Seen.of(booking), Seen.of(seen_jobs), done)
 }
 
 test "recording the booked visit ends the booking for good, whichever jobs were done" {

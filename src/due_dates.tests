@@ -5,14 +5,13 @@ import test_tabs { BrowserTab, css }
 import time
 import server/scenarios { wait }
 import ../share/details { JobDetails, VanDetails }
-import ../share/odometer { day, days_between, mark }
-import ./account { signed_in }
-import ./bookings { book, booked, depot_with_blue, job_named }
-import ./fleet_settings { Settings, change_settings }
-import ./jobs { add_job, job, proposed }
+import ../share/odometer { days_between }
+import ../share/samples { day, mark }
+import ./fleet_settings { Settings }
+import ./helpers { Depot, add_job, book, booked, change_settings, depot_with_blue, job, job_named, open_depot, proposed, report, saved_marks, signed_in }
+import ./jobs
 import ./main { play }
-import ./readings { report, saved_marks }
-import ./vans { Depot, open_depot }
+import ./vans
 import ./visits { Report }
 
 with scenarios

@@ -1,11 +1,9 @@
 import test_tabs { css }
 import server/scenarios { anonymous, wait }
-import ../share/odometer { mark }
-import ./vans { Depot, add_van }
-import ./jobs { add_job, depot_with_jobs, job }
-import ./readings { report }
-import ./account { signed_in }
+import ../share/samples { mark }
+import ./helpers { Depot, add_job, add_van, depot_with_jobs, job, open_depot, report, signed_in }
 import ./main { play }
+import ./vans
 
 test "a new fleet has no vans, and a visitor can't ask" with scenarios, test_tabs {
   play(() => {
@@ -115,7 +113,7 @@ test "a van needs a reading once its newest is over a week old" with scenarios, 
 test "the timeline puts each job on its day, and shades those in the visit"
     with scenarios, test_tabs {
   play(() => {
-    depot = vans.open_depot()
+    depot = open_depot()
     for days in [21, 42, 63, 85] {
       add_job(depot, job("In {days}", days * 100, none, mark(0, 50_000)))
     }

@@ -1,16 +1,11 @@
 import test_tabs
 import time
-import server/scenarios { TestClient, kill, start }
+import server/scenarios { kill, start }
 import ../share/opening { Weekday }
-import ./account { joined, sign_in_by_form, signed_in }
+import ./helpers { joined, sign_in_by_form, signed_in }
 import ./main { play }
 
 with scenarios
-
-pub fn change_settings(manager: TestClient, settings: Settings) {
-  change = Edit.of(manager.send(Server.fleet_settings.get()), settings)
-  _ = manager.send(Server.fleet_settings.update(change))
-}
 
 test "a manager changes the settings, and is told of each mistake" with test_tabs {
   play(() => {

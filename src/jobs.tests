@@ -1,37 +1,11 @@
 import test_tabs { css }
 import server/scenarios { wait }
-import ../share/odometer { day, mark }
-import ../share/schedule { MileInterval, MonthInterval }
-import ./fleet_settings { change_settings }
+import ../share/samples { mark }
+import ./helpers { Depot, add_job, add_van, change_settings, depot_with_jobs, job, open_depot, proposed, report }
 import ./main { play }
-import ./readings { report }
-import ./vans { Depot, add_van, open_depot }
+import ./vans
 
 with scenarios
-
-pub fn job(name: Str, miles: MileInterval?, months: MonthInterval?, last_done: Mark) -> JobDetails {
-  JobDetails { name, every_miles: miles, every_months: months, last_done }
-}
-
-pub fn add_job(depot: Depot, details: JobDetails) {
-  _ = depot.manager.send(Server.jobs.add(depot.van_id, details))
-}
-
-// At 100 miles a day from 50,000, Oil falls due on March 11, Tires on March 23, Inspection on
-// March 30, and Brakes on May 30.
-pub fn depot_with_jobs() -> Depot {
-  depot = open_depot()
-  add_job(depot, job("Brakes", 20_000, 24, mark(-200, 39_000)))
-  add_job(depot, job("Tires", 8_000, none, mark(-60, 44_250)))
-  add_job(depot, job("Oil", 6_000, 6, mark(-50, 45_000)))
-  add_job(depot, job("Inspection", none, 12, mark(-336, 20_000)))
-  depot
-}
-
-pub fn proposed(depot: Depot) -> Text {
-  visit = depot.van().plan.visit else return "nothing"
-  "{visit.date}: {visit.jobs.map(it => Text(it.job.name)).join(", ")}"
-}
 
 test "the proposal follows the readings, the settings and the calendar" {
   play(() => {

@@ -4,16 +4,14 @@ import calls
 import tasks
 import server/scenarios { Reply, wait }
 import ../share/details { Booking }
-import ../share/odometer { day, mark }
-import ./bookings { book, canceling, march, moving, saved_booking, with_new_van }
-import ./account { signed_in }
+import ../share/samples { march, mark }
+import ./bookings
 import ./fleet_settings { Settings }
-import ./jobs { depot_with_jobs }
+import ./helpers { book, canceling, depot_with_jobs, invited, logged, moving, open_depot, recording, saved_booking, saved_marks, signed_in, with_new_van }
 import ./main { play }
-import ./people { invited }
-import ./readings { saved_marks }
-import ./vans { open_depot }
-import ./visits { logged, recording }
+import ./readings
+import ./vans
+import ./visits
 
 with scenarios
 

@@ -1,21 +1,11 @@
 import test_tabs { BrowserTab, css }
 import server/scenarios { kill, start, wait }
-import ../share/odometer { day, mark }
-import ./fleet_settings { change_settings }
+import ../share/samples { day, mark }
+import ./helpers { Depot, add_van, change_settings, invited, open_depot, report, saved_marks }
 import ./main { play }
-import ./people { invited }
-import ./vans { Depot, add_van, open_depot }
+import ./vans
 
 with scenarios
-
-// Ann enters a reading, for today or for a day that's counted from the scene's first.
-pub fn report(depot: Depot, miles: Miles, on: Int? = none) -> Text {
-  depot.ann.send(Server.readings.add(depot.van_id, miles, on.map(offset => day(offset))))
-}
-
-pub fn saved_marks(depot: Depot) -> List<Mark> {
-  depot.manager.send(Server.readings.list(depot.van_id)).map(reading => reading.mark)
-}
 
 test "a reading that can't be true is refused, and the driver is told why" {
   play(() => {

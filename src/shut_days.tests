@@ -3,19 +3,14 @@ import calls { Edit }
 import test_tabs { BrowserTab, css }
 import server/scenarios { kill, start, wait }
 import ../share/details { JobDetails }
-import ../share/odometer { day, days_between, mark }
+import ../share/odometer { days_between }
 import ../share/opening { ShutDays, Weekday }
+import ../share/samples { day, march, mark }
 import ../share/schedule { MileInterval }
-import ./account { signed_in }
-import ./bookings {
-  book, booked, depot_with_blue, figures, job_named, march, saved_booking, with_new_van,
-}
-import ./fleet_settings { Settings, change_settings }
+import ./fleet_settings { Settings }
+import ./helpers { Depot, add_job, book, booked, change_settings, depot_with_blue, figures, job, job_named, logged, open_depot, recording, report, saved_booking, signed_in, with_new_van }
+import ./jobs
 import ./main { play }
-import ./readings { report }
-import ./vans { Depot }
-import ./visits { logged, recording }
-import ./jobs { add_job, job }
 
 with scenarios
 
@@ -195,7 +190,7 @@ test "each screen that shows a proposal warns just if the garage is shut that da
 ) with test_tabs {
   set_time_limit(5m)
   play(() => {
-    red = vans.open_depot()
+    red = open_depot()
     due_on = days_after_yesterday - 1
     add_job(red, job("Oil", 1_000 + due_on * 100, none, mark(-10, 49_000)))
     shut_on = [0, 1, 2, 3].filter(offset => not is_open[offset])

@@ -1,7 +1,7 @@
 // These tests break each rule in `State.rules` on purpose. The mutations never do, so nothing else
 // would notice if a rule were weakened or removed. The same works for a rule that you add.
-import ./jobs { job }
-import ../share/odometer { day, mark }
+import ../share/samples { day, mark }
+import ./helpers { job }
 
 const manager = Role.manager.rank()
 

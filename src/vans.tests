@@ -1,33 +1,15 @@
 import test_tabs { css }
 import server/scenarios { TestClient }
 import ../share/details { JobDetails }
-import ../share/odometer { mark }
-import ./account { signed_in }
-import ./fleet { VanSummary }
-import ./jobs { depot_with_jobs }
+import ../share/samples { mark }
+import ./fleet
+import ./helpers { Depot, add_van, depot_with_jobs, id_of, invited, open_depot, recording, report, signed_in }
+import ./jobs
 import ./main { play }
-import ./people { invited }
-import ./readings { report }
-import ./visits { recording }
+import ./people
+import ./visits
 
 with scenarios
-
-// A manager, and a van that Ann drives.
-pub data Depot { manager: TestClient, ann: TestClient, ann_id: Text, van_id: Text }
-
-// The van is at 50,000 miles, and is guessed to do 100 a day.
-pub fn open_depot() -> Depot {
-  (manager, (ann, ann_id)) = (signed_in("admin"), invited("ann"))
-  van_id = add_van(manager, "Red")
-  manager.send(Server.vans.set_driver(van_id, ann_id, true))
-  Depot { manager, ann, ann_id, van_id }
-}
-
-pub fn add_van(manager: TestClient, name: Str) -> Text {
-  manager.send(Server.vans.add(VanDetails { name, weekly_miles: 700 }, 50_000))
-}
-
-pub fn Depot.van(self) -> VanSummary { @manager.send(Server.fleet.one(@van_id)) }
 
 fn names_seen_by(person: TestClient) -> List<Text> {
   person.send(Server.fleet.list()).map(van => Text(van.details.name))
@@ -125,7 +107,7 @@ test "someone whose invitation is withdrawn is taken off their vans, even a reti
     depot = open_depot()
     Depot { manager, van_id, .. } = depot
     manager.send(Server.people.invite("bo", "bo@example.com", :driver))
-    bo_id = people.id_of(manager, "bo")
+    bo_id = id_of(manager, "bo")
     manager.send(Server.vans.set_driver(van_id, bo_id, true))
     manager.send(Server.vans.set_retired(van_id, each(false, true)))
     manager.send(Server.people.withdraw(bo_id))

@@ -1,38 +1,12 @@
 import test_tabs { BrowserTab, css }
 import server/scenarios { kill, start, wait }
 import ../share/details { JobDetails }
-import ../share/odometer { day, mark }
-import ./bookings { book, booked_blue, depot_with_blue }
-import ./jobs { add_job, depot_with_jobs, proposed }
+import ../share/samples { day, mark }
+import ./helpers { Depot, add_job, book, booked_blue, depot_with_blue, depot_with_jobs, invited, job, logged, open_depot, proposed, recording, report, saved_marks }
+import ./jobs
 import ./main { play }
-import ./readings { saved_marks }
-import ./vans { Depot }
-import ./people
 
 with scenarios
-
-// Returns the call that records the named jobs, from a screen that's up to date now.
-pub fn recording(
-  depot: Depot,
-  at: Mark,
-  names: [Str],
-  cost: Cost? = none,
-  note: Note = "",
-) -> calls.ExportCall<Text> {
-  seen = depot.van().plan.jobs()
-  job_ids = seen.filter(job => names.has(job.name)).map(job => job.id)
-  Server.visits.record(depot.van_id, Seen.of(seen), Report {
-    date: at.date,
-    miles: at.miles,
-    job_ids,
-    cost,
-    note,
-  })
-}
-
-pub fn logged(depot: Depot) -> List<ListedVisit> {
-  depot.manager.send(Server.visits.log(depot.van_id)).visits
-}
 
 test "a visit restarts just its own jobs, lasts through a restart, and can be undone" {
   play(() => {
@@ -75,7 +49,7 @@ test "a visit at fewer miles than a job was last done at gets no figure for it" 
 test "a visit from years ago doesn't take the place of the recent mileage" {
   play(() => {
     depot = depot_with_jobs()
-    _ = readings.report(depot, 45_000, on: -25)
+    _ = report(depot, 45_000, on: -25)
     expect proposed(depot) == "2027-03-06: Oil, Tires"
     _ = depot.manager.send(recording(depot, mark(-700, 15_000), ["Oil"]))
     expect proposed(depot) == "2027-03-06: Oil, Tires"
@@ -165,7 +139,7 @@ test "a job can't be logged twice at one day and mileage, even beside one that w
 
 test "other work is refused just if it's already logged at that day and mileage" {
   play(() => {
-    Depot { manager, van_id, .. } = vans.open_depot()
+    Depot { manager, van_id, .. } = open_depot()
     mirror = Report { date: day(0), miles: 50_000, job_ids: [], other_work: "Mirror" }
     for repair in [
       mirror,
@@ -242,7 +216,7 @@ test "a manager records what was really done, reads it in the log, and deletes i
 test "a manager is stopped if a visit is recorded while their form is open" with test_tabs {
   play(() => {
     depot = depot_with_jobs()
-    tab = people.invited("mo", :manager).0.open_tab("/vans/{depot.van_id}")
+    tab = invited("mo", :manager).0.open_tab("/vans/{depot.van_id}")
     tab.click("Record a visit")
     tab.type("Odometer then", "50101")
     tick(tab, ["Oil", "Tires", "Inspection"])
@@ -294,11 +268,11 @@ test "a visit logs just the jobs that the manager ticked or booked, whenever the
 ) with test_tabs {
   set_time_limit(5m)
   play(() => {
-    depot = vans.open_depot()
+    depot = open_depot()
     var booked = List<Str>(), clicked = List<Str>(), expected = List<Text>()
     for i, name in ["Oil", "Tires", "Belt"] {
       DrawnJob { due_on, is_booked, is_clicked } = drawn[i]
-      add_job(depot, jobs.job(name, 10_000 + due_on * 100, none, mark(-100, 40_000)))
+      add_job(depot, job(name, 10_000 + due_on * 100, none, mark(-100, 40_000)))
       if is_booked { booked.push(name) }
       if is_clicked { clicked.push(name) }
       if is_clicked != (is_booked and is_booked_visit) { expected.push(name) }
@@ -328,7 +302,7 @@ fn change_job(depot: Depot, job: jobs.ListedJob, change: JobChange) {
     depot.manager.send(Server.jobs.delete(depot.van_id, Seen.of(job)))
   }
 
-  if change is :replaced { jobs.add_job(depot, job.details) }
+  if change is :replaced { add_job(depot, job.details) }
 }
 
 test "a visit is saved with just the ticks that show, however the jobs have changed" (

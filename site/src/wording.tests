@@ -1,4 +1,4 @@
-import ../../share/odometer { day }
+import ../../share/samples { day }
 
 test "a job that's due in a day less than three months isn't said to be due in two" {
   expect from_today(day(91), day(0)) == "in 3 months"
