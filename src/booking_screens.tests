@@ -2,15 +2,14 @@
 import test_tabs { BrowserTab, css }
 import server/scenarios { wait }
 import ../share/samples { march, mark }
-import ./helpers { Depot, add_job, book, booked, booked_blue, canceling, delete_job, depot_with_blue, invited, job, logged, move_to, report, saved_booking, signed_in, with_new_van }
+import ./helpers {
+  add_job, book, booked, booked_blue, canceling, delete_job, depot_with_blue, invited, job, logged,
+  move_to, report, saved_booking, signed_in, van_screen, with_new_van,
+}
 import ./main { play }
 import ./vans
 
 with scenarios, test_tabs
-
-fn van_screen(depot: Depot, person: Str = "admin") -> BrowserTab {
-  signed_in(person).open_tab("/vans/{depot.van_id}")
-}
 
 fn booked_jobs(tab: BrowserTab) -> List<Text> {
   tab.texts(css(".booked-jobs strong, .booked-jobs .figure"))

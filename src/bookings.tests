@@ -3,7 +3,11 @@ import ../share/details { Message }
 import ../share/samples { day, march, mark }
 import ./fleet
 import ./fleet_settings { Settings }
-import ./helpers { Depot, book, booked, booked_blue, canceling, change_settings, delete_job, depot_with_blue, figures, invited, job_named, logged, move_to, moving, proposed, recording, recording_booked, report, saved_booking, with_new_van }
+import ./helpers {
+  Depot, book, booked, booked_blue, canceling, change_settings, delete_job, depot_with_blue,
+  figures, invited, job_named, logged, move_to, moving, proposed, recording, recording_booked,
+  report, saved_booking, with_new_van,
+}
 import ./main { play }
 import ./readings
 import ./vans
@@ -27,12 +31,12 @@ fn offered(depot: Depot) -> Text {
 test "a booking takes its jobs out of the proposal, and lasts through a restart" {
   play(() => {
     blue = depot_with_blue()
-    expect proposed(blue) == "2027-03-11: Oil, Tires" and booked(blue) == "nothing"
+    expect proposed(blue) == "2027-03-11: Oil 0, Tires 1000" and booked(blue) == "nothing"
     book(blue, march(9), ["Oil", "Tires"], message: "Drop off by 8")
     kill()
     start([])
     expect booked(blue) == "2027-03-09: Oil 200, Tires 1200"
-    expect proposed(blue) == "2027-05-10: Inspection"
+    expect proposed(blue) == "2027-05-10: Inspection 0"
     expect saved_booking(blue).message == "Drop off by 8"
   })
 }
@@ -57,10 +61,10 @@ test "a booking stays on its day while its figures follow the readings" {
     wait(24h * 2)
     reading_id = report(blue, 50_800)
     expect booked(blue) == "2027-03-09: Oil 5 late, Tires 480"
-    expect proposed(blue) == "2027-03-04: Oil"
+    expect proposed(blue) == "2027-03-04: Oil 0"
     blue.ann.send(Server.readings.remove(blue.van_id, reading_id))
     expect booked(blue) == "2027-03-09: Oil 200, Tires 1200"
-    expect proposed(blue) == "2027-05-10: Inspection"
+    expect proposed(blue) == "2027-05-10: Inspection 0"
   })
 }
 
@@ -68,7 +72,7 @@ test "a job that falls due soon after the booked day is offered, and added" {
   play(() => {
     blue = depot_with_blue()
     book(blue, march(9), ["Oil"])
-    expect proposed(blue) == "2027-03-21: Tires" and offered(blue) == "Tires 1200"
+    expect proposed(blue) == "2027-03-21: Tires 0" and offered(blue) == "Tires 1200"
     change_settings(blue.manager, Settings { gather_days: 11 })
     expect offered(blue) == ""
     change_settings(blue.manager, Settings { gather_days: 12 })
@@ -77,7 +81,7 @@ test "a job that falls due soon after the booked day is offered, and added" {
     tires = job_named(blue, "Tires")
     blue.manager.send(Server.bookings.add_job(blue.van_id, Seen.of(saved_booking(blue)), tires.id))
     expect booked(blue) == "2027-03-09: Oil 200, Tires 1200" and offered(blue) == ""
-    expect proposed(blue) == "2027-05-10: Inspection"
+    expect proposed(blue) == "2027-05-10: Inspection 0"
   })
 }
 
@@ -86,11 +90,12 @@ test "a booking whose day has passed covers nothing until it's moved" {
     blue = booked_blue()
     wait(24h * 11)
     set_message(blue, "Ring the office")
-    expect saved_booking(blue).date == march(9) and proposed(blue) == "2027-03-12: Oil, Tires"
+    expect saved_booking(blue).date == march(9)
+      and proposed(blue) == "2027-03-12: Oil 1 late, Tires 900"
     expect move_to(blue, march(11)) fails e and e.field == "date"
     move_to(blue, march(12))
     expect booked(blue) == "2027-03-12: Oil 1 late, Tires 900"
-    expect proposed(blue) == "2027-05-10: Inspection"
+    expect proposed(blue) == "2027-05-10: Inspection 0"
   })
 }
 
@@ -120,7 +125,7 @@ test "a van has one booking at most, with its own jobs, each once" {
 
     blue.manager.send(canceling(blue))
     expect book(blue, march(10), ["Oil", "Oil"]) fails e and e.message.contains("booked once")
-    expect booked(blue) == "nothing" and proposed(blue) == "2027-03-11: Oil, Tires"
+    expect booked(blue) == "nothing" and proposed(blue) == "2027-03-11: Oil 0, Tires 1000"
   })
 }
 
@@ -185,7 +190,7 @@ test "a full day is still proposed, and has room again once its booking is cance
     blue = depot_with_blue()
     red = with_new_van(blue, "Red")
     book(red, march(11), [])
-    expect proposed(blue) == "2027-03-11: Oil, Tires"
+    expect proposed(blue) == "2027-03-11: Oil 0, Tires 1000"
     red.manager.send(canceling(red))
     book(blue, march(11), ["Oil"])
   })
@@ -231,9 +236,9 @@ test "recording the booked visit ends the booking for good, whichever jobs were 
 
     id = blue.manager.send(oil_change)
     expect logged(blue)[0].work == [ListedWork { name: "Oil", miles_given_up: 200 }]
-    expect booked(blue) == "nothing" and proposed(blue) == "2027-03-21: Tires"
+    expect booked(blue) == "nothing" and proposed(blue) == "2027-03-21: Tires 0"
     blue.manager.send(Server.visits.delete(blue.van_id, id))
-    expect booked(blue) == "nothing" and proposed(blue) == "2027-03-11: Oil, Tires"
+    expect booked(blue) == "nothing" and proposed(blue) == "2027-03-11: Oil 0, Tires 1000"
   })
 }
 

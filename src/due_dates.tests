@@ -1,15 +1,17 @@
 // Due dates, when the readings are few, old or already past a job's miles. Blue read 47,200 on
 // February 1 and 50,000 on March 1, and its Oil is due at 51,000.
 import calls { Edit, Seen }
-import test_tabs { BrowserTab, css }
+import test_tabs { css }
 import time
 import server/scenarios { wait }
-import ../share/details { JobDetails, VanDetails }
+import ../share/details { VanDetails }
 import ../share/odometer { days_between }
 import ../share/samples { day, mark }
 import ./fleet_settings { Settings }
-import ./helpers { Depot, add_job, book, booked, change_settings, depot_with_blue, job, job_named, open_depot, proposed, report, saved_marks, signed_in }
-import ./jobs
+import ./helpers {
+  Depot, add_job, book, booked, change_settings, depot_with_blue, edit_job, job, open_depot,
+  proposed, report, saved_marks, signed_in, van_screen,
+}
 import ./main { play }
 import ./vans
 import ./visits { Report }
@@ -29,8 +31,6 @@ fn due(depot: Depot, name: Str) -> Text {
   forecast = forecasts.first_where(it => it.job.name == name) else panic("there's no such job")
   forecast.due.map(it => "{it.date}") else "never"
 }
-
-fn van_screen(depot: Depot) -> BrowserTab { depot.manager.open_tab("/vans/{depot.van_id}") }
 
 // ## After a long gap
 
@@ -82,9 +82,7 @@ test "a van that hasn't moved for 56 days is parked, and after 57 the guess stan
 fn blue_with_fresh_oil() -> Depot {
   var blue = depot_with_blue()
   wait_until(edit blue, 4, 30)
-  oil = job_named(blue, "Oil")
-  change = Edit.of(oil.details, JobDetails { ..oil.details, last_done: mark(60, 50_000) })
-  _ = blue.manager.send(Server.jobs.update(blue.van_id, oil.id, change))
+  edit_job(blue, "Oil", oil => { oil.last_done = mark(60, 50_000) })
   blue
 }
 
@@ -92,7 +90,7 @@ test "a job that was done today counts from today, and the others still count fr
   play(() => {
     blue = blue_with_fresh_oil()
     expect due(blue, "Oil") == "2027-06-19" and due(blue, "Tires") == "2027-03-21"
-    expect proposed(blue) == "2027-04-30: Tires, Inspection"
+    expect proposed(blue) == "2027-04-30: Tires 40 late, Inspection 1000"
     add_job(blue, job("Belt", 3_000, none, mark(60, 50_000)))
     expect due(blue, "Belt") == "2027-05-30"
     book(blue, day(100), ["Oil"])

@@ -1,7 +1,9 @@
 import test_tabs { css }
 import server/scenarios { anonymous, wait }
 import ../share/samples { mark }
-import ./helpers { Depot, add_job, add_van, depot_with_jobs, job, open_depot, report, signed_in }
+import ./helpers {
+  Depot, add_job, depot_with_jobs, job, open_depot, report, signed_in, van_screen, with_new_van,
+}
 import ./main { play }
 import ./vans
 
@@ -15,7 +17,7 @@ test "a new fleet has no vans, and a visitor can't ask" with scenarios, test_tab
 test "a van's screen shows the visit, and what each early job gives up" with scenarios, test_tabs {
   play(() => {
     depot = depot_with_jobs()
-    tab = depot.manager.open_tab("/vans/{depot.van_id}")
+    tab = van_screen(depot)
     expect tab.is_visible("Garage visit in 10 days")
     expect tab.is_visible("Proposed for Thursday, March 11, 2027, at about 51,000 mi")
     expect tab.texts(css(".visit li div strong")) == ["Oil", "Tires", "Inspection"]
@@ -38,7 +40,7 @@ test "a van's screen shows its pace, and that an overdue job is for today"
     depot = depot_with_jobs()
     _ = report(depot, 48_000, on: -10)
     wait(24h * 8)
-    tab = signed_in("ann").open_tab("/vans/{depot.van_id}")
+    tab = van_screen(depot, person: "ann")
     expect tab.texts(css(".stats dd"))
       == ["50,000 mi", "Read 8 days ago", "1,400 mi", "From 10 days of readings", "4", "1 overdue"]
     expect tab.is_visible("Garage visit today")
@@ -49,7 +51,7 @@ test "a van's screen shows its pace, and that an overdue job is for today"
 test "a printed plan has the visit, and none of the van's controls" with scenarios, test_tabs {
   play(() => {
     depot = depot_with_jobs()
-    tab = depot.manager.open_tab("/vans/{depot.van_id}")
+    tab = van_screen(depot)
     tab.set_printing(true)
     expect ["Red", "Garage visit in 10 days", "Gives up 1,250 mi"].all(text => tab.is_visible(text))
     expect ["Print", "Record a visit", "Add a job"].all(button => not tab.is_visible(button))
@@ -60,7 +62,7 @@ test "an open screen moves on at midnight, though nothing was saved" with scenar
   play(() => {
     depot = depot_with_jobs()
     wait(14h + 55m)
-    tab = depot.manager.open_tab("/vans/{depot.van_id}")
+    tab = van_screen(depot)
     wait(20m)
     expect tab.is_visible("Garage visit in 9 days")
   })
@@ -70,10 +72,8 @@ test "an open screen moves on at midnight, though nothing was saved" with scenar
 // retired.
 fn whole_fleet() -> Depot {
   depot = depot_with_jobs()
-  [_, green, blue, old_van] = ["White", "Green", "Blue", "Old"].map(name => Depot {
-    ..depot,
-    van_id: add_van(depot.manager, name),
-  }) else never
+  [_, green, blue, old_van] =
+    ["White", "Green", "Blue", "Old"].map(name => with_new_van(depot, name)) else never
 
   add_job(green, job("Belt", 4_200, none, mark(0, 50_000)))
   add_job(blue, job("Oil", 5_000, none, mark(-60, 44_000)))

@@ -80,9 +80,9 @@ pub fn sign_in_by_form(tab: BrowserTab, name: Str, password: Str) {
 pub data Depot { manager: TestClient, ann: TestClient, ann_id: Text, van_id: Text }
 
 // The van is at 50,000 miles, and is guessed to do 100 a day.
-pub fn open_depot() -> Depot {
+pub fn open_depot(van_name: Str = "Red") -> Depot {
   (manager, (ann, ann_id)) = (signed_in("admin"), invited("ann"))
-  van_id = add_van(manager, "Red")
+  van_id = add_van(manager, van_name)
   manager.send(Server.vans.set_driver(van_id, ann_id, true))
   Depot { manager, ann, ann_id, van_id }
 }
@@ -101,9 +101,7 @@ pub fn depot_with_jobs() -> Depot {
 // Ann drives Blue, which does 100 miles a day. Oil is due on March 11, Tires on March 21, and
 // Inspection on May 10.
 pub fn depot_with_blue() -> Depot {
-  (manager, (ann, ann_id)) = (signed_in("admin"), invited("ann"))
-  blue = Depot { van_id: add_van(manager, "Blue"), manager, ann, ann_id }
-  blue.manager.send(Server.vans.set_driver(blue.van_id, blue.ann_id, true))
+  blue = open_depot(van_name: "Blue")
   _ = report(blue, 47_200, on: -28)
   add_job(blue, job("Oil", 5_000, none, mark(-40, 46_000)))
   add_job(blue, job("Tires", 8_000, none, mark(-60, 44_000)))
@@ -128,6 +126,11 @@ pub fn with_new_van(depot: Depot, name: Str) -> Depot {
 }
 
 pub fn Depot.van(self) -> VanSummary { @manager.send(Server.fleet.one(@van_id)) }
+
+// This signs in afresh, since a scene may have waited until the depot's sessions ended.
+pub fn van_screen(depot: Depot, person: Str = "admin") -> BrowserTab {
+  signed_in(person).open_tab("/vans/{depot.van_id}")
+}
 
 pub fn change_settings(manager: TestClient, settings: Settings) {
   change = Edit.of(manager.send(Server.fleet_settings.get()), settings)
@@ -158,6 +161,18 @@ pub fn job_named(depot: Depot, name: Str) -> ListedJob {
   copy (listed.first_where(it => it.details.name == name) else panic("there's no such job"))
 }
 
+fn job_ids_for(depot: Depot, names: [Str]) -> List<Text> {
+  names.map(name => job_named(depot, name).id)
+}
+
+pub fn edit_job(depot: Depot, name: Str, make_edit: fn(edit JobDetails)) {
+  saved = job_named(depot, name)
+  var details = copy saved.details
+  make_edit(edit details)
+  change = Edit.of(saved.details, details)
+  _ = depot.manager.send(Server.jobs.update(depot.van_id, saved.id, change))
+}
+
 pub fn delete_job(depot: Depot, name: Str) {
   depot.manager.send(Server.jobs.delete(depot.van_id, Seen.of(job_named(depot, name))))
 }
@@ -165,7 +180,7 @@ pub fn delete_job(depot: Depot, name: Str) {
 // ## Bookings
 
 pub fn book(depot: Depot, date: Day, names: [Str], message: Message = "") {
-  job_ids = names.map(name => job_named(depot, name).id)
+  job_ids = job_ids_for(depot, names)
   depot.manager.send(Server.bookings.add(depot.van_id, Booking { date, job_ids, message }))
 }
 
@@ -195,22 +210,14 @@ pub fn recording(
   cost: Cost? = none,
   note: Note = "",
 ) -> calls.ExportCall<Text> {
-  seen = depot.van().plan.jobs()
-  job_ids = seen.filter(job => names.has(job.name)).map(job => job.id)
-  Server.visits.record(depot.van_id, Seen.of(seen), Report {
-    date: at.date,
-    miles: at.miles,
-    job_ids,
-    cost,
-    note,
-  })
+  done = Report { date: at.date, miles: at.miles, job_ids: job_ids_for(depot, names), cost, note }
+  Server.visits.record(depot.van_id, Seen.of(depot.van().plan.jobs()), done)
 }
 
 // Returns the call that records the booked visit, from a screen that's up to date now.
 pub fn recording_booked(depot: Depot, at: Mark, names: [Str]) -> calls.ExportCall<Text> {
   (booking, seen_jobs) = (saved_booking(depot), depot.van().plan.jobs())
-  job_ids = names.map(name => job_named(depot, name).id)
-  done = Report { date: at.date, miles: at.miles, job_ids }
+  done = Report { date: at.date, miles: at.miles, job_ids: job_ids_for(depot, names) }
   Server.visits.record_booked(depot.van_id, Seen.of(booking), Seen.of(seen_jobs), done)
 }
 
@@ -220,12 +227,15 @@ pub fn logged(depot: Depot) -> List<ListedVisit> {
 
 // ## A plan in words
 
+// The proposed day, any that it was moved from, and each job's figure.
 pub fn proposed(depot: Depot) -> Text {
-  visit = depot.van().plan.visit else return "nothing"
-  "{visit.date}: {visit.jobs.map(it => Text(it.job.name)).join(", ")}"
+  plan = depot.van().plan
+  visit = plan.visit else return "nothing"
+  moved = visit.moved_from.map(date => " from {date}") else ""
+  "{visit.date}{moved}: {figures(plan, visit.jobs, visit.date)}"
 }
 
-// The booked day, and the miles that each job gives up or the days that it's late.
+// The booked day, and each job's figure.
 pub fn booked(depot: Depot) -> Text {
   plan = depot.van().plan
   booking = plan.booking else return "nothing"
@@ -233,6 +243,7 @@ pub fn booked(depot: Depot) -> Text {
   "{booking.date}: {figures(plan, booked_jobs, booking.date)}"
 }
 
+// The miles that each job would give up on `date`, or the days that it would be late.
 pub fn figures(plan: Plan, forecasts: [Forecast], date: Date) -> Text {
   each_job = forecasts.map(it => match it.days_late(date) {
     some(days) => "{it.job.name} {days} late"

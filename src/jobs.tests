@@ -1,7 +1,10 @@
 import test_tabs { css }
 import server/scenarios { wait }
 import ../share/samples { mark }
-import ./helpers { Depot, add_job, add_van, change_settings, depot_with_jobs, job, open_depot, proposed, report }
+import ./helpers {
+  Depot, add_job, add_van, change_settings, depot_with_jobs, edit_job, job, open_depot, proposed,
+  report, van_screen,
+}
 import ./main { play }
 import ./vans
 
@@ -10,13 +13,13 @@ with scenarios
 test "the proposal follows the readings, the settings and the calendar" {
   play(() => {
     depot = depot_with_jobs()
-    expect proposed(depot) == "2027-03-11: Oil, Tires, Inspection"
+    expect proposed(depot) == "2027-03-11: Oil 0, Tires 1250, Inspection 1900"
     _ = report(depot, 48_000, on: -10)
-    expect proposed(depot) == "2027-03-06: Oil, Tires"
+    expect proposed(depot) == "2027-03-06: Oil 0, Tires 1250"
     change_settings(depot.manager, state.Settings { gather_days: 5 })
-    expect proposed(depot) == "2027-03-06: Oil"
+    expect proposed(depot) == "2027-03-06: Oil 0"
     wait(24h * 6)
-    expect proposed(depot) == "2027-03-07: Oil, Tires"
+    expect proposed(depot) == "2027-03-07: Oil 1 late, Tires 1050"
     depot.manager.send(Server.vans.set_retired(depot.van_id, true))
     expect proposed(depot) == "nothing"
   })
@@ -28,7 +31,7 @@ test "one van's readings and jobs don't affect another's" {
     blue = add_van(depot.manager, "Blue")
     _ = depot.manager.send(Server.readings.add(blue, 90_000, none))
     _ = depot.manager.send(Server.jobs.add(blue, job("Oil", 100, none, mark(-9, 0))))
-    expect proposed(depot) == "2027-03-11: Oil, Tires, Inspection"
+    expect proposed(depot) == "2027-03-11: Oil 0, Tires 1250, Inspection 1900"
   })
 }
 
@@ -51,27 +54,17 @@ test "a job that makes no sense is refused with the reason" {
 
 test "an edit can't say that a job was done at miles that the van hasn't reached" {
   play(() => {
-    Depot { manager, van_id, .. } = depot_with_jobs()
-    ListedJob { id, details } = copy manager.send(Server.jobs.list(van_id))[0]
-    change = Edit.of(details, JobDetails { ..details, last_done: mark(0, 390_000) })
-    expect manager.send(Server.jobs.update(van_id, id, change)) fails e
+    expect edit_job(depot_with_jobs(), "Brakes", it => { it.last_done = mark(0, 390_000) }) fails e
       and e.message.contains("only done 50,000")
   })
 }
 
-fn change_first_job(depot: Depot, details: JobDetails) {
-  saved = copy depot.manager.send(Server.jobs.list(depot.van_id))[0]
-  _ = depot.manager.send(
-    Server.jobs.update(depot.van_id, saved.id, Edit.of(saved.details, details))
-  )
-}
-
 test "an edit can't leave a job with no interval, or with another's name" {
   play(() => {
-    (depot, last_done) = (depot_with_jobs(), mark(-200, 39_000))
-    expect change_first_job(depot, job("Brakes", none, none, last_done)) fails e
+    depot = depot_with_jobs()
+    expect edit_job(depot, "Brakes", it => { it = job(it.name, none, none, it.last_done) }) fails e
       and e.message.contains("how often")
-    expect change_first_job(depot, job("OIL", 20_000, 24, last_done)) fails e
+    expect edit_job(depot, "Brakes", it => { it.name = "OIL" }) fails e
       and e.message.contains("already has")
   })
 }
@@ -80,8 +73,8 @@ test "a job's interval can be edited after a reading has contradicted when it wa
   play(() => {
     depot = depot_with_jobs()
     _ = report(depot, 35_000, on: -150)
-    change_first_job(depot, job("Brakes", 15_500, 24, mark(-200, 39_000)))
-    expect proposed(depot) == "2027-03-06: Brakes, Oil, Tires"
+    edit_job(depot, "Brakes", it => { it.every_miles = 15_500 })
+    expect proposed(depot) == "2027-03-06: Brakes 0, Oil 500, Tires 1750"
   })
 }
 
@@ -91,7 +84,7 @@ test "a slip that was copied into a job doesn't put it off once the reading is r
     slip = report(depot, 60_000)
     add_job(depot, job("Oil", 6_000, none, mark(0, 60_000)))
     depot.ann.send(Server.readings.remove(depot.van_id, slip))
-    expect proposed(depot) == "2027-04-30: Oil"
+    expect proposed(depot) == "2027-04-30: Oil 0"
   })
 }
 
@@ -100,7 +93,7 @@ test "a job isn't put off by miles that a late reading shows the van hadn't done
     depot = open_depot()
     add_job(depot, job("Oil", 6_000, none, mark(-50, 49_500)))
     _ = report(depot, 46_000, on: -40)
-    expect proposed(depot) == "2027-03-21: Oil"
+    expect proposed(depot) == "2027-03-21: Oil 0"
   })
 }
 
@@ -130,7 +123,7 @@ test "a job can't be changed by a driver, or from a screen that's out of date" {
 test "a manager adds a usual job, changes its interval and deletes it" with test_tabs {
   play(() => {
     depot = open_depot()
-    tab = depot.manager.open_tab("/vans/{depot.van_id}")
+    tab = van_screen(depot)
     tab.click("Add a job")
     tab.click("Oil change")
     tab.type("Last done on", "2027-01-10")
@@ -149,7 +142,7 @@ test "a manager adds a usual job, changes its interval and deletes it" with test
     tab.click("Edit job")
     tab.type("Miles between", "")
     tab.click("Save")
-    expect proposed(depot) == "2027-07-10: Oil change" and tab.is_visible("Due in 4 months")
+    expect proposed(depot) == "2027-07-10: Oil change 0" and tab.is_visible("Due in 4 months")
 
     tab.click("Change Oil change")
     tab.click("Delete job")
@@ -163,7 +156,7 @@ test "a manager is shown a mileage that the readings don't allow, and corrects i
     depot = open_depot()
     add_job(depot, job("Oil", 6_000, none, mark(-50, 49_500)))
     _ = report(depot, 46_000, on: -40)
-    tab = depot.manager.open_tab("/vans/{depot.van_id}")
+    tab = van_screen(depot)
     expect tab.is_visible("At 46,000 mi")
     expect tab.texts(css(".jobs .warning")) == ["Entered as 49,500 mi, above the readings"]
 
@@ -171,7 +164,7 @@ test "a manager is shown a mileage that the readings don't allow, and corrects i
     tab.click("Edit job")
     tab.type("Odometer then", "45000")
     tab.click("Save")
-    expect proposed(depot) == "2027-03-11: Oil" and tab.count(css(".jobs .warning")) == 0
+    expect proposed(depot) == "2027-03-11: Oil 0" and tab.count(css(".jobs .warning")) == 0
   })
 }
 
@@ -179,7 +172,7 @@ test "a driver sees the jobs in the order that they fall due, with nothing to ch
     with test_tabs {
   play(() => {
     depot = depot_with_jobs()
-    tab = depot.ann.open_tab("/vans/{depot.van_id}")
+    tab = van_screen(depot, person: "ann")
     expect tab.texts(css(".jobs strong")) == ["Oil", "Tires", "Inspection", "Brakes"]
     expect ["Add a job", "Change Oil", "Drivers", "More"].all(button => not tab.is_visible(button))
   })

@@ -1,15 +1,14 @@
 // How the days when the garage is shut move a proposal. Blue's Oil is due on Thursday, March 11.
-import calls { Edit }
 import test_tabs { BrowserTab, css }
 import server/scenarios { kill, start, wait }
-import ../share/details { JobDetails }
 import ../share/odometer { days_between }
 import ../share/opening { ShutDays, Weekday }
 import ../share/samples { day, march, mark }
-import ../share/schedule { MileInterval }
 import ./fleet_settings { Settings }
-import ./helpers { Depot, add_job, book, booked, change_settings, depot_with_blue, figures, job, job_named, logged, open_depot, recording, report, saved_booking, signed_in, with_new_van }
-import ./jobs
+import ./helpers {
+  Depot, add_job, book, booked, change_settings, depot_with_blue, edit_job, job, logged, open_depot,
+  proposed, recording, report, saved_booking, signed_in, van_screen, with_new_van,
+}
 import ./main { play }
 
 with scenarios
@@ -18,29 +17,15 @@ fn shut(depot: Depot, shut_days: ShutDays) {
   change_settings(depot.manager, Settings { shut_days })
 }
 
-fn set_oil_interval(depot: Depot, miles: MileInterval) {
-  oil = job_named(depot, "Oil")
-  change = Edit.of(oil.details, JobDetails { ..oil.details, every_miles: miles })
-  _ = depot.manager.send(Server.jobs.update(depot.van_id, oil.id, change))
-}
-
-// The proposed day, any that it was moved from, and the miles that each job gives up.
-fn proposal(depot: Depot) -> Text {
-  plan = depot.van().plan
-  visit = plan.visit else return "nothing"
-  moved = visit.moved_from.map(date => " from {date}") else ""
-  "{visit.date}{moved}: {figures(plan, visit.jobs, visit.date)}"
-}
-
 test "with weekends shut, a Thursday's proposal stays, and a Saturday's moves to Friday" {
   play(() => {
     blue = depot_with_blue()
     shut(blue, [:saturday, :sunday])
-    expect proposal(blue) == "2027-03-11: Oil 0, Tires 1000"
+    expect proposed(blue) == "2027-03-11: Oil 0, Tires 1000"
     kill()
     start([])
-    set_oil_interval(blue, 5_200)
-    expect proposal(blue) == "2027-03-12 from 2027-03-13: Oil 100, Tires 900"
+    edit_job(blue, "Oil", oil => { oil.every_miles = 5_200 })
+    expect proposed(blue) == "2027-03-12 from 2027-03-13: Oil 100, Tires 900"
   })
 }
 
@@ -49,7 +34,7 @@ test "shutting a proposal's day moves it but no due date, and opening the day pu
     blue = depot_with_blue()
     before = blue.van().plan
     shut(blue, [:thursday])
-    expect proposal(blue) == "2027-03-10 from 2027-03-11: Oil 100, Tires 1100"
+    expect proposed(blue) == "2027-03-10 from 2027-03-11: Oil 100, Tires 1100"
     expect blue.van().plan.forecasts == before.forecasts
     shut(blue, [])
     expect blue.van().plan == before
@@ -61,7 +46,7 @@ test "the look-ahead counts from the day that a proposal was moved from" {
     blue = depot_with_blue()
     (gather_days, jobs) = each((10, "Oil 100, Tires 1100"), (9, "Oil 100"))
     change_settings(blue.manager, Settings { gather_days, shut_days: [:thursday] })
-    expect proposal(blue) == "2027-03-10 from 2027-03-11: {jobs}"
+    expect proposed(blue) == "2027-03-10 from 2027-03-11: {jobs}"
   })
 }
 
@@ -69,9 +54,9 @@ test "a proposal moves past several shut days, and stays on the only open one" {
   play(() => {
     blue = depot_with_blue()
     shut(blue, [:wednesday, :thursday, :friday, :saturday])
-    expect proposal(blue) == "2027-03-09 from 2027-03-11: Oil 200, Tires 1200"
+    expect proposed(blue) == "2027-03-09 from 2027-03-11: Oil 200, Tires 1200"
     shut(blue, [:monday, :tuesday, :wednesday, :friday, :saturday, :sunday])
-    expect proposal(blue) == "2027-03-11: Oil 0, Tires 1000"
+    expect proposed(blue) == "2027-03-11: Oil 0, Tires 1000"
   })
 }
 
@@ -80,11 +65,11 @@ test "a van is booked for a shut day, and the booking stays when more are shut" 
     blue = depot_with_blue()
     shut(blue, [:thursday])
     book(blue, march(11), ["Oil", "Tires"])
-    expect proposal(blue) == "2027-05-10: Inspection 0"
+    expect proposed(blue) == "2027-05-10: Inspection 0"
     booking = saved_booking(blue)
     shut(blue, [:monday, :tuesday, :thursday])
     expect saved_booking(blue) == booking and booked(blue) == "2027-03-11: Oil 0, Tires 1000"
-    expect proposal(blue) == "2027-05-09 from 2027-05-10: Inspection 100"
+    expect proposed(blue) == "2027-05-09 from 2027-05-10: Inspection 100"
   })
 }
 
@@ -105,7 +90,7 @@ test "a van's screen says when its proposal has been moved, and counts from the 
   play(() => {
     blue = depot_with_blue()
     shut(blue, [:saturday, :sunday])
-    tab = blue.manager.open_tab("/vans/{blue.van_id}")
+    tab = van_screen(blue)
     expect tab.is_visible("Garage visit in 10 days") and tab.count(css(".shut")) == 0
 
     shut(blue, [:thursday])
@@ -128,14 +113,14 @@ test "a driver sees the new day, and the booking form starts with it" with test_
   play(() => {
     blue = depot_with_blue()
     shut(blue, [:saturday, :sunday])
-    set_oil_interval(blue, 5_200)
+    edit_job(blue, "Oil", oil => { oil.every_miles = 5_200 })
     phone = blue.ann.open_tab("/")
     expect phone.texts(css(".date-tile > *, .next"))
       == ["Mar", "12", "Garage in 11 days: Oil, Tires"]
     phone.visit("/vans/{blue.van_id}")
     expect phone.is_visible("Moved from Saturday, March 13, 2027, when the garage is shut.")
 
-    tab = blue.manager.open_tab("/vans/{blue.van_id}")
+    tab = van_screen(blue)
     tab.click("Book a visit")
     expect tab.value("Day") == "2027-03-12"
     tab.click("Save booking")
@@ -148,7 +133,7 @@ test "an overdue job is still proposed for a shut today, with a warning" with te
     blue = depot_with_blue()
     shut(blue, [:saturday, :sunday])
     wait(24h * each(12, 13))
-    tab = signed_in("admin").open_tab("/vans/{blue.van_id}")
+    tab = van_screen(blue)
     expect tab.is_visible("Garage visit today")
     expect tab.texts(css(".shut"))
       == ["The garage is shut that day, but waiting for it to open would make this visit late."]
@@ -165,7 +150,7 @@ test "a first screen warns of a proposal that stays on a shut day, until it's bo
     person = each("ann", "admin")
     blue = depot_with_blue()
     shut(blue, [:saturday, :sunday])
-    set_oil_interval(blue, 5_200)
+    edit_job(blue, "Oil", oil => { oil.every_miles = 5_200 })
     early = signed_in(person).open_tab("/")
     expect early.is_visible("Garage in 11 days: Oil, Tires") and warnings(early) == 0
     early.close()

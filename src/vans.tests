@@ -3,7 +3,10 @@ import server/scenarios { TestClient }
 import ../share/details { JobDetails }
 import ../share/samples { mark }
 import ./fleet
-import ./helpers { Depot, add_van, depot_with_jobs, id_of, invited, open_depot, recording, report, signed_in }
+import ./helpers {
+  Depot, add_van, depot_with_jobs, id_of, invited, open_depot, recording, report, signed_in,
+  van_screen,
+}
 import ./jobs
 import ./main { play }
 import ./people
@@ -164,7 +167,7 @@ test "each form that's dismissed asks first, just if something was entered" with
       ("Book a visit", "Message for drivers"),
     )
 
-    tab = depot.manager.open_tab("/vans/{depot.van_id}")
+    tab = van_screen(depot)
     for button in buttons.split('/') { tab.click(button) }
     if each(false, true) {
       tab.type(field, "A1")

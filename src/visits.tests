@@ -2,7 +2,10 @@ import test_tabs { BrowserTab, css }
 import server/scenarios { kill, start, wait }
 import ../share/details { JobDetails }
 import ../share/samples { day, mark }
-import ./helpers { Depot, add_job, book, booked_blue, depot_with_blue, depot_with_jobs, invited, job, logged, open_depot, proposed, recording, report, saved_marks }
+import ./helpers {
+  Depot, add_job, book, booked_blue, delete_job, depot_with_blue, depot_with_jobs, edit_job,
+  invited, job, logged, open_depot, proposed, recording, report, saved_marks, van_screen,
+}
 import ./jobs
 import ./main { play }
 
@@ -14,13 +17,13 @@ test "a visit restarts just its own jobs, lasts through a restart, and can be un
     id = depot.manager.send(recording(depot, mark(0, 50_050), ["Oil"]))
     kill()
     start([])
-    expect proposed(depot) == "2027-03-23: Tires, Inspection"
+    expect proposed(depot) == "2027-03-23: Tires 0, Inspection 700"
     expect logged(depot)[0].work == [ListedWork { name: "Oil", miles_given_up: 950 }]
     expect depot.manager.send(Server.readings.remove(depot.van_id, id)) fails e
       and e.message.contains("garage visit")
 
     depot.manager.send(Server.visits.delete(depot.van_id, id))
-    expect proposed(depot) == "2027-03-11: Oil, Tires, Inspection"
+    expect proposed(depot) == "2027-03-11: Oil 0, Tires 1250, Inspection 1900"
     expect saved_marks(depot) == [mark(0, 50_000)]
   })
 }
@@ -30,7 +33,7 @@ test "an old visit that's recorded late doesn't move a job back" {
     depot = depot_with_jobs()
     _ = depot.manager.send(recording(depot, mark(0, 50_000), ["Oil"]))
     _ = depot.manager.send(recording(depot, mark(-100, 40_000), ["Oil", "Tires"]))
-    expect proposed(depot) == "2027-03-23: Tires, Inspection"
+    expect proposed(depot) == "2027-03-23: Tires 0, Inspection 700"
     expect logged(depot)[1].work.map(it => it.miles_given_up is none) == [true, true]
   })
 }
@@ -50,9 +53,9 @@ test "a visit from years ago doesn't take the place of the recent mileage" {
   play(() => {
     depot = depot_with_jobs()
     _ = report(depot, 45_000, on: -25)
-    expect proposed(depot) == "2027-03-06: Oil, Tires"
+    expect proposed(depot) == "2027-03-06: Oil 0, Tires 1250"
     _ = depot.manager.send(recording(depot, mark(-700, 15_000), ["Oil"]))
-    expect proposed(depot) == "2027-03-06: Oil, Tires"
+    expect proposed(depot) == "2027-03-06: Oil 0, Tires 1250"
   })
 }
 
@@ -90,10 +93,8 @@ test "the log keeps all that was reported, though its jobs are renamed or delete
       note: "Paid by card",
     }))
 
-    renaming =
-      calls.Edit.of(oil.details, JobDetails { ..oil.details, name: "Lube", every_miles: 9 })
-    _ = manager.send(Server.jobs.update(van_id, oil.id, renaming))
-    manager.send(Server.jobs.delete(van_id, Seen.of(tires)))
+    edit_job(depot, "Oil", it => { it = JobDetails { ..it, name: "Lube", every_miles: 9 } })
+    delete_job(depot, "Tires")
 
     expected = ListedVisit {
       id,
@@ -121,7 +122,7 @@ test "a job that was left off a visit can be recorded at the same day and mileag
       _ = depot.manager.send(recording(depot, mark(0, 50_050), [name]))
     }
 
-    expect proposed(depot) == "2027-03-30: Inspection"
+    expect proposed(depot) == "2027-03-30: Inspection 0"
   })
 }
 
@@ -175,7 +176,7 @@ test "a manager records what was really done, reads it in the log, and deletes i
   play(() => {
     depot = depot_with_jobs()
     _ = depot.manager.send(recording(depot, mark(-100, 40_000), ["Oil"], cost: 70.25))
-    tab = depot.manager.open_tab("/vans/{depot.van_id}")
+    tab = van_screen(depot)
     tab.click("Record a visit")
     tab.type("Odometer then", "50100")
     tick(tab, ["Oil", "Tires"])
@@ -230,12 +231,11 @@ test "a manager is stopped if a visit is recorded while their form is open" with
 test "a visit can still be saved if a ticked job is deleted while its form is open" with test_tabs {
   play(() => {
     depot = depot_with_jobs()
-    tab = depot.manager.open_tab("/vans/{depot.van_id}")
+    tab = van_screen(depot)
     tab.click("Record a visit")
     tab.type("Odometer then", "50100")
     tick(tab, ["Oil", "Tires", "Inspection"])
-    oil = copy depot.manager.send(Server.jobs.list(depot.van_id))[2]
-    depot.manager.send(Server.jobs.delete(depot.van_id, Seen.of(oil)))
+    delete_job(depot, "Oil")
     wait(10s)
     tab.click("Save visit")
     expect logged(depot).is_empty() and tab.has_text(css("body"), "changed")
@@ -248,7 +248,7 @@ test "logging a puncture logs no job, whether or not the van is booked" with tes
   play(() => {
     blue = if each(true, false) { booked_blue() } else { depot_with_blue() }
     jobs_before = blue.van().plan.jobs()
-    tab = blue.manager.open_tab("/vans/{blue.van_id}")
+    tab = van_screen(blue)
     tab.click("Record a visit")
     tab.type("Odometer then", "50020")
     tab.type("Other work", "Puncture")
@@ -279,7 +279,7 @@ test "a visit logs just the jobs that the manager ticked or booked, whenever the
     }
 
     if is_booked_visit or not booked.is_empty() { book(depot, day(8), booked) }
-    tab = depot.manager.open_tab("/vans/{depot.van_id}")
+    tab = van_screen(depot)
     tab.click(if is_booked_visit { "Record booked visit" } else { "Record a visit" })
     tick(tab, clicked)
     tab.type("Odometer then", "50020")
@@ -292,16 +292,12 @@ test "a visit logs just the jobs that the manager ticked or booked, whenever the
 type JobChange = kept | renamed | deleted | replaced
 
 fn change_job(depot: Depot, job: jobs.ListedJob, change: JobChange) {
+  name = job.details.name
   if change is :renamed {
-    edited =
-      calls.Edit.of(job.details, JobDetails { ..job.details, name: "New {job.details.name}" })
-    _ = depot.manager.send(Server.jobs.update(depot.van_id, job.id, edited))
+    edit_job(depot, name, it => { it.name = "New {name}" })
   }
 
-  if change is :deleted | :replaced {
-    depot.manager.send(Server.jobs.delete(depot.van_id, Seen.of(job)))
-  }
-
+  if change is :deleted | :replaced { delete_job(depot, name) }
   if change is :replaced { add_job(depot, job.details) }
 }
 
@@ -312,7 +308,7 @@ test "a visit is saved with just the ticks that show, however the jobs have chan
   play(() => {
     depot = depot_with_jobs()
     listing = Server.jobs.list(depot.van_id)
-    tab = depot.manager.open_tab("/vans/{depot.van_id}")
+    tab = van_screen(depot)
     tab.click("Record a visit")
     tab.type("Odometer then", "50100")
     tab.type("Other work", "Horn")
@@ -331,7 +327,7 @@ test "a visit is saved with just the ticks that show, however the jobs have chan
 test "a manager is asked about a visit whose mileage has lost a digit" with test_tabs {
   play(() => {
     depot = depot_with_jobs()
-    tab = depot.manager.open_tab("/vans/{depot.van_id}")
+    tab = van_screen(depot)
     tab.click("Record a visit")
     tab.type("Odometer then", "5010")
     tick(tab, ["Oil"])
@@ -345,7 +341,7 @@ test "a manager is asked about a visit whose mileage has lost a digit" with test
 test "a stray click beside a visit's form doesn't throw it away" with test_tabs {
   play(() => {
     depot = depot_with_jobs()
-    tab = depot.manager.open_tab("/vans/{depot.van_id}")
+    tab = van_screen(depot)
     tab.click("Record a visit")
     tab.type("Note", "Ask about the warranty")
     tab.point_at(css("dialog"), -40.0, 40.0)
@@ -371,6 +367,6 @@ test "a one-off repair is logged without restarting any job" with test_tabs {
     tab.type("Cost", "45")
     tab.click("Save visit")
     expect tab.texts(css(".work li")) == ["New mirror"] and tab.is_visible("£45.00")
-    expect proposed(depot) == "2027-03-11: Oil, Tires, Inspection"
+    expect proposed(depot) == "2027-03-11: Oil 0, Tires 1250, Inspection 1900"
   })
 }
