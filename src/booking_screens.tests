@@ -1,10 +1,10 @@
 // Bookings, through the page.
 import test_tabs { BrowserTab, css }
 import server/scenarios { wait }
-import ../share/samples { march, mark }
+import ../share/samples { day, march, mark }
 import ./helpers {
   add_job, book, booked, booked_blue, canceling, delete_job, depot_with_blue, invited, job, logged,
-  move_to, report, saved_booking, signed_in, van_screen, with_new_van,
+  move_to, open_depot, proposed, report, saved_booking, signed_in, van_screen, with_new_van,
 }
 import ./main { play }
 import ./vans
@@ -42,6 +42,18 @@ test "a job that's booked too late is flagged, and its proposal says that it's a
     expect booked_jobs(tab) == ["Oil", "5 days late", "Tires", "Gives up 480 mi"]
     expect tab.texts(css(".visit li > div > *"))
       == ["Oil", "About Mar 4, at 51,000 mi", "Also booked for Mar 9"]
+  })
+}
+
+test "a booking with two late jobs is flagged for the later, and both are proposed" {
+  play(() => {
+    blue = depot_with_blue()
+    book(blue, march(25), ["Oil", "Tires"])
+    tab = van_screen(blue)
+    expect booked_jobs(tab) == ["Oil", "14 days late", "Tires", "4 days late"]
+    expect tab.texts(css(".flag")) == ["Booked 14 days late"]
+    expect proposed(blue) == "2027-03-11: Oil 0, Tires 1000"
+    expect tab.texts(css(".also-booked")) == ["Also booked for Mar 25", "Also booked for Mar 25"]
   })
 }
 
@@ -285,6 +297,31 @@ test "the fleet is ordered by each van's earlier day, and its totals count the b
     ]
     expect tab.texts(css(".date-tile.booked b")) == ["2", "20", "9"]
     expect tab.texts(css(".stats dd")) == ["0", "4", "1", "0"]
+  })
+}
+
+test "a job that's due on the booked day is offered, and is proposed after the booking" {
+  play(() => {
+    blue = depot_with_blue()
+    book(blue, march(11), ["Tires"])
+    expect proposed(blue) == "2027-03-11: Oil 0"
+    expect van_screen(blue).texts(css(".offers strong, .offers .figure"))
+      == ["Oil", "Would give up 0 mi"]
+
+    tab = blue.manager.open_tab("/")
+    expect trips(tab)
+      == ["Booked", "Garage in 10 days: Tires", "Proposed", "Garage in 10 days: Oil"]
+    expect tab.texts(css(".stats dd")) == ["0", "1", "0", "0"]
+  })
+}
+
+test "a van that's booked in 30 days is counted as due, and one in 31 isn't" {
+  play(() => {
+    red = open_depot()
+    book(red, march(31), [])
+    expect red.manager.open_tab("/").texts(css(".stats dd")) == ["0", "1", "0", "0"]
+    move_to(red, day(31))
+    expect red.manager.open_tab("/").texts(css(".stats dd")) == ["0", "0", "0", "0"]
   })
 }
 

@@ -32,9 +32,33 @@ fn due(depot: Depot, name: Str) -> Text {
   forecast.due.map(it => "{it.date}") else "never"
 }
 
-// ## After a long gap
+// ## The van's pace
 
 fn weekly_figure(depot: Depot) -> List<Text> { van_screen(depot).texts(css(".stats dd"))[2..4] }
+
+test "a van's screen shows the guess until its readings span a week" with test_tabs {
+  play(() => {
+    red = open_depot()
+    _ = report(red, 48_800, on: -6)
+    expect weekly_figure(red) == ["700 mi", "A guess, until there's a week of readings"]
+    _ = report(red, 48_600, on: -7)
+    expect weekly_figure(red) == ["1,400 mi", "From 7 days of readings"]
+  })
+}
+
+test "each screen says that nothing is due while a van is parked" with test_tabs {
+  play(() => {
+    red = open_depot()
+    _ = report(red, 50_000, on: -28)
+    add_job(red, job("Oil", 5_000, none, mark(-40, 46_000)))
+    tab = van_screen(red)
+    expect tab.is_visible("No visit is needed while this van stays parked.")
+    expect tab.has_text(css(".jobs tr", showing: "Oil"), "Not while it's parked")
+    for person in [red.manager, red.ann] {
+      expect person.open_tab("/").texts(css(".next")) == ["Nothing is due while it's parked"]
+    }
+  })
+}
 
 test "a repair from years ago doesn't put a job off, unless the guess is slower" with test_tabs {
   play(() => {

@@ -2,11 +2,12 @@ import test_tabs { css }
 import server/scenarios { wait }
 import ../share/samples { mark }
 import ./helpers {
-  Depot, add_job, add_van, change_settings, depot_with_jobs, edit_job, job, open_depot, proposed,
-  report, van_screen,
+  Depot, add_job, add_van, change_settings, depot_with_jobs, edit_job, job, logged, open_depot,
+  proposed, recording, report, van_screen,
 }
 import ./main { play }
 import ./vans
+import ./visits
 
 with scenarios
 
@@ -165,6 +166,27 @@ test "a manager is shown a mileage that the readings don't allow, and corrects i
     tab.type("Odometer then", "45000")
     tab.click("Save")
     expect proposed(depot) == "2027-03-11: Oil 0" and tab.count(css(".jobs .warning")) == 0
+  })
+}
+
+test "a job's form leaves out when it was last done, just while it counts from a visit"
+    with test_tabs {
+  play(() => {
+    red = open_depot()
+    add_job(red, job("Oil", 5_000, none, mark(0, 50_000)))
+    visit_id = red.manager.send(recording(red, mark(0, 50_020), ["Oil"]))
+    expect logged(red)[0].work[0].miles_given_up == 4_980
+    tab = van_screen(red)
+    tab.click("Change Oil")
+    tab.click("Edit job")
+    expect tab.is_visible("Job name") and not tab.is_visible("Last done on")
+    tab.click("Cancel")
+
+    red.manager.send(Server.visits.delete(red.van_id, visit_id))
+    wait(10s)
+    tab.click("Change Oil")
+    tab.click("Edit job")
+    expect tab.value("Last done on") == "2027-03-01" and tab.value("Odometer then") == "50000"
   })
 }
 

@@ -5,10 +5,7 @@ import ../share/odometer { days_between }
 import ../share/opening { ShutDays, Weekday }
 import ../share/samples { day, march, mark }
 import ./fleet_settings { Settings }
-import ./helpers {
-  Depot, add_job, book, booked, change_settings, depot_with_blue, edit_job, job, logged, open_depot,
-  proposed, recording, report, saved_booking, signed_in, van_screen, with_new_van,
-}
+import ./helpers { Depot, add_job, book, booked, change_settings, depot_with_blue, edit_job, job, logged, open_depot, proposed, recording, report, saved_booking, signed_in, van_screen, with_new_van }
 import ./main { play }
 
 with scenarios

@@ -4,8 +4,8 @@ import ../share/details { JobDetails }
 import ../share/samples { mark }
 import ./fleet
 import ./helpers {
-  Depot, add_van, depot_with_jobs, id_of, invited, open_depot, recording, report, signed_in,
-  van_screen,
+  Depot, add_van, depot_with_blue, depot_with_jobs, id_of, invited, open_depot, recording, report,
+  signed_in, van_screen, with_new_van,
 }
 import ./jobs
 import ./main { play }
@@ -192,5 +192,26 @@ test "a driver who is taken off a van loses the screen that they have open" with
     office.click(css(".chip-remove"))
     expect scenarios.becomes_true(10s, () => phone.is_visible("That isn't one of your vans."))
     expect not phone.is_visible("Red") and phone.count(css("main")) == 1
+  })
+}
+
+test "a driver's first screen has a form for each of their vans that's in service" with test_tabs {
+  play(() => {
+    blue = depot_with_blue()
+    red = with_new_van(blue, "Red")
+    red.manager.send(Server.vans.set_driver(red.van_id, red.ann_id, true))
+    phone = blue.ann.open_tab("/")
+    expect phone.texts(css("main h1, main h2")) == ["Your vans", "Blue", "Red"]
+    expect phone.count(css(".reading-form")) == 2
+
+    red.manager.send(Server.vans.set_retired(red.van_id, true))
+    phone.reload()
+    expect phone.texts(css("main h1, main h2")) == ["Your van", "Blue"]
+    expect phone.count(css(".reading-form")) == 1
+
+    blue.manager.send(Server.vans.set_retired(blue.van_id, true))
+    phone.reload()
+    expect phone.is_visible("You don't have a van yet. Ask your fleet manager to assign you one.")
+    expect van_screen(blue).is_visible("Nothing is planned for a retired van.")
   })
 }

@@ -3,8 +3,8 @@ import server/scenarios { kill, start, wait }
 import ../share/details { JobDetails }
 import ../share/samples { day, mark }
 import ./helpers {
-  Depot, add_job, book, booked_blue, delete_job, depot_with_blue, depot_with_jobs, edit_job,
-  invited, job, logged, open_depot, proposed, recording, report, saved_marks, van_screen,
+  Depot, add_job, book, booked_blue, change_settings, delete_job, depot_with_blue, depot_with_jobs,
+  edit_job, invited, job, logged, open_depot, proposed, recording, report, saved_marks, van_screen,
 }
 import ./jobs
 import ./main { play }
@@ -368,5 +368,15 @@ test "a one-off repair is logged without restarting any job" with test_tabs {
     tab.click("Save visit")
     expect tab.texts(css(".work li")) == ["New mirror"] and tab.is_visible("£45.00")
     expect proposed(depot) == "2027-03-11: Oil 0, Tires 1250, Inspection 1900"
+  })
+}
+
+test "changing the currency relabels a cost that's already logged" with test_tabs {
+  play(() => {
+    blue = depot_with_blue()
+    _ = blue.manager.send(recording(blue, mark(0, 50_020), ["Oil"], cost: 70.25))
+    change_settings(blue.manager, state.Settings { currency: :euros })
+    tab = blue.manager.open_tab("/vans/{blue.van_id}?tab=log")
+    expect tab.is_visible("1 job in 1 visit, for €70.25")
   })
 }
