@@ -2,6 +2,8 @@
 import time { Date }
 import ./odometer { Mark, Pace, Trend, days_between }
 
+part schedule_proofs
+
 pub type MileInterval = Int where 1 <= it <= 500_000, "Enter whole miles, from 1 to 500,000."
 pub type MonthInterval = Int where 1 <= it <= 240, "Enter whole months, from 1 to 240."
 
@@ -16,6 +18,10 @@ pub data Due { date: Date, limit: Limit }
 const last_date = Date { year: 9999, month: 12, day: 31 }
 
 pub fn Schedule.due_miles(self) -> Int? { @last_done.miles + (try @every_miles) }
+
+spec fn Schedule.is_passed_by(self, mark: Mark) -> Bool {
+  @every_miles is some(miles) and mark.miles > @last_done.miles + miles
+}
 
 pub fn Schedule.calendar_date(self) -> Date? {
   @last_done.date.plus_months(try @every_months) else last_date
@@ -113,13 +119,6 @@ pub fn Schedule.due(self, marks: [Mark], trend: Trend, today: Date) -> Due? {
     }
   }
 
-  // It's overdue, and not just due, once a reading from a later day is past its miles.
-  claim if @every_miles is some(miles)
-      and trend.newest.miles > @last_done.miles + miles
-      and @last_done.date < trend.newest.date {
-    result is some(due) and due.date < trend.newest.date
-  }
-
   // It's no sooner than it has to be: one more day would go past the limit that it names.
   claim if result is some(due) and due.date < last_date {
     match due.limit {
@@ -141,71 +140,6 @@ pub fn Schedule.due(self, marks: [Mark], trend: Trend, today: Date) -> Due? {
     (none, some(date)) => Due { date, limit: :months }
     (none, none) => none
   }
-}
-
-// A due date never contradicts a reading, however old that is.
-pub proof fn due_date_fits_reading(
-  schedule: Schedule,
-  marks: [Mark],
-  trend: Trend,
-  today: Date,
-  mark: Mark,
-) {
-  require odometer.newest(marks) == trend.newest and marks.has(mark)
-
-  spec due = schedule.due(marks, trend, today)
-
-  // A job that was read past its miles had fallen due, unless it was done that day or later.
-  claim if schedule.is_passed_by(mark) {
-    due is some(it) and (it.date < mark.date or it.date == schedule.last_done.date)
-  }
-
-  // Its miles hadn't run out before a day when they still hadn't been passed.
-  claim if due is some(it) and it.limit is :miles and it.date < mark.date <= today {
-    any other in marks { other.date <= mark.date and schedule.is_passed_by(other) }
-  }
-}
-
-// Once a reading is past a job's miles, nothing that's read on a later day changes its due date.
-// Nor does the pace, or the day when it's worked out.
-pub proof fn later_readings_keep_due_date(
-  schedule: Schedule,
-  past: Mark,
-  marks: [Mark],
-  trend: Trend,
-  today: Date,
-  new_marks: [Mark],
-  new_trend: Trend,
-  new_today: Date,
-) {
-  require odometer.newest(marks) == trend.newest and odometer.newest(new_marks) == new_trend.newest
-  require marks.has(past) and (today == new_today or past.date <= today <= new_today)
-  require odometer.agree_until(marks, new_marks, past.date)
-
-  // The readings also limit the miles that a job counts from.
-  spec was = Schedule { ..schedule, last_done: odometer.lowered_to_fit(marks, schedule.last_done) }
-  spec now = Schedule {
-    ..schedule,
-    last_done: odometer.lowered_to_fit(new_marks, schedule.last_done),
-  }
-
-  claim if was.is_passed_by(past) {
-    was.due(marks, trend, today) == now.due(new_marks, new_trend, new_today)
-  }
-
-  if was.is_passed_by(past) {
-    odometer.later_marks_lower_nothing(marks, new_marks, past, schedule.last_done)
-    prove now == was
-    spec limit = was.due_miles() else never
-    spec first = odometer.first_above(marks, limit) else never
-    prove odometer.first_above(new_marks, limit) == first
-    prove was.last_mark_before(marks, first.date) == was.last_mark_before(new_marks, first.date)
-    prove was.date_passed(marks) == was.date_passed(new_marks)
-  }
-}
-
-spec fn Schedule.is_passed_by(self, mark: Mark) -> Bool {
-  @every_miles is some(miles) and mark.miles > @last_done.miles + miles
 }
 
 // How much further the van could have gone before the job fell due, if it's done on `date` at
@@ -230,44 +164,4 @@ pub fn Schedule.miles_given_up(self, pace: Pace, date: Date, miles: Int) -> Int 
   if by_miles is some(left) and left < pace.miles.ceil_div(pace.days) { return 0 }
   by_months = @calendar_date().map(due => days_between(date, due) * pace.miles / pace.days)
   max(0, [by_miles, by_months].filter_map(left => left).min() else 0)
-}
-
-// The manager sees how many days early a job is beside the miles that it gives up, and the two
-// never disagree: to within a mile, they're those days' driving and less than a day's more.
-pub proof fn miles_agree_with_days(
-  schedule: Schedule,
-  marks: [Mark],
-  trend: Trend,
-  today: Date,
-  visit: Date,
-  due: Due,
-) {
-  spec start = max(trend.newest.date, schedule.last_done.date)
-
-  require odometer.newest(marks) == trend.newest
-  require schedule.due(marks, trend, today) == due and start <= visit < due.date < last_date
-
-  spec pace = trend.pace
-  spec days_early = days_between(visit, due.date)
-  spec given_up = schedule.miles_given_up(pace, visit, schedule.miles_on(trend, visit))
-  claim (given_up + 1) * pace.days > days_early * pace.miles
-  claim (given_up - 1) * pace.days < (days_early + 1) * pace.miles
-
-  if schedule.due_miles() is some(limit) {
-    spec left = limit - schedule.miles_on(trend, visit)
-    prove limit > trend.newest.miles and schedule.date_passed(marks) is none
-    prove if due.limit is :miles {
-      (days_between(start, due.date) + 1) * pace.miles > (limit - trend.newest.miles) * pace.days
-    }
-
-    prove days_between(start, due.date) * pace.miles
-      == days_between(start, visit) * pace.miles + days_early * pace.miles
-    prove left * pace.days >= days_early * pace.miles >= pace.miles
-    prove given_up <= left
-    prove if due.limit is :miles { (left - 1) * pace.days < (days_early + 1) * pace.miles }
-  }
-
-  if schedule.calendar_date() is some(limit) {
-    prove days_between(visit, limit) * pace.miles >= days_early * pace.miles
-  }
 }
