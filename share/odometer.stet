@@ -139,7 +139,7 @@ pub type Basis = readings | guess_in_first_week | guess_after_gap
 // Where an odometer was last seen, and how fast it's climbing.
 pub data Trend { newest: Mark, pace: Pace, basis: Basis = :readings }
 
-pub fn trend(marks: [Mark], weekly_guess: Miles) -> Trend? {
+fn trend(marks: [Mark], weekly_guess: Miles) -> Trend? {
   claim (result is none) == marks.is_empty()
   claim result?.newest == newest(marks)
 
@@ -241,4 +241,16 @@ pub fn Trend.miles_on(self, date: Date) -> Int {
   claim covered * @pace.days <= days * @pace.miles < (covered + 1) * @pace.days
 
   @newest.miles + max(0, days_between(@newest.date, date)) * @pace.miles / @pace.days
+}
+
+// A van's readings, and the trend that runs on from the newest. Only the trend is sent to the page.
+pub type History { pub readonly marks: List<Mark>, pub readonly trend: Trend }
+  claim newest(@marks) == @trend.newest
+
+pub fn history(take marks: List<Mark>, weekly_guess: Miles) -> History? {
+  claim result?.trend == trend(marks, weekly_guess)
+  claim if result is some(it) { identical(it.marks, marks) }
+
+  found = try trend(marks, weekly_guess)
+  History { marks, trend: found }
 }

@@ -1,8 +1,7 @@
 // Gathers a van's jobs into one visit, apart from those that its booking covers.
 import time { Date }
 import ./details { Booking, Name }
-import ./odometer
-import ./odometer { Mark, Trend, days_between }
+import ./odometer { History, Mark, Trend, days_between }
 import ./opening { ShutDays, is_shut, last_open_day }
 import ./schedule { Due, Schedule }
 
@@ -34,20 +33,18 @@ pub data Plan {
 
 pub fn plan(
   jobs: [Job],
-  marks: [Mark],
-  trend: Trend,
+  history: History,
   today: Date,
   gather_days: GatherDays,
   booking: Booking? = none,
   shut_days: ShutDays = [],
 ) -> Plan {
-  proved require odometer.newest(marks) == trend.newest
-  claim result.today == today and result.trend == trend and result.booking == booking
+  claim result.today == today and result.trend == history.trend and result.booking == booking
 
   // Every job gets its estimate.
   claim is_permutation(result.forecasts, jobs.map(job => Forecast {
     job,
-    due: job.schedule.due(marks, trend, today),
+    due: job.schedule.due(history, today),
   }))
 
   claim every job in jobs {
@@ -136,7 +133,7 @@ pub fn plan(
     result.offers.is_empty()
   }
 
-  var forecasts = jobs.map(job => Forecast { job, due: job.schedule.due(marks, trend, today) })
+  var forecasts = jobs.map(job => Forecast { job, due: job.schedule.due(history, today) })
   forecasts.sort_by(forecast => forecast.days_after(today) else Int.max_value())
   prove every i in 1..forecasts.size {
     if forecasts[i].due is some(later) {
@@ -157,24 +154,20 @@ pub fn plan(
 
   visit = unmoved.map(proposal => proposal.moved_off(shut_days, today))
   offers = offers_for(booking, forecasts, today, gather_days)
-  Plan { today, trend, forecasts, visit, booking, offers }
+  Plan { today, trend: history.trend, forecasts, visit, booking, offers }
 }
 
 // Compares a plan with the one that the van would get if the garage never shut.
 pub proof fn shut_days_only_move_the_visit(
   jobs: [Job],
-  marks: [Mark],
-  trend: Trend,
+  history: History,
   today: Date,
   gather_days: GatherDays,
   booking: Booking?,
   shut_days: ShutDays,
 ) {
-  require odometer.newest(marks) == trend.newest
-
-  spec usual = plan(jobs, marks, trend, today, gather_days, booking: booking)
-  spec planned =
-    plan(jobs, marks, trend, today, gather_days, booking: booking, shut_days: shut_days)
+  spec usual = plan(jobs, history, today, gather_days, booking: booking)
+  spec planned = plan(jobs, history, today, gather_days, booking: booking, shut_days: shut_days)
 
   claim planned.forecasts == usual.forecasts and planned.visit?.jobs == usual.visit?.jobs
   claim planned.booking == usual.booking and planned.offers == usual.offers

@@ -1,5 +1,5 @@
 import ./opening { Weekday }
-import ./samples { day, driving, mark, read_once, repeating }
+import ./samples { day, driving, mark, repeating }
 
 // At 100 miles a day from 50,000, this falls due `miles / 100` days after day 0.
 fn due_in(name: Name, miles: Int) -> Job {
@@ -13,19 +13,17 @@ fn visit_of(planned: Plan) -> (Date, List<Text>) {
 
 test "the visit is on the earliest date, and gathers up to the window's last day" {
   jobs = [due_in("Belt", 3_200), due_in("Tires", 3_199), due_in("Oil", 1_050)]
-  expect visit_of(plan(jobs, read_once, driving(100), day(0), 21))
-    == (day(10), ["Oil 0", "Tires 2199"])
+  expect visit_of(plan(jobs, driving(100), day(0), 21)) == (day(10), ["Oil 0", "Tires 2199"])
 }
 
 test "jobs that tie go together, even with no window" {
   jobs = [due_in("Oil", 500), due_in("Tires", 599), due_in("Belt", 600)]
-  expect visit_of(plan(jobs, read_once, driving(100), day(0), 0)) == (day(5), ["Oil 0", "Tires 0"])
+  expect visit_of(plan(jobs, driving(100), day(0), 0)) == (day(5), ["Oil 0", "Tires 0"])
 }
 
 test "an overdue job is proposed for today, and the window counts from today" {
   planned = plan(
     [due_in("Tires", 2_100), due_in("Oil", -5_000), due_in("Belt", 50)],
-    read_once,
     driving(100),
     day(0),
     21,
@@ -35,20 +33,20 @@ test "an overdue job is proposed for today, and the window counts from today" {
 }
 
 test "a job becomes overdue while nobody enters a reading" {
-  planned = plan([due_in("Oil", 500), due_in("Tires", 1_000)], read_once, driving(100), day(8), 21)
+  planned = plan([due_in("Oil", 500), due_in("Tires", 1_000)], driving(100), day(8), 21)
   expect visit_of(planned) == (day(8), ["Oil 0", "Tires 200"])
 }
 
 test "the jobs are listed as they fall due, and one with no date stays out of the visit" {
   yearly = Job { id: "1", name: "Inspection", schedule: repeating(none, 12, mark(-336, 20_000)) }
-  planned = plan([due_in("Belt", 1), yearly, due_in("Oil", 0)], read_once, driving(0), day(0), 90)
+  planned = plan([due_in("Belt", 1), yearly, due_in("Oil", 0)], driving(0), day(0), 90)
   expect planned.forecasts.map(it => Text(it.job.name)) == ["Oil", "Inspection", "Belt"]
   expect visit_of(planned) == (day(0), ["Oil 0", "Inspection 0"])
 }
 
 test "there's no visit if nothing has a date" {
-  expect plan([], read_once, driving(100), day(0), 21).visit is none
-  expect plan([due_in("Oil", 500)], read_once, driving(0), day(0), 21).visit is none
+  expect plan([], driving(100), day(0), 21).visit is none
+  expect plan([due_in("Oil", 500)], driving(0), day(0), 21).visit is none
 }
 
 test "any jobs and readings can be planned, on any day" (
@@ -59,8 +57,8 @@ test "any jobs and readings can be planned, on any day" (
   days: GatherDays,
   shut_days: ShutDays,
 ) {
-  planned =
-    plan(jobs, marks, odometer.trend(marks, guess) else return, today, days, shut_days: shut_days)
+  history = odometer.history(marks, guess) else return
+  planned = plan(jobs, history, today, days, shut_days: shut_days)
   for forecast in planned.forecasts { expect planned.miles_given_up(forecast) >= 0 }
 }
 
@@ -73,7 +71,7 @@ fn booked_for(offset: Int, job_ids: List<Text>) -> Booking {
 // Oil is due on day 10, Tires on day 20 and Belt on day 70.
 fn plan_around(booking: Booking, today: Int = 0, gather_days: GatherDays = 21) -> Plan {
   jobs = [due_in("Belt", 7_000), due_in("Tires", 2_000), due_in("Oil", 1_000)]
-  plan(jobs, read_once, driving(100), day(today), gather_days, booking: booking)
+  plan(jobs, driving(100), day(today), gather_days, booking: booking)
 }
 
 test "a booking covers its jobs up to their due date, and a later one leaves them proposed" {
@@ -96,8 +94,7 @@ test "a booked job is late by so many days, or else gives up so many miles" {
 }
 
 test "a job with no due date is never late" {
-  planned =
-    plan([due_in("Oil", 500)], read_once, driving(0), day(0), 21, booking: booked_for(365, ["Oil"]))
+  planned = plan([due_in("Oil", 500)], driving(0), day(0), 21, booking: booked_for(365, ["Oil"]))
   oil = planned.forecasts[0]
   expect oil.days_late(day(365)) is none and oil.is_covered(planned.booking, day(0))
   expect planned.miles_given_up_on(oil, day(365)) == 500
@@ -132,22 +129,15 @@ test "a booked van's proposal is the one that it would get with just the jobs th
     jobs.push(job)
   }
 
-  expect plan(jobs, read_once, driving(100), day(0), days, booking: booking).visit
-    == plan(uncovered, read_once, driving(100), day(0), days).visit
+  expect plan(jobs, driving(100), day(0), days, booking: booking).visit
+    == plan(uncovered, driving(100), day(0), days).visit
 }
 
 // ## With shut days
 // Day 0 is a Monday.
 
 fn oil_visit(due_on: Int, today: Int, shut_days: ShutDays) -> Proposal {
-  planned = plan(
-    [due_in("Oil", due_on * 100)],
-    read_once,
-    driving(100),
-    day(today),
-    21,
-    shut_days: shut_days,
-  )
+  planned = plan([due_in("Oil", due_on * 100)], driving(100), day(today), 21, shut_days: shut_days)
   planned.visit else panic("there's no visit")
 }
 
@@ -164,9 +154,8 @@ test "a visit stays on its shut day once the last open one has passed" {
 
 test "a visit can be planned on the calendar's first day, though that's shut" {
   first = Date { year: 0, month: 1, day: 1 }
-  visit = plan([due_in("Oil", -100)], read_once, driving(100), first, 21, shut_days: [
-    :saturday,
-  ]).visit else never
+  visit =
+    plan([due_in("Oil", -100)], driving(100), first, 21, shut_days: [:saturday]).visit else never
   expect visit.date == day(-300)  // That's when the job was last done.
   expect last_open_day([:saturday], first, first) is none
 }

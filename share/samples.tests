@@ -1,6 +1,7 @@
 // The days, readings and schedules that tests are written with.
 import time { Date }
-import ./odometer { Day, Mark, Pace, Trend }
+import ./odometer
+import ./odometer { Day, History, Mark }
 import ./schedule { MileInterval, MonthInterval, Schedule }
 
 // Day 0 is March 1, 2027, when a scene starts.
@@ -12,11 +13,11 @@ pub fn march(number: Int) -> Day { day(number - 1) }
 
 pub fn mark(offset: Int, miles: Int) -> Mark { Mark { date: day(offset), miles } }
 
-// A van that's at 50,000 miles on day 0.
-pub const read_once: List<Mark> = [mark(0, 50_000)]
+// A van that has been read just once, at 50,000 miles on day 0, and so goes by its guess.
+pub fn driving(daily_miles: Int) -> History { history_of([mark(0, 50_000)], daily_miles * 7) }
 
-pub fn driving(daily_miles: Int) -> Trend {
-  Trend { newest: mark(0, 50_000), pace: Pace { miles: daily_miles, days: 1 } }
+pub fn history_of(marks: [Mark], weekly_guess: Int) -> History {
+  odometer.history(marks, weekly_guess) else panic("every van has a reading")
 }
 
 pub fn repeating(miles: MileInterval?, months: MonthInterval?, last_done: Mark) -> Schedule {

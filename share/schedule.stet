@@ -1,6 +1,6 @@
 // When a recurring job falls due, and what's lost by doing it sooner.
 import time { Date }
-import ./odometer { Mark, Pace, Trend, days_between }
+import ./odometer { History, Mark, Pace, Trend, days_between }
 
 part schedule_proofs
 
@@ -44,10 +44,10 @@ pub fn Schedule.miles_on(self, trend: Trend, date: Date) -> Int {
 }
 
 // The last day on which the van is expected to be within the job's miles.
-fn Schedule.mileage_date(self, marks: [Mark], trend: Trend, today: Date) -> Date? {
-  (start, pace) = (@start_of_estimate(trend), trend.pace)
+fn Schedule.mileage_date(self, history: History, today: Date) -> Date? {
+  (start, pace) = (@start_of_estimate(history.trend), history.trend.pace)
   miles_left = (try @due_miles()) - start.miles
-  passed = @date_passed(marks)
+  passed = @date_passed(history.marks)
   if passed is not none or miles_left <= 0 {
     // A change of time zone can leave a reading, or the last service, dated after today.
     return max(min(passed else start.date, today), @last_done.date)
@@ -95,9 +95,8 @@ fn Schedule.last_mark_before(self, marks: [Mark], date: Date) -> Mark {
 }
 
 // Returns none for a job that goes only by miles, on a van that isn't moving toward them.
-pub fn Schedule.due(self, marks: [Mark], trend: Trend, today: Date) -> Due? {
-  proved require odometer.newest(marks) == trend.newest
-
+pub fn Schedule.due(self, history: History, today: Date) -> Due? {
+  spec trend = history.trend
   spec start = max(trend.newest.date, @last_done.date)
 
   // It's never before the job was last done.
@@ -125,13 +124,13 @@ pub fn Schedule.due(self, marks: [Mark], trend: Trend, today: Date) -> Due? {
       :months => @every_months is some(months) and @last_done.date.plus_months(months) == due.date
       :miles => @every_miles is some(miles)
         and (trend.newest.miles >= @last_done.miles + miles
-          or (any mark in marks { @is_passed_by(mark) })
+          or (any mark in history.marks { @is_passed_by(mark) })
           or (days_between(start, due.date) + 1) * trend.pace.miles
             > (@last_done.miles + miles - trend.newest.miles) * trend.pace.days)
     }
   }
 
-  match (@mileage_date(marks, trend, today), @calendar_date()) {
+  match (@mileage_date(history, today), @calendar_date()) {
     (some(by_miles), some(by_months)) if by_months <= by_miles => Due {
       date: by_months,
       limit: :months,

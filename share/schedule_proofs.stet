@@ -2,16 +2,10 @@
 part of schedule
 
 // A due date never contradicts a reading, however old that is.
-pub proof fn due_date_fits_reading(
-  schedule: Schedule,
-  marks: [Mark],
-  trend: Trend,
-  today: Date,
-  mark: Mark,
-) {
-  require odometer.newest(marks) == trend.newest and marks.has(mark)
+pub proof fn due_date_fits_reading(schedule: Schedule, history: History, today: Date, mark: Mark) {
+  require history.marks.has(mark)
 
-  spec due = schedule.due(marks, trend, today)
+  spec due = schedule.due(history, today)
 
   // A job that was read past its miles had fallen due, unless it was done that day or later.
   claim if schedule.is_passed_by(mark) {
@@ -20,7 +14,7 @@ pub proof fn due_date_fits_reading(
 
   // Its miles hadn't run out before a day when they still hadn't been passed.
   claim if due is some(it) and it.limit is :miles and it.date < mark.date <= today {
-    any other in marks { other.date <= mark.date and schedule.is_passed_by(other) }
+    any other in history.marks { other.date <= mark.date and schedule.is_passed_by(other) }
   }
 }
 
@@ -29,14 +23,14 @@ pub proof fn due_date_fits_reading(
 pub proof fn later_readings_keep_due_date(
   schedule: Schedule,
   past: Mark,
-  marks: [Mark],
-  trend: Trend,
+  history: History,
   today: Date,
-  new_marks: [Mark],
-  new_trend: Trend,
+  new_history: History,
   new_today: Date,
 ) {
-  require odometer.newest(marks) == trend.newest and odometer.newest(new_marks) == new_trend.newest
+  spec marks = history.marks
+  spec new_marks = new_history.marks
+
   require marks.has(past) and (today == new_today or past.date <= today <= new_today)
   require odometer.agree_until(marks, new_marks, past.date)
 
@@ -47,9 +41,7 @@ pub proof fn later_readings_keep_due_date(
     last_done: odometer.lowered_to_fit(new_marks, schedule.last_done),
   }
 
-  claim if was.is_passed_by(past) {
-    was.due(marks, trend, today) == now.due(new_marks, new_trend, new_today)
-  }
+  claim if was.is_passed_by(past) { was.due(history, today) == now.due(new_history, new_today) }
 
   if was.is_passed_by(past) {
     odometer.later_marks_lower_nothing(marks, new_marks, past, schedule.last_done)
@@ -66,16 +58,15 @@ pub proof fn later_readings_keep_due_date(
 // never disagree: to within a mile, they're those days' driving and less than a day's more.
 pub proof fn miles_agree_with_days(
   schedule: Schedule,
-  marks: [Mark],
-  trend: Trend,
+  history: History,
   today: Date,
   visit: Date,
   due: Due,
 ) {
+  spec trend = history.trend
   spec start = max(trend.newest.date, schedule.last_done.date)
 
-  require odometer.newest(marks) == trend.newest
-  require schedule.due(marks, trend, today) == due and start <= visit < due.date < last_date
+  require schedule.due(history, today) == due and start <= visit < due.date < last_date
 
   spec pace = trend.pace
   spec days_early = days_between(visit, due.date)
@@ -85,7 +76,7 @@ pub proof fn miles_agree_with_days(
 
   if schedule.due_miles() is some(limit) {
     spec left = limit - schedule.miles_on(trend, visit)
-    prove limit > trend.newest.miles and schedule.date_passed(marks) is none
+    prove limit > trend.newest.miles and schedule.date_passed(history.marks) is none
     prove if due.limit is :miles {
       (days_between(start, due.date) + 1) * pace.miles > (limit - trend.newest.miles) * pace.days
     }

@@ -65,17 +65,17 @@ pub fn summarize(db: State, van: OpenVan, now: Moment) -> VanSummary {
 }
 
 pub fn plan_for(db: State, van: OpenVan, now: Moment) -> Plan {
-  claim odometer.trend(db.marks(van.id), van.saved.details.weekly_miles) == result.trend
+  spec own_history = odometer.history(db.marks(van.id), van.saved.details.weekly_miles)
+  claim own_history?.trend == result.trend
   claim result.today == db.settings.today(now)
   claim result.booking == db.bookings.row(van.id)
   claim if van.saved.is_retired {
     result.forecasts.is_empty() and result.visit is none
   } else {
     jobs = jobs_of(db, van).map(job => fitted_to(db.marks(van.id), job))
-    result == planning.plan(
+    own_history is some(history) and result == planning.plan(
       jobs,
-      db.marks(van.id),
-      result.trend,
+      history,
       result.today,
       db.settings.gather_days,
       booking: db.bookings.row(van.id),
@@ -94,13 +94,12 @@ pub fn plan_for(db: State, van: OpenVan, now: Moment) -> Plan {
     odometer.can_have_reached(db.marks(van.id), done.date, done.miles)
   }
 
-  marks = db.marks(van.id)
-  trend =
-    odometer.trend(marks, van.saved.details.weekly_miles) else panic("every van has a reading")
+  history = odometer.history(db.marks(van.id), van.saved.details.weekly_miles)
+    else panic("every van has a reading")
   jobs: List<Job> = if van.saved.is_retired {
     []
   } else {
-    jobs_of(db, van).map(job => fitted_to(marks, job))
+    jobs_of(db, van).map(job => fitted_to(history.marks, job))
   }
 
   prove van.saved.is_retired or every id: Text {
@@ -110,8 +109,7 @@ pub fn plan_for(db: State, van: OpenVan, now: Moment) -> Plan {
   booking = db.bookings.get(van.id)
   planning.plan(
     jobs,
-    marks,
-    trend,
+    history,
     db.settings.today(now),
     db.settings.gather_days,
     booking: booking,
