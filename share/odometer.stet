@@ -131,6 +131,11 @@ pub data Pace { miles: Miles, days: Span }
 
 pub fn Pace.weekly_miles(self) -> Int { (@miles * 7 + @days / 2) / @days }
 
+// The whole miles that are covered from `start` to `end`, or 0 if `end` is earlier.
+pub fn Pace.miles_between(self, start: Date, end: Date) -> Int {
+  max(0, days_between(start, end)) * @miles / @days
+}
+
 fn Pace.is_slower_than(self, other: Pace) -> Bool { @miles * other.days < other.miles * @days }
 
 // Where a pace comes from.
@@ -240,7 +245,7 @@ pub fn Trend.miles_on(self, date: Date) -> Int {
   spec days = max(0, days_between(@newest.date, date))
   claim covered * @pace.days <= days * @pace.miles < (covered + 1) * @pace.days
 
-  @newest.miles + max(0, days_between(@newest.date, date)) * @pace.miles / @pace.days
+  @newest.miles + @pace.miles_between(@newest.date, date)
 }
 
 // A van's readings, and the trend that runs on from the newest. Only the trend is sent to the page.

@@ -29,8 +29,8 @@ pub fn Schedule.calendar_date(self) -> Date? {
 
 // A job's estimate runs on from the newest reading's miles. If it was done since that reading, the
 // days before it was done don't count against it.
-fn Schedule.start_of_estimate(self, trend: Trend) -> Mark {
-  Mark { date: max(trend.newest.date, @last_done.date), miles: trend.newest.miles }
+fn Schedule.start_of_estimate(self, trend: Trend) -> Date {
+  max(trend.newest.date, @last_done.date)
 }
 
 // Estimates the odometer, as this job counts it.
@@ -40,21 +40,30 @@ pub fn Schedule.miles_on(self, trend: Trend, date: Date) -> Int {
   spec days = max(0, days_between(max(trend.newest.date, @last_done.date), date))
   claim covered * trend.pace.days <= days * trend.pace.miles < (covered + 1) * trend.pace.days
 
-  Trend { ..trend, newest: @start_of_estimate(trend) }.miles_on(date)
+  trend.newest.miles + trend.pace.miles_between(@start_of_estimate(trend), date)
 }
 
 // The last day on which the van is expected to be within the job's miles.
 fn Schedule.mileage_date(self, history: History, today: Date) -> Date? {
-  (start, pace) = (@start_of_estimate(history.trend), history.trend.pace)
-  miles_left = (try @due_miles()) - start.miles
-  passed = @date_passed(history.marks)
-  if passed is not none or miles_left <= 0 {
-    // A change of time zone can leave a reading, or the last service, dated after today.
-    return max(min(passed else start.date, today), @last_done.date)
-  }
+  trend = history.trend
+  miles_left = (try @due_miles()) - trend.newest.miles
+  start = @start_of_estimate(trend)
 
-  if pace.miles == 0 { return none }
-  start.date.plus_days(miles_left * pace.days / pace.miles) else last_date
+  // A reading is past the job's miles, so they ran out on the way there.
+  if @date_passed(history.marks) is some(date) { return @due_by_now(date, today) }
+
+  // The newest reading is exactly at them, so the job is due even if the van is parked.
+  if miles_left == 0 { return @due_by_now(start, today) }
+
+  // They're still ahead, so it depends on the pace.
+  if trend.pace.miles == 0 { return none }
+  start.plus_days(miles_left * trend.pace.days / trend.pace.miles) else last_date
+}
+
+// A change of time zone can leave a reading dated after today, but miles that it has reached are
+// due today at the latest. If it has left the job last done after today too, that day is the limit.
+fn Schedule.due_by_now(self, reached_on: Date, today: Date) -> Date {
+  min(reached_on, max(today, @last_done.date))
 }
 
 // Estimates when the van went past the job's miles, if a reading shows that it has. This assumes
@@ -62,6 +71,7 @@ fn Schedule.mileage_date(self, history: History, today: Date) -> Date? {
 fn Schedule.date_passed(self, marks: [Mark]) -> Date? {
   claim never panics
   claim (result is none) == every mark in marks { not @is_passed_by(mark) }
+  claim if result is some(date) { date >= @last_done.date }
   claim if result is some(date) {
     every mark in marks {
       not @is_passed_by(mark) or date < mark.date or date == @last_done.date
@@ -161,6 +171,6 @@ pub fn Schedule.miles_given_up(self, pace: Pace, date: Date, miles: Int) -> Int 
 
   by_miles = @due_miles().map(due => due - miles)
   if by_miles is some(left) and left < pace.miles.ceil_div(pace.days) { return 0 }
-  by_months = @calendar_date().map(due => days_between(date, due) * pace.miles / pace.days)
+  by_months = @calendar_date().map(due => pace.miles_between(date, due))
   max(0, [by_miles, by_months].filter_map(left => left).min() else 0)
 }

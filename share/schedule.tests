@@ -45,6 +45,12 @@ test "a job whose miles were reached before it was last done fell due that day" 
   expect oil.due(driving(100), day(each(0, 1, 9)))?.date == day(1)
 }
 
+test "miles that were read after today, since the time zone changed, are due today" {
+  (reading, due_on) = each((mark(1, 50_000), 0), (mark(2, 50_001), 0), (mark(1, 51_000), -5))
+  history = history_of([reading], 700)
+  expect repeating(1_000, none, mark(-11, 49_000)).due(history, day(0))?.date == day(due_on)
+}
+
 test "a van that barely moves gets a date within the calendar" {
   crawling = history_of([mark(-400, 0), mark(0, 1)], 0)
   expect repeating(500_000, none, mark(0, 0)).due(crawling, day(0))?.date == last_date
