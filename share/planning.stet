@@ -254,22 +254,9 @@ pub fn Forecast.days_late(self, date: Date) -> Int? {
   if days < 0 { -days } else { none }
 }
 
-// What a job gives up if it's done at the proposed visit.
-pub fn Plan.miles_given_up(self, forecast: Forecast) -> Int {
-  // Only a job that's done early gives up anything, and that's counted from the estimated odometer.
-  claim if @visit is some(visit) and not (forecast.due is some(due) and due.date <= visit.date) {
-    odometer_then = forecast.job.schedule.miles_on(@trend, visit.date)
-    result == forecast.job.schedule.miles_given_up(@trend.pace, visit.date, odometer_then)
-  } else {
-    result == 0
-  }
-
-  visit = @visit else return 0
-  @miles_given_up_on(forecast, visit.date)
-}
-
 // What a job would give up on a day that's proposed or booked.
-pub fn Plan.miles_given_up_on(self, forecast: Forecast, date: Date) -> Int {
+pub fn Plan.estimated_miles_given_up(self, forecast: Forecast, date: Date) -> Int {
+  // Only a job that's done early gives up anything, and that's counted from the estimated odometer.
   claim if forecast.due is some(due) and due.date <= date {
     result == 0
   } else {
@@ -282,8 +269,9 @@ pub fn Plan.miles_given_up_on(self, forecast: Forecast, date: Date) -> Int {
   schedule.miles_given_up(@trend.pace, date, schedule.miles_on(@trend, date))
 }
 
-// What a job gives up at a real visit. That isn't known for one from before it was last done.
-pub fn Plan.miles_given_up_at(self, job: Job, visit: Mark) -> Int? {
+// What a job gives up at a visit that has happened, by the odometer then. That isn't known for a
+// visit from before it was last done.
+pub fn Plan.actual_miles_given_up(self, job: Job, visit: Mark) -> Int? {
   claim (result is none)
     == (visit.date < job.schedule.last_done.date or visit.miles < job.schedule.last_done.miles)
   claim result is none

@@ -8,7 +8,10 @@ fn due_in(name: Name, miles: Int) -> Job {
 
 fn visit_of(planned: Plan) -> (Date, List<Text>) {
   visit = planned.visit else panic("there's no visit")
-  (visit.date, visit.jobs.map(it => "{it.job.name} {planned.miles_given_up(it)}"))
+  (
+    visit.date,
+    visit.jobs.map(it => "{it.job.name} {planned.estimated_miles_given_up(it, visit.date)}"),
+  )
 }
 
 test "the visit is on the earliest date, and gathers up to the window's last day" {
@@ -59,7 +62,8 @@ test "any jobs and readings can be planned, on any day" (
 ) {
   history = odometer.history(marks, guess) else return
   planned = plan(jobs, history, today, days, shut_days: shut_days)
-  for forecast in planned.forecasts { expect planned.miles_given_up(forecast) >= 0 }
+  date = planned.visit?.date else today
+  for forecast in planned.forecasts { expect planned.estimated_miles_given_up(forecast, date) >= 0 }
 }
 
 // ## With a booking
@@ -90,14 +94,14 @@ test "a booked job is late by so many days, or else gives up so many miles" {
   planned = plan_around(booked_for(8, ["Oil"]))
   oil = planned.forecasts[0]
   expect [9, 10, 11].map(it => oil.days_late(day(it))) == [none, none, some(1)]
-  expect [9, 10, 11].map(it => planned.miles_given_up_on(oil, day(it))) == [100, 0, 0]
+  expect [9, 10, 11].map(it => planned.estimated_miles_given_up(oil, day(it))) == [100, 0, 0]
 }
 
 test "a job with no due date is never late" {
   planned = plan([due_in("Oil", 500)], driving(0), day(0), 21, booking: booked_for(365, ["Oil"]))
   oil = planned.forecasts[0]
   expect oil.days_late(day(365)) is none and oil.is_covered(planned.booking, day(0))
-  expect planned.miles_given_up_on(oil, day(365)) == 500
+  expect planned.estimated_miles_given_up(oil, day(365)) == 500
 }
 
 test "a booking is offered the jobs that fall due from its day to the end of the look-ahead" {

@@ -73,14 +73,15 @@ pub fn plan_for(db: State, van: OpenVan, now: Moment) -> Plan {
     result.forecasts.is_empty() and result.visit is none
   } else {
     jobs = jobs_of(db, van).map(job => fitted_to(db.marks(van.id), job))
-    own_history is some(history) and result == planning.plan(
-      jobs,
-      history,
-      result.today,
-      db.settings.gather_days,
-      booking: db.bookings.row(van.id),
-      shut_days: db.settings.shut_days,
-    )
+    own_history is some(history)
+      and result == planning.plan(
+        jobs,
+        history,
+        result.today,
+        db.settings.gather_days,
+        booking: db.bookings.row(van.id),
+        shut_days: db.settings.shut_days,
+      )
   }
 
   // No job of a van that's in service is left out.

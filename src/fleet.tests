@@ -1,7 +1,9 @@
 import test_tabs { css }
 import server/scenarios { anonymous, wait }
 import ../share/samples { mark }
-import ./helpers { Depot, add_job, depot_with_jobs, job, open_depot, report, signed_in, van_screen, with_new_van }
+import ./helpers {
+  Depot, add_job, depot_with_jobs, job, open_depot, report, signed_in, van_screen, with_new_van,
+}
 import ./main { play }
 import ./vans
 

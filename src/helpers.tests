@@ -247,7 +247,7 @@ pub fn booked(depot: Depot) -> Text {
 pub fn figures(plan: Plan, forecasts: [Forecast], date: Date) -> Text {
   each_job = forecasts.map(it => match it.days_late(date) {
     some(days) => "{it.job.name} {days} late"
-    none => "{it.job.name} {plan.miles_given_up_on(it, date)}"
+    none => "{it.job.name} {plan.estimated_miles_given_up(it, date)}"
   })
 
   each_job.join(", ")

@@ -143,7 +143,7 @@ fn work_done(plan: Plan, job_ids: [Text], mark: Mark) -> List<Work> {
       job_ids.has(work.job_id) and any forecast in plan.forecasts {
         forecast.job.id == work.job_id
           and work.name == forecast.job.name
-          and work.miles_given_up == plan.miles_given_up_at(forecast.job, mark)
+          and work.miles_given_up == plan.actual_miles_given_up(forecast.job, mark)
       }
     }
   }
@@ -162,7 +162,7 @@ fn work_done(plan: Plan, job_ids: [Text], mark: Mark) -> List<Work> {
   done.map(job => Work {
     job_id: job.id,
     name: job.name,
-    miles_given_up: plan.miles_given_up_at(job, mark),
+    miles_given_up: plan.actual_miles_given_up(job, mark),
   })
 }
 

@@ -102,10 +102,10 @@ pub view EarlyOrLate(plan: Plan, forecast: Forecast, date: Date, is_chosen: Bool
     (some(days), true) => <span class="figure badge danger">"{wording.days(days)} late"</span>
     (some(days), false) => <small class="figure muted">"Would be {wording.days(days)} late"</small>
     (none, true) => <span class="figure">
-      "Gives up {wording.miles(plan.miles_given_up_on(forecast, date))}"
+      "Gives up {wording.miles(plan.estimated_miles_given_up(forecast, date))}"
     </span>
     (none, false) => <small class="figure muted">
-      "Would give up {wording.miles(plan.miles_given_up_on(forecast, date))}"
+      "Would give up {wording.miles(plan.estimated_miles_given_up(forecast, date))}"
     </small>
   }
 }

@@ -6,7 +6,7 @@ import ./wording
 
 // The children are its buttons.
 pub view VisitCard(plan: Plan, visit: Proposal, children: view()) {
-  live given_up = visit.jobs.sum(forecast => plan.miles_given_up(forecast))
+  live given_up = visit.jobs.sum(forecast => plan.estimated_miles_given_up(forecast, visit.date))
 
   <article class="card stack visit" aria-label="Proposed visit">
     <div class="row">
@@ -42,7 +42,7 @@ pub view VisitCard(plan: Plan, visit: Proposal, children: view()) {
 
 view VisitJob(plan: Plan, date: Date, forecast: Forecast) {
   days_early = forecast.days_after(date) else return
-  given_up = plan.miles_given_up(forecast)
+  given_up = plan.estimated_miles_given_up(forecast, date)
   schedule = forecast.job.schedule
 
   <li>

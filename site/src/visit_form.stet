@@ -100,7 +100,7 @@ pub view RecordVisitDialog(van: VanSummary, booking: Booking? = none, on.close) 
 }
 
 view GivenUp(plan: Plan, job: Job, visit: Mark, is_ticked: Bool) {
-  if plan.miles_given_up_at(job, visit) is some(miles) and miles > 0 {
+  if plan.actual_miles_given_up(job, visit) is some(miles) and miles > 0 {
     verb = if is_ticked { "Gives" } else { "Would give" }
     <small class="end given-up" class.muted={not is_ticked}>
       "{verb} up {wording.miles(miles)}"
