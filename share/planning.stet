@@ -11,22 +11,26 @@ pub type GatherDays = Int where 0 <= it <= 90, "Enter a whole number of days, fr
 pub data Job { key id: Text, name: Name, schedule: Schedule }
 pub data Forecast { job: Job, due: Due? }
 
-pub data Proposal {
-  date: Date,
-  jobs: List<Forecast>,
-  moved_from: Date? = none,      // The shut day that it would have been on.
-  is_on_shut_day: Bool = false,  // There was no open day to move it to.
-}
+// What the garage's shut days have done to a proposal's day.
+pub type Placement =
+  | on_own_day
+  | moved_from(shut_day: Date)
+  | stuck_on_shut_day  // There was no open day to move it to.
+
+// A visit that's suggested. One that has happened is a state.Visit.
+pub data Proposal { date: Date, jobs: List<Forecast>, placement: Placement = :on_own_day }
 
 // The day that it would be on if the garage never shut.
-pub spec fn Proposal.unmoved_date(self) -> Date { @moved_from else @date }
+spec fn Proposal.unmoved_date(self) -> Date {
+  if @placement is :moved_from(shut_day) { shut_day } else { @date }
+}
 
 // What lies ahead for a van. The forecasts are in the order that they fall due.
 pub data Plan {
   today: Date,
   trend: Trend,
   forecasts: List<Forecast>,
-  visit: Proposal?,
+  proposal: Proposal?,
   booking: Booking?,
   offers: List<Forecast>,  // The jobs that are worth adding to the booking.
 }
@@ -54,7 +58,7 @@ pub fn plan(
   // A booking never hides a job: one that it doesn't cover has a visit proposed in time.
   claim every forecast in result.forecasts {
     if forecast.due is some(due) and not forecast.is_covered(booking, today) {
-      result.visit is some(visit) and visit.date <= max(due.date, today)
+      result.proposal is some(proposal) and proposal.date <= max(due.date, today)
     }
   }
 
@@ -65,49 +69,51 @@ pub fn plan(
     }
   }
 
-  claim (result.visit is none) == every forecast in result.forecasts {
+  claim (result.proposal is none) == every forecast in result.forecasts {
     forecast.due is none or forecast.is_covered(booking, today)
   }
 
-  // Before any move, the visit is on the first due date of a job that isn't covered, or today if
+  // Before any move, the proposal is on the first due date of a job that isn't covered, or today if
   // that has passed.
-  claim if result.visit is some(visit) {
+  claim if result.proposal is some(proposal) {
     any forecast in result.forecasts {
       not forecast.is_covered(booking, today)
         and forecast.due is some(due)
-        and visit.unmoved_date() == max(due.date, today)
+        and proposal.unmoved_date() == max(due.date, today)
     }
       and every forecast in result.forecasts {
         if forecast.due is some(due) and not forecast.is_covered(booking, today) {
-          visit.unmoved_date() <= max(due.date, today)
+          proposal.unmoved_date() <= max(due.date, today)
         }
       }
   }
 
   // It's only moved off a shut day, and to an earlier one that's open.
-  claim if result.visit is some(visit) and visit.moved_from is some(shut) {
-    is_shut(shut_days, shut) and visit.date < shut and not is_shut(shut_days, visit.date)
+  claim if result.proposal is some(proposal) and proposal.placement is :moved_from(shut) {
+    is_shut(shut_days, shut) and proposal.date < shut and not is_shut(shut_days, proposal.date)
   }
 
-  // If any day from today to then is open, the visit is on the last of those.
-  claim if result.visit is some(visit) {
+  // If any day from today to then is open, the proposal is on the last of those.
+  claim if result.proposal is some(proposal) {
     every date: Date {
-      if today <= date <= visit.unmoved_date() and not is_shut(shut_days, date) {
-        date <= visit.date and not is_shut(shut_days, visit.date)
+      if today <= date <= proposal.unmoved_date() and not is_shut(shut_days, date) {
+        date <= proposal.date and not is_shut(shut_days, proposal.date)
       }
     }
   }
 
   // Nobody is sent to a shut garage without being told.
-  claim if result.visit is some(visit) { visit.is_on_shut_day == is_shut(shut_days, visit.date) }
+  claim if result.proposal is some(proposal) {
+    (proposal.placement is :stuck_on_shut_day) == is_shut(shut_days, proposal.date)
+  }
 
   // It has just the jobs that aren't covered and fall due by the unmoved day or soon after, each
   // once.
-  claim if result.visit is some(visit) {
-    visit.jobs == result.forecasts.filter(forecast => {
+  claim if result.proposal is some(proposal) {
+    proposal.jobs == result.forecasts.filter(forecast => {
       not forecast.is_covered(booking, today)
         and forecast.due is some(due)
-        and due.date.day_number() <= visit.unmoved_date().day_number() + gather_days
+        and due.date.day_number() <= proposal.unmoved_date().day_number() + gather_days
     })
   }
 
@@ -115,12 +121,16 @@ pub fn plan(
   claim every forecast in result.forecasts {
     if forecast.due is some(due) and due.date < today {
       (booking is some(booked) and booked.date == today and booked.job_ids.has(forecast.job.id))
-        or (result.visit is some(visit) and visit.date == today and visit.jobs.has(forecast))
+        or (result.proposal is some(proposal)
+          and proposal.date == today
+          and proposal.jobs.has(forecast))
     }
   }
 
   // Nobody is sent to the garage on a day that has passed, or for nothing.
-  claim if result.visit is some(visit) { visit.date >= today and not visit.jobs.is_empty() }
+  claim if result.proposal is some(proposal) {
+    proposal.date >= today and not proposal.jobs.is_empty()
+  }
 
   // Until its day has passed, a booking is offered the other jobs that fall due then or soon after.
   claim if booking is some(booked) and booked.date >= today {
@@ -143,22 +153,22 @@ pub fn plan(
 
   uncovered = forecasts.filter(forecast => not forecast.is_covered(booking, today))
   unmoved = propose(uncovered, today, gather_days)
-  if unmoved is some(proposal) {
+  if unmoved is some(found) {
     proof filter_twice(
       forecasts,
       forecast => not forecast.is_covered(booking, today),
       forecast => forecast.due is some(due)
-        and due.date.day_number() <= proposal.date.day_number() + gather_days,
+        and due.date.day_number() <= found.date.day_number() + gather_days,
     )
   }
 
-  visit = unmoved.map(proposal => proposal.moved_off(shut_days, today))
+  proposal = unmoved.map(it => it.moved_off(shut_days, today))
   offers = offers_for(booking, forecasts, today, gather_days)
-  Plan { today, trend: history.trend, forecasts, visit, booking, offers }
+  Plan { today, trend: history.trend, forecasts, proposal, booking, offers }
 }
 
 // Compares a plan with the one that the van would get if the garage never shut.
-pub proof fn shut_days_only_move_the_visit(
+pub proof fn shut_days_only_move_the_proposal(
   jobs: [Job],
   history: History,
   today: Date,
@@ -169,9 +179,11 @@ pub proof fn shut_days_only_move_the_visit(
   spec usual = plan(jobs, history, today, gather_days, booking: booking)
   spec planned = plan(jobs, history, today, gather_days, booking: booking, shut_days: shut_days)
 
-  claim planned.forecasts == usual.forecasts and planned.visit?.jobs == usual.visit?.jobs
+  claim planned.forecasts == usual.forecasts and planned.proposal?.jobs == usual.proposal?.jobs
   claim planned.booking == usual.booking and planned.offers == usual.offers
-  claim if usual.visit is some(visit) and not is_shut(shut_days, visit.date) { planned == usual }
+  claim if usual.proposal is some(proposal) and not is_shut(shut_days, proposal.date) {
+    planned == usual
+  }
 }
 
 proof fn filter_twice(all: [Forecast], first: fn(Forecast) -> Bool, second: fn(Forecast) -> Bool) {
@@ -195,18 +207,19 @@ pub fn Forecast.is_covered(self, booking: Booking?, today: Date) -> Bool {
 
 fn propose(forecasts: [Forecast], today: Date, gather_days: GatherDays) -> Proposal? {
   claim (result is none) == every forecast in forecasts { forecast.due is none }
-  claim if result is some(visit) {
+  claim if result is some(proposal) {
     (every forecast in forecasts {
-      if forecast.due is some(due) { visit.date <= max(due.date, today) }
+      if forecast.due is some(due) { proposal.date <= max(due.date, today) }
     })
       and any forecast in forecasts {
-        forecast.due is some(due) and visit.date == max(due.date, today)
+        forecast.due is some(due) and proposal.date == max(due.date, today)
       }
   }
 
-  claim if result is some(visit) {
-    visit.jobs == forecasts.filter(forecast => {
-      forecast.due is some(due) and due.date.day_number() <= visit.date.day_number() + gather_days
+  claim if result is some(proposal) {
+    proposal.jobs == forecasts.filter(forecast => {
+      forecast.due is some(due)
+        and due.date.day_number() <= proposal.date.day_number() + gather_days
     })
   }
 
@@ -218,12 +231,12 @@ fn propose(forecasts: [Forecast], today: Date, gather_days: GatherDays) -> Propo
   Proposal { date, jobs }
 }
 
-// A later day may be nearer, but the first job would be late for it, so a visit only moves back.
+// A later day may be nearer, but the first job would be late for it, so a proposal only moves back.
 fn Proposal.moved_off(self, shut_days: ShutDays, today: Date) -> Proposal {
   match last_open_day(shut_days, today, @date) {
-    none => Proposal { date: @date, jobs: @jobs, is_on_shut_day: true }
+    none => Proposal { date: @date, jobs: @jobs, placement: :stuck_on_shut_day }
     some(date) if date == @date => Proposal { date, jobs: @jobs }
-    some(date) => Proposal { date, jobs: @jobs, moved_from: @date }
+    some(date) => Proposal { date, jobs: @jobs, placement: :moved_from(@date) }
   }
 }
 
@@ -302,12 +315,13 @@ pub fn Plan.booking_has_passed(self) -> Bool { @booking is some(booking) and boo
 
 // The earlier of the booked day and the proposed one.
 pub fn Plan.first_day(self) -> Date? {
-  [@booking?.date, @visit?.date].filter_map(date => date).min()
+  [@booking?.date, @proposal?.date].filter_map(date => date).min()
 }
 
 // If the overdue jobs are all booked for today, the proposal is about others.
 pub fn Plan.proposes_overdue_job(self) -> Bool {
-  @visit is some(visit) and visit.jobs.any(forecast => forecast.days_late(@today) is not none)
+  @proposal is some(proposal)
+    and proposal.jobs.any(forecast => forecast.days_late(@today) is not none)
 }
 
 pub fn Plan.overdue_count(self) -> Int {

@@ -6,22 +6,22 @@ fn due_in(name: Name, miles: Int) -> Job {
   Job { id: name, name, schedule: repeating(30_000 + miles, none, mark(-300, 20_000)) }
 }
 
-fn visit_of(planned: Plan) -> (Date, List<Text>) {
-  visit = planned.visit else panic("there's no visit")
+fn proposal_of(planned: Plan) -> (Date, List<Text>) {
+  proposal = planned.proposal else panic("there's no proposal")
   (
-    visit.date,
-    visit.jobs.map(it => "{it.job.name} {planned.estimated_miles_given_up(it, visit.date)}"),
+    proposal.date,
+    proposal.jobs.map(it => "{it.job.name} {planned.estimated_miles_given_up(it, proposal.date)}"),
   )
 }
 
 test "the visit is on the earliest date, and gathers up to the window's last day" {
   jobs = [due_in("Belt", 3_200), due_in("Tires", 3_199), due_in("Oil", 1_050)]
-  expect visit_of(plan(jobs, driving(100), day(0), 21)) == (day(10), ["Oil 0", "Tires 2199"])
+  expect proposal_of(plan(jobs, driving(100), day(0), 21)) == (day(10), ["Oil 0", "Tires 2199"])
 }
 
 test "jobs that tie go together, even with no window" {
   jobs = [due_in("Oil", 500), due_in("Tires", 599), due_in("Belt", 600)]
-  expect visit_of(plan(jobs, driving(100), day(0), 0)) == (day(5), ["Oil 0", "Tires 0"])
+  expect proposal_of(plan(jobs, driving(100), day(0), 0)) == (day(5), ["Oil 0", "Tires 0"])
 }
 
 test "an overdue job is proposed for today, and the window counts from today" {
@@ -31,25 +31,25 @@ test "an overdue job is proposed for today, and the window counts from today" {
     day(0),
     21,
   )
-  expect visit_of(planned) == (day(0), ["Oil 0", "Belt 0", "Tires 2100"])
+  expect proposal_of(planned) == (day(0), ["Oil 0", "Belt 0", "Tires 2100"])
   expect planned.overdue_count() == 1
 }
 
 test "a job becomes overdue while nobody enters a reading" {
   planned = plan([due_in("Oil", 500), due_in("Tires", 1_000)], driving(100), day(8), 21)
-  expect visit_of(planned) == (day(8), ["Oil 0", "Tires 200"])
+  expect proposal_of(planned) == (day(8), ["Oil 0", "Tires 200"])
 }
 
 test "the jobs are listed as they fall due, and one with no date stays out of the visit" {
   yearly = Job { id: "1", name: "Inspection", schedule: repeating(none, 12, mark(-336, 20_000)) }
   planned = plan([due_in("Belt", 1), yearly, due_in("Oil", 0)], driving(0), day(0), 90)
   expect planned.forecasts.map(it => Text(it.job.name)) == ["Oil", "Inspection", "Belt"]
-  expect visit_of(planned) == (day(0), ["Oil 0", "Inspection 0"])
+  expect proposal_of(planned) == (day(0), ["Oil 0", "Inspection 0"])
 }
 
 test "there's no visit if nothing has a date" {
-  expect plan([], driving(100), day(0), 21).visit is none
-  expect plan([due_in("Oil", 500)], driving(0), day(0), 21).visit is none
+  expect plan([], driving(100), day(0), 21).proposal is none
+  expect plan([due_in("Oil", 500)], driving(0), day(0), 21).proposal is none
 }
 
 test "any jobs and readings can be planned, on any day" (
@@ -62,7 +62,7 @@ test "any jobs and readings can be planned, on any day" (
 ) {
   history = odometer.history(marks, guess) else return
   planned = plan(jobs, history, today, days, shut_days: shut_days)
-  date = planned.visit?.date else today
+  date = planned.proposal?.date else today
   for forecast in planned.forecasts { expect planned.estimated_miles_given_up(forecast, date) >= 0 }
 }
 
@@ -79,15 +79,16 @@ fn plan_around(booking: Booking, today: Int = 0, gather_days: GatherDays = 21) -
 }
 
 test "a booking covers its jobs up to their due date, and a later one leaves them proposed" {
-  expect visit_of(plan_around(booked_for(each(0, 10), ["Oil", "Tires"]))) == (day(70), ["Belt 0"])
-  expect visit_of(plan_around(booked_for(11, ["Oil", "Tires"]))) == (day(10), ["Oil 0"])
-  expect plan_around(booked_for(10, ["Oil", "Tires", "Belt"])).visit is none
+  expect proposal_of(plan_around(booked_for(each(0, 10), ["Oil", "Tires"])))
+    == (day(70), ["Belt 0"])
+  expect proposal_of(plan_around(booked_for(11, ["Oil", "Tires"]))) == (day(10), ["Oil 0"])
+  expect plan_around(booked_for(10, ["Oil", "Tires", "Belt"])).proposal is none
 }
 
 test "a booking for today covers an overdue job, and one that has passed covers nothing" {
   booking = booked_for(11, ["Oil", "Tires"])
-  expect visit_of(plan_around(booking, today: 11)) == (day(70), ["Belt 0"])
-  expect visit_of(plan_around(booking, today: 12)) == (day(12), ["Oil 0", "Tires 800"])
+  expect proposal_of(plan_around(booking, today: 11)) == (day(70), ["Belt 0"])
+  expect proposal_of(plan_around(booking, today: 12)) == (day(12), ["Oil 0", "Tires 800"])
 }
 
 test "a booked job is late by so many days, or else gives up so many miles" {
@@ -133,34 +134,34 @@ test "a booked van's proposal is the one that it would get with just the jobs th
     jobs.push(job)
   }
 
-  expect plan(jobs, driving(100), day(0), days, booking: booking).visit
-    == plan(uncovered, driving(100), day(0), days).visit
+  expect plan(jobs, driving(100), day(0), days, booking: booking).proposal
+    == plan(uncovered, driving(100), day(0), days).proposal
 }
 
 // ## With shut days
 // Day 0 is a Monday.
 
-fn oil_visit(due_on: Int, today: Int, shut_days: ShutDays) -> Proposal {
+fn oil_proposal(due_on: Int, today: Int, shut_days: ShutDays) -> Proposal {
   planned = plan([due_in("Oil", due_on * 100)], driving(100), day(today), 21, shut_days: shut_days)
-  planned.visit else panic("there's no visit")
+  planned.proposal else panic("there's no proposal")
 }
 
 test "a job that's due on Sunday is proposed for Friday, since Monday would be late" {
-  visit = oil_visit(13, each(0, 11), [:saturday, :sunday])
-  expect visit.date == day(11) and visit.moved_from == day(13)
+  proposal = oil_proposal(13, each(0, 11), [:saturday, :sunday])
+  expect proposal.date == day(11) and proposal.placement == :moved_from(day(13))
 }
 
 test "a visit stays on its shut day once the last open one has passed" {
   (due_on, today, proposed_on) = each((13, 12, 13), (12, 12, 12), (3, 12, 12), (3, 13, 13))
-  visit = oil_visit(due_on, today, [:saturday, :sunday])
-  expect visit.date == day(proposed_on) and visit.moved_from is none and visit.is_on_shut_day
+  proposal = oil_proposal(due_on, today, [:saturday, :sunday])
+  expect proposal.date == day(proposed_on) and proposal.placement is :stuck_on_shut_day
 }
 
 test "a visit can be planned on the calendar's first day, though that's shut" {
   first = Date { year: 0, month: 1, day: 1 }
-  visit =
-    plan([due_in("Oil", -100)], driving(100), first, 21, shut_days: [:saturday]).visit else never
-  expect visit.date == day(-300)  // That's when the job was last done.
+  proposal =
+    plan([due_in("Oil", -100)], driving(100), first, 21, shut_days: [:saturday]).proposal else never
+  expect proposal.date == day(-300)  // That's when the job was last done.
   expect last_open_day([:saturday], first, first) is none
 }
 
@@ -175,10 +176,13 @@ test "in any week, a visit is on the nearest open day that hasn't passed and isn
         nearest_first = open.sorted_by(it => ((it - unmoved).abs(), it))
         allowed = nearest_first.first_where(it => it == today or today < it <= due_on)
 
-        visit = oil_visit(due_on, today, shut_days)
-        expect visit.date == day(allowed else unmoved)
-        expect visit.moved_from == if visit.date == day(unmoved) { none } else { day(unmoved) }
-        expect visit.is_on_shut_day == (allowed is none)
+        proposal = oil_proposal(due_on, today, shut_days)
+        expect proposal.date == day(allowed else unmoved)
+        expect proposal.placement == match allowed {
+          none => Placement.stuck_on_shut_day
+          some(offset) if offset == unmoved => :on_own_day
+          some(_) => :moved_from(day(unmoved))
+        }
       }
     }
   }

@@ -40,7 +40,7 @@ test "a job that's booked too late is flagged, and its proposal says that it's a
     tab = van_screen(blue)
     expect tab.texts(css(".flag")) == ["Booked 5 days late"]
     expect booked_jobs(tab) == ["Oil", "5 days late", "Tires", "Gives up 480 mi"]
-    expect tab.texts(css(".visit li > div > *"))
+    expect tab.texts(css(".proposal li > div > *"))
       == ["Oil", "About Mar 4, at 51,000 mi", "Also booked for Mar 9"]
   })
 }
@@ -65,13 +65,13 @@ test "a booking is flagged once its day has passed, and as late when it's moved 
     expect tab.texts(css(".flag")) == ["Booking has passed"]
       and booked_jobs(tab) == ["Oil", "Tires"]
     expect tab.is_visible("Garage visit today") and tab.count(css(".also-booked")) == 0
-    expect tab.count(css(".visit .urgent")) == 1
+    expect tab.count(css(".proposal .urgent")) == 1
 
     move_to(blue, march(12))
     wait(10s)
     expect tab.texts(css(".flag")) == ["Booked 1 day late"]
     expect booked_jobs(tab) == ["Oil", "1 day late", "Tires", "Gives up 900 mi"]
-    expect tab.is_visible("Garage visit in 59 days") and tab.count(css(".visit .urgent")) == 0
+    expect tab.is_visible("Garage visit in 59 days") and tab.count(css(".proposal .urgent")) == 0
   })
 }
 

@@ -70,7 +70,7 @@ pub fn plan_for(db: State, van: OpenVan, now: Moment) -> Plan {
   claim result.today == db.settings.today(now)
   claim result.booking == db.bookings.row(van.id)
   claim if van.saved.is_retired {
-    result.forecasts.is_empty() and result.visit is none
+    result.forecasts.is_empty() and result.proposal is none
   } else {
     jobs = jobs_of(db, van).map(job => fitted_to(db.marks(van.id), job))
     own_history is some(history)

@@ -20,9 +20,9 @@ test "a van's screen shows the visit, and what each early job gives up" with sce
     tab = van_screen(depot)
     expect tab.is_visible("Garage visit in 10 days")
     expect tab.is_visible("Proposed for Thursday, March 11, 2027, at about 51,000 mi")
-    expect tab.texts(css(".visit li div strong")) == ["Oil", "Tires", "Inspection"]
+    expect tab.texts(css(".proposal li div strong")) == ["Oil", "Tires", "Inspection"]
     expect tab.texts(css(".timing")) == ["Due that day", "Gives up 1,250 mi", "Gives up 1,900 mi"]
-    expect tab.texts(css(".visit li small")) == [
+    expect tab.texts(css(".proposal li small")) == [
       "About Mar 11, at 51,000 mi",
       "About Mar 23, at 52,250 mi",
       "12 days early",

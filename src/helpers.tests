@@ -230,9 +230,9 @@ pub fn logged(depot: Depot) -> List<ListedVisit> {
 // The proposed day, any that it was moved from, and each job's figure.
 pub fn proposed(depot: Depot) -> Text {
   plan = depot.van().plan
-  visit = plan.visit else return "nothing"
-  moved = visit.moved_from.map(date => " from {date}") else ""
-  "{visit.date}{moved}: {figures(plan, visit.jobs, visit.date)}"
+  proposal = plan.proposal else return "nothing"
+  moved = if proposal.placement is :moved_from(date) { " from {date}" } else { "" }
+  "{proposal.date}{moved}: {figures(plan, proposal.jobs, proposal.date)}"
 }
 
 // The booked day, and each job's figure.

@@ -5,7 +5,10 @@ import ../share/odometer { days_between }
 import ../share/opening { ShutDays, Weekday }
 import ../share/samples { day, march, mark }
 import ./fleet_settings { Settings }
-import ./helpers { Depot, add_job, book, booked, change_settings, depot_with_blue, edit_job, job, logged, open_depot, proposed, recording, report, saved_booking, signed_in, van_screen, with_new_van }
+import ./helpers {
+  Depot, add_job, book, booked, change_settings, depot_with_blue, edit_job, job, logged, open_depot,
+  proposed, recording, report, saved_booking, signed_in, van_screen, with_new_van,
+}
 import ./main { play }
 
 with scenarios
@@ -96,7 +99,7 @@ test "a van's screen says when its proposal has been moved, and counts from the 
     expect tab.texts(css(".shut"))
       == ["Moved from Thursday, March 11, 2027, when the garage is shut."]
     expect tab.texts(css(".timing")) == ["Gives up 100 mi", "Gives up 1,100 mi"]
-    expect tab.texts(css(".visit li small")) == [
+    expect tab.texts(css(".proposal li small")) == [
       "About Mar 11, at 51,000 mi",
       "1 day early",
       "About Mar 21, at 52,000 mi",
@@ -181,8 +184,7 @@ test "each screen that shows a proposal warns just if the garage is shut that da
       book(red, day(it.on), if it.has_oil { ["Oil"] } else { [] })
     }
 
-    is_warned =
-      red.van().plan.visit is some(visit) and shut_on.has(days_between(day(0), visit.date))
+    is_warned = red.van().plan.proposal is some(it) and shut_on.has(days_between(day(0), it.date))
     for (person, path) in [(red.ann, "/"), (red.manager, "/"), (red.ann, "/vans/{red.van_id}")] {
       expect warnings(person.open_tab(path)) == if is_warned { 1 } else { 0 }
     }

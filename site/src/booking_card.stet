@@ -8,7 +8,7 @@ import ../../share/details { Booking }
 import ../../share/planning { Forecast, Plan }
 import ../../src/bookings
 import ../../src/fleet { VanSummary }
-import ./visit_card { DateTile }
+import ./proposal_card { DateTile }
 import ./wording
 
 // The children are its other buttons.

@@ -12,9 +12,9 @@ import ./layout { Field }
 
 pub view NewBookingDialog(van: VanSummary, on.close) {
   var draft = Draft<Booking>.blank().preset((edit new) => {
-    if van.plan.visit is some(visit) {
-      if Day.of(visit.date) is some(date) { new.date.set(date) }
-      new.job_ids.set(visit.jobs.map(it => it.job.id))
+    if van.plan.proposal is some(proposal) {
+      if Day.of(proposal.date) is some(date) { new.date.set(date) }
+      new.job_ids.set(proposal.jobs.map(it => it.job.id))
     }
   })
 

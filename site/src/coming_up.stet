@@ -1,7 +1,7 @@
 // A van's booked and proposed visits in brief, for the first screen.
 import ../../share/planning { Plan }
 import ./booking_card { BookingFlag, BookingMessage }
-import ./visit_card { DateTile }
+import ./proposal_card { DateTile }
 import ./wording
 
 // The earlier one comes first.
@@ -9,17 +9,17 @@ pub view ComingUp(plan: Plan, shows_message: Bool = false) {
   live is_booking_first = plan.booking?.date == plan.first_day()
 
   if @is_booking_first { <Booked plan={plan} shows_message={shows_message}/> }
-  if plan.visit is some(visit) {
+  if plan.proposal is some(proposal) {
     <div class="trip">
-      <DateTile date={visit.date} is_urgent={plan.proposes_overdue_job()}/>
+      <DateTile date={proposal.date} is_urgent={plan.proposes_overdue_job()}/>
       <div>
         <div class="row">
           <small class="kind muted">"Proposed"</small>
-          if visit.is_on_shut_day {
+          if proposal.placement is :stuck_on_shut_day {
             <span class="badge warning">"The garage is shut that day"</span>
           }
         </div>
-        <p class="next">{wording.visit(visit.date, visit.jobs, plan.today)}</p>
+        <p class="next">{wording.trip(proposal.date, proposal.jobs, plan.today)}</p>
       </div>
     </div>
   } else if plan.booking is none {
@@ -43,7 +43,7 @@ view Booked(plan: Plan, shows_message: Bool) {
         if not is_late { <small class="kind">"Booked"</small> }
         <BookingFlag plan={plan}/>
       </div>
-      <p class="next">{wording.visit(booking.date, plan.booked_jobs(), plan.today)}</p>
+      <p class="next">{wording.trip(booking.date, plan.booked_jobs(), plan.today)}</p>
       if shows_message { <BookingMessage text={booking.message}/> }
     </div>
   </div>

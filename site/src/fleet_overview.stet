@@ -74,8 +74,8 @@ fn job_counts_soon(plan: Plan) -> List<Int> {
     counts.push(plan.forecasts.count(it => it.is_covered(plan.booking, plan.today)))
   }
 
-  if plan.visit is some(visit) and days_between(plan.today, visit.date) <= 30 {
-    counts.push(visit.jobs.size)
+  if plan.proposal is some(proposal) and days_between(plan.today, proposal.date) <= 30 {
+    counts.push(proposal.jobs.size)
   }
 
   counts

@@ -28,9 +28,9 @@ fn jobs_by_day(plan: Plan) -> Map<Date, List<Forecast>> {
 
 pub view Timeline(plan: Plan) {
   <div class="road" class.urgent={plan.proposes_overdue_job()}>
-    if plan.visit is some(visit) and days_between(plan.today, visit.date) <= days_shown {
-      start = position(visit.date, plan.today)
-      end = position(visit.jobs.last()?.due?.date else visit.date, plan.today)
+    if plan.proposal is some(proposal) and days_between(plan.today, proposal.date) <= days_shown {
+      start = position(proposal.date, plan.today)
+      end = position(proposal.jobs.last()?.due?.date else proposal.date, plan.today)
       <span class="band" style.left="{start}%" style.width="{end - start}%"></span>
       <span class="garage" style.left="{start}%"><Icon name={icons.wrench}/></span>
     }
@@ -43,7 +43,7 @@ pub view Timeline(plan: Plan) {
       label = forecasts.map(it => "{it.job.name}: {wording.due(it, plan.today)}").join(". ")
       <span
         class="dot"
-        class.gathered={plan.visit is some(visit) and forecasts.any(it => visit.jobs.has(it))}
+        class.gathered={plan.proposal is some(proposal) and forecasts.any(it => proposal.jobs.has(it))}
         class.covered={forecasts.all(it => it.is_covered(plan.booking, plan.today))}
         style.left="{position(date, plan.today)}%"
         role="img"

@@ -17,7 +17,7 @@ import ./booking_card { BookingCard }
 import ./booking_forms { EditBookingDialog }
 import ./layout { Shell }
 import ./van_header { VanHeader }
-import ./visit_card { VisitCard }
+import ./proposal_card { ProposalCard }
 import ./visit_form { RecordVisitDialog }
 import ./wording
 
@@ -116,11 +116,11 @@ view NextVisits(van: VanSummary, may_manage: Bool) {
         <button on.click={@recording = booking}>"Record booked visit"</button>
         <button on.click={@changing = booking}>"Change booking"</button>
       }
-      if van.plan.visit is none { <PrintButton/> }
+      if van.plan.proposal is none { <PrintButton/> }
     </BookingCard>
   }
-  if van.plan.visit is some(visit) {
-    <VisitCard plan={van.plan} visit={visit}><PrintButton/></VisitCard>
+  if van.plan.proposal is some(proposal) {
+    <ProposalCard plan={van.plan} proposal={proposal}><PrintButton/></ProposalCard>
   } else if van.plan.booking is none and not van.plan.forecasts.is_empty() {
     <p class="alert">"No visit is needed while this van stays parked."</p>
   }

@@ -49,7 +49,8 @@ pub fn due(forecast: Forecast, today: Date) -> Text {
   }
 }
 
-pub fn visit(day: Date, jobs: [Forecast], today: Date) -> Text {
+// A trip to the garage, whether it's booked or proposed.
+pub fn trip(day: Date, jobs: [Forecast], today: Date) -> Text {
   when = "Garage {from_today(day, today)}"
   if jobs.is_empty() { when } else { "{when}: {jobs.map(it => Text(it.job.name)).join(", ")}" }
 }

@@ -50,7 +50,7 @@ async function driveForTenYears() {
   console.time("planning");
   const [van] = await call("fleet/list", {});
   console.timeEnd("planning");
-  assert.equal(van.plan.visit.date, day(10));
+  assert.equal(van.plan.proposal.date, day(10));
   assert.equal((await call("readings/list", { van_id })).length, 3_651);
   return { van_id, day };
 }
@@ -90,9 +90,9 @@ async function shutSixDays(day) {
   const weekday = (offset) => new Date(day(offset)).toLocaleDateString("en", { weekday: "long", timeZone: "UTC" });
   await changeSettings({ shut_days: [5, 6, 7, 8, 9, 10].map((offset) => weekday(offset).toLowerCase()) });
   console.time("planning around shut days");
-  const [{ plan: { visit } }] = await call("fleet/list", {});
+  const [{ plan: { proposal } }] = await call("fleet/list", {});
   console.timeEnd("planning around shut days");
-  assert.deepEqual([visit.date, visit.moved_from, visit.jobs.length], [day(4), day(10), 500]);
+  assert.deepEqual([proposal.date, proposal.placement, proposal.jobs.length], [day(4), { moved_from: day(10) }, 500]);
 }
 
 // Yesterday's reading was short of every job's miles, and today's is far past them.
@@ -110,7 +110,7 @@ async function bookEveryJob(van_id, day) {
   console.time("booking, planning and recording");
   await call("bookings/add", { van_id, booking: { date: day(8), job_ids } });
   const [{ plan }] = await call("fleet/list", {});
-  assert.ok(!plan.visit);
+  assert.ok(!plan.proposal);
   const seen_jobs = job_ids.map((id) => plan.forecasts.find(({ job }) => job.id === id).job);
   const report = { date: day(0), miles: 400_000, job_ids };
   await call("visits/record_booked", { van_id, seen_booking: plan.booking, seen_jobs, report });

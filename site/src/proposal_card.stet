@@ -5,42 +5,42 @@ import ../../share/planning { Forecast, Plan, Proposal }
 import ./wording
 
 // The children are its buttons.
-pub view VisitCard(plan: Plan, visit: Proposal, children: view()) {
-  live given_up = visit.jobs.sum(forecast => plan.estimated_miles_given_up(forecast, visit.date))
+pub view ProposalCard(plan: Plan, proposal: Proposal, children: view()) {
+  live given_up = proposal.jobs.sum(forecast => plan.estimated_miles_given_up(forecast, proposal.date))
 
-  <article class="card stack visit" aria-label="Proposed visit">
+  <article class="card stack proposal" aria-label="Proposed visit">
     <div class="row">
-      <DateTile date={visit.date} is_urgent={plan.proposes_overdue_job()}/>
+      <DateTile date={proposal.date} is_urgent={plan.proposes_overdue_job()}/>
       <hgroup>
-        <h2>"Garage visit {wording.from_today(visit.date, plan.today)}"</h2>
+        <h2>"Garage visit {wording.from_today(proposal.date, plan.today)}"</h2>
         <p>
-          "Proposed for {locale.date(visit.date, :full)}, at about {wording.miles(plan.trend.miles_on(visit.date))}"
+          "Proposed for {locale.date(proposal.date, :full)}, at about {wording.miles(plan.trend.miles_on(proposal.date))}"
         </p>
       </hgroup>
       <div class="row end screen-only">children()</div>
     </div>
-    if visit.moved_from is some(shut) {
-      <div class="alert shut">
+    match proposal.placement {
+      :on_own_day => {}
+      :moved_from(shut) => <div class="alert shut">
         "Moved from {locale.date(shut, :full)}, when the garage is shut."
       </div>
-    } else if visit.is_on_shut_day {
-      <div class="alert warning shut">
+      :stuck_on_shut_day => <div class="alert warning shut">
         "The garage is shut that day, but waiting for it to open would make this visit late."
       </div>
     }
     <ul class="list">
-      for forecast in visit.jobs key forecast.job.id {
-        <VisitJob plan={plan} date={visit.date} forecast={forecast}/>
+      for forecast in proposal.jobs key forecast.job.id {
+        <ProposedJob plan={plan} date={proposal.date} forecast={forecast}/>
       }
     </ul>
     <div class="row total">
-      <span>"{visit.jobs.size.with_noun("job", "jobs")} in one trip"</span>
+      <span>"{proposal.jobs.size.with_noun("job", "jobs")} in one trip"</span>
       <span class="end">"{wording.miles(@given_up)} given up in all"</span>
     </div>
   </article>
 }
 
-view VisitJob(plan: Plan, date: Date, forecast: Forecast) {
+view ProposedJob(plan: Plan, date: Date, forecast: Forecast) {
   days_early = forecast.days_after(date) else return
   given_up = plan.estimated_miles_given_up(forecast, date)
   schedule = forecast.job.schedule
