@@ -5,8 +5,8 @@ import ./odometer { History, Mark, Trend, days_between }
 import ./opening { ShutDays, is_shut, last_open_day }
 import ./schedule { Due, Schedule }
 
-// How long after a visit a job may fall due, and still be brought forward to it.
-pub type GatherDays = Int where 0 <= it <= 90, "Enter a whole number of days, from 0 to 90."
+// How many days after a visit a job may fall due, and still be brought forward to it.
+pub type LookAhead = Int where 0 <= it <= 90, "Enter a whole number of days, from 0 to 90."
 
 pub data Job { key id: Text, name: Name, schedule: Schedule }
 pub data Forecast { job: Job, due: Due? }
@@ -39,7 +39,7 @@ pub fn plan(
   jobs: [Job],
   history: History,
   today: Date,
-  gather_days: GatherDays,
+  look_ahead: LookAhead,
   booking: Booking? = none,
   shut_days: ShutDays = [],
 ) -> Plan {
@@ -113,7 +113,7 @@ pub fn plan(
     proposal.jobs == result.forecasts.filter(forecast => {
       not forecast.is_covered(booking, today)
         and forecast.due is some(due)
-        and due.date.day_number() <= proposal.unmoved_date().day_number() + gather_days
+        and due.date.day_number() <= proposal.unmoved_date().day_number() + look_ahead
     })
   }
 
@@ -137,7 +137,7 @@ pub fn plan(
     result.offers == result.forecasts.filter(forecast => {
       not booked.job_ids.has(forecast.job.id)
         and forecast.due is some(due)
-        and 0 <= due.date.day_number() - booked.date.day_number() <= gather_days
+        and 0 <= due.date.day_number() - booked.date.day_number() <= look_ahead
     })
   } else {
     result.offers.is_empty()
@@ -152,18 +152,18 @@ pub fn plan(
   }
 
   uncovered = forecasts.filter(forecast => not forecast.is_covered(booking, today))
-  unmoved = propose(uncovered, today, gather_days)
+  unmoved = propose(uncovered, today, look_ahead)
   if unmoved is some(found) {
     proof filter_twice(
       forecasts,
       forecast => not forecast.is_covered(booking, today),
       forecast => forecast.due is some(due)
-        and due.date.day_number() <= found.date.day_number() + gather_days,
+        and due.date.day_number() <= found.date.day_number() + look_ahead,
     )
   }
 
   proposal = unmoved.map(it => it.moved_off(shut_days, today))
-  offers = offers_for(booking, forecasts, today, gather_days)
+  offers = offers_for(booking, forecasts, today, look_ahead)
   Plan { today, trend: history.trend, forecasts, proposal, booking, offers }
 }
 
@@ -172,12 +172,12 @@ pub proof fn shut_days_only_move_the_proposal(
   jobs: [Job],
   history: History,
   today: Date,
-  gather_days: GatherDays,
+  look_ahead: LookAhead,
   booking: Booking?,
   shut_days: ShutDays,
 ) {
-  spec usual = plan(jobs, history, today, gather_days, booking: booking)
-  spec planned = plan(jobs, history, today, gather_days, booking: booking, shut_days: shut_days)
+  spec usual = plan(jobs, history, today, look_ahead, booking: booking)
+  spec planned = plan(jobs, history, today, look_ahead, booking: booking, shut_days: shut_days)
 
   claim planned.forecasts == usual.forecasts and planned.proposal?.jobs == usual.proposal?.jobs
   claim planned.booking == usual.booking and planned.offers == usual.offers
@@ -205,7 +205,7 @@ pub fn Forecast.is_covered(self, booking: Booking?, today: Date) -> Bool {
   booked.date == today or @days_late(booked.date) is none
 }
 
-fn propose(forecasts: [Forecast], today: Date, gather_days: GatherDays) -> Proposal? {
+fn propose(forecasts: [Forecast], today: Date, look_ahead: LookAhead) -> Proposal? {
   claim (result is none) == every forecast in forecasts { forecast.due is none }
   claim if result is some(proposal) {
     (every forecast in forecasts {
@@ -218,8 +218,7 @@ fn propose(forecasts: [Forecast], today: Date, gather_days: GatherDays) -> Propo
 
   claim if result is some(proposal) {
     proposal.jobs == forecasts.filter(forecast => {
-      forecast.due is some(due)
-        and due.date.day_number() <= proposal.date.day_number() + gather_days
+      forecast.due is some(due) and due.date.day_number() <= proposal.date.day_number() + look_ahead
     })
   }
 
@@ -227,7 +226,7 @@ fn propose(forecasts: [Forecast], today: Date, gather_days: GatherDays) -> Propo
     try forecasts.filter_map(forecast => forecast.due?.date).min_by(date => date.day_number())
   date = max(earliest, today)
   jobs =
-    forecasts.filter(forecast => forecast.days_after(date) is some(days) and days <= gather_days)
+    forecasts.filter(forecast => forecast.days_after(date) is some(days) and days <= look_ahead)
   Proposal { date, jobs }
 }
 
@@ -244,14 +243,14 @@ fn offers_for(
   booking: Booking?,
   forecasts: [Forecast],
   today: Date,
-  gather_days: GatherDays,
+  look_ahead: LookAhead,
 ) -> List<Forecast> {
   booked = booking else return []
   if booked.date < today { return [] }
   forecasts.filter(forecast => {
     not booked.job_ids.has(forecast.job.id)
       and forecast.days_after(booked.date) is some(days)
-      and 0 <= days <= gather_days
+      and 0 <= days <= look_ahead
   })
 }
 

@@ -14,17 +14,17 @@ fn proposal_of(planned: Plan) -> (Date, List<Text>) {
   )
 }
 
-test "the visit is on the earliest date, and gathers up to the window's last day" {
+test "the visit is on the earliest date, and gathers up to the look-ahead's last day" {
   jobs = [due_in("Belt", 3_200), due_in("Tires", 3_199), due_in("Oil", 1_050)]
   expect proposal_of(plan(jobs, driving(100), day(0), 21)) == (day(10), ["Oil 0", "Tires 2199"])
 }
 
-test "jobs that tie go together, even with no window" {
+test "jobs that tie go together, even with no look-ahead" {
   jobs = [due_in("Oil", 500), due_in("Tires", 599), due_in("Belt", 600)]
   expect proposal_of(plan(jobs, driving(100), day(0), 0)) == (day(5), ["Oil 0", "Tires 0"])
 }
 
-test "an overdue job is proposed for today, and the window counts from today" {
+test "an overdue job is proposed for today, and the look-ahead counts from today" {
   planned = plan(
     [due_in("Tires", 2_100), due_in("Oil", -5_000), due_in("Belt", 50)],
     driving(100),
@@ -57,7 +57,7 @@ test "any jobs and readings can be planned, on any day" (
   marks: List<Mark>,
   guess: odometer.Miles,
   today: Date,
-  days: GatherDays,
+  days: LookAhead,
   shut_days: ShutDays,
 ) {
   history = odometer.history(marks, guess) else return
@@ -73,9 +73,9 @@ fn booked_for(offset: Int, job_ids: List<Text>) -> Booking {
 }
 
 // Oil is due on day 10, Tires on day 20 and Belt on day 70.
-fn plan_around(booking: Booking, today: Int = 0, gather_days: GatherDays = 21) -> Plan {
+fn plan_around(booking: Booking, today: Int = 0, look_ahead: LookAhead = 21) -> Plan {
   jobs = [due_in("Belt", 7_000), due_in("Tires", 2_000), due_in("Oil", 1_000)]
-  plan(jobs, driving(100), day(today), gather_days, booking: booking)
+  plan(jobs, driving(100), day(today), look_ahead, booking: booking)
 }
 
 test "a booking covers its jobs up to their due date, and a later one leaves them proposed" {
@@ -106,7 +106,7 @@ test "a job with no due date is never late" {
 }
 
 test "a booking is offered the jobs that fall due from its day to the end of the look-ahead" {
-  (booked_on, today, gather_days, offered) = each(
+  (booked_on, today, look_ahead, offered) = each(
     (10, 0, 10, "Oil Tires"),
     (10, 0, 9, "Oil"),
     (11, 0, 10, "Tires"),
@@ -114,7 +114,7 @@ test "a booking is offered the jobs that fall due from its day to the end of the
     (8, 9, 21, ""),
   )
 
-  planned = plan_around(booked_for(booked_on, []), today: today, gather_days: gather_days)
+  planned = plan_around(booked_for(booked_on, []), today: today, look_ahead: look_ahead)
   expect planned.offers.map(it => it.job.id).join(" ") == offered
 }
 

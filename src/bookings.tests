@@ -69,9 +69,9 @@ test "a job that falls due soon after the booked day is offered, and added" {
     blue = depot_with_blue()
     book(blue, march(9), ["Oil"])
     expect proposed(blue) == "2027-03-21: Tires 0" and offered(blue) == "Tires 1200"
-    change_settings(blue.manager, Settings { gather_days: 11 })
+    change_settings(blue.manager, Settings { look_ahead: 11 })
     expect offered(blue) == ""
-    change_settings(blue.manager, Settings { gather_days: 12 })
+    change_settings(blue.manager, Settings { look_ahead: 12 })
     expect offered(blue) == "Tires 1200"
 
     tires = job_named(blue, "Tires")

@@ -126,7 +126,7 @@ test "a job that was done today counts from today, and the others still count fr
 test "a proposal shows that a job that was done today has all of its miles left" with test_tabs {
   play(() => {
     blue = blue_with_fresh_oil()
-    change_settings(blue.manager, Settings { gather_days: 50 })
+    change_settings(blue.manager, Settings { look_ahead: 50 })
     tab = van_screen(blue)
     expect tab.texts(css(".timing"))
       == ["40 days overdue", "Gives up 1,000 mi", "Gives up 5,000 mi"]

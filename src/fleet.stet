@@ -78,7 +78,7 @@ pub fn plan_for(db: State, van: OpenVan, now: Moment) -> Plan {
         jobs,
         history,
         result.today,
-        db.settings.gather_days,
+        db.settings.look_ahead,
         booking: db.bookings.row(van.id),
         shut_days: db.settings.shut_days,
       )
@@ -112,7 +112,7 @@ pub fn plan_for(db: State, van: OpenVan, now: Moment) -> Plan {
     jobs,
     history,
     db.settings.today(now),
-    db.settings.gather_days,
+    db.settings.look_ahead,
     booking: booking,
     shut_days: db.settings.shut_days,
   )

@@ -22,7 +22,7 @@ test "a manager changes the settings, and is told of each mistake" with test_tab
     tab.click("America/New_York")
     tab.click("Save")
     expect manager.send(Server.fleet_settings.get())
-      == Settings { gather_days: 30, zone: "America/New_York" }
+      == Settings { look_ahead: 30, zone: "America/New_York" }
   })
 }
 
@@ -91,7 +91,7 @@ test "the fleet's day begins at its own midnight, in summer and winter" {
 test "a driver can't change the settings" {
   play(() => {
     change =
-      Edit.of(Settings {}, each(Settings { gather_days: 0 }, Settings { shut_days: [:sunday] }))
+      Edit.of(Settings {}, each(Settings { look_ahead: 0 }, Settings { shut_days: [:sunday] }))
     expect joined("ann").send(Server.fleet_settings.update(change)) fails e and e.kind is :forbidden
   })
 }

@@ -17,7 +17,7 @@ test "the proposal follows the readings, the settings and the calendar" {
     expect proposed(depot) == "2027-03-11: Oil 0, Tires 1250, Inspection 1900"
     _ = report(depot, 48_000, on: -10)
     expect proposed(depot) == "2027-03-06: Oil 0, Tires 1250"
-    change_settings(depot.manager, state.Settings { gather_days: 5 })
+    change_settings(depot.manager, state.Settings { look_ahead: 5 })
     expect proposed(depot) == "2027-03-06: Oil 0"
     wait(24h * 6)
     expect proposed(depot) == "2027-03-07: Oil 1 late, Tires 1050"

@@ -44,8 +44,8 @@ test "shutting a proposal's day moves it but no due date, and opening the day pu
 test "the look-ahead counts from the day that a proposal was moved from" {
   play(() => {
     blue = depot_with_blue()
-    (gather_days, jobs) = each((10, "Oil 100, Tires 1100"), (9, "Oil 100"))
-    change_settings(blue.manager, Settings { gather_days, shut_days: [:thursday] })
+    (look_ahead, jobs) = each((10, "Oil 100, Tires 1100"), (9, "Oil 100"))
+    change_settings(blue.manager, Settings { look_ahead, shut_days: [:thursday] })
     expect proposed(blue) == "2027-03-10 from 2027-03-11: {jobs}"
   })
 }

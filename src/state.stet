@@ -10,7 +10,7 @@ import server/store
 import ../share/odometer
 import ../share/odometer { Mark }
 import ../share/opening { ShutDays }
-import ../share/planning { GatherDays }
+import ../share/planning { LookAhead }
 import ../share/details {
   Booking, Cost, Currency, JobDetails, Label, Name, Note, VanDetails, VansPerDay,
 }
@@ -36,7 +36,7 @@ pub fn Visit.includes(self, job_id: Str) -> Bool { @work.any(done => done.job_id
 pub data Bill { cost: Cost?, note: Note }
 
 pub data Settings {
-  gather_days: GatherDays = 21,
+  look_ahead: LookAhead = 21,
   zone: Text = "UTC",
   currency: Currency = :dollars,
   vans_per_day: VansPerDay = 1,  // How many may be booked on one day.
@@ -44,6 +44,7 @@ pub data Settings {
 }
 
 pub Settings is Json
+pub Settings is store.Row { look_ahead as "gather_days" }  // That's its name in the saved data.
 
 pub fn Settings.today(self, now: Moment) -> Date {
   tzdata.load(@zone)?.to_local(now).date else panic("a zone is checked before it's saved")

@@ -79,7 +79,7 @@ test "only a manager changes the fleet" {
   role = each(0, manager)
   oil = SavedJob { details: job("Oil", 6_000, 6, mark(-5, 500)) }
   expect is_allowed("ann", role, db => db.jobs.put(("red", "1"), oil)) == (role == manager)
-  expect is_allowed("ann", role, db => { db.settings.gather_days = 0 }) == (role == manager)
+  expect is_allowed("ann", role, db => { db.settings.look_ahead = 0 }) == (role == manager)
   expect is_allowed("ann", role, db => db.vans.put("blue", van_of("ann"))) == (role == manager)
 }
 

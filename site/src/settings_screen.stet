@@ -28,7 +28,7 @@ view SettingsScreen() at "/settings" in Shell {
       label="Days to look ahead"
       hint="A job joins a visit if it would fall due within this many days of it. More days mean fewer trips, and more miles given up."
       inputmode="numeric"
-      value={edit @draft.gather_days}
+      value={edit @draft.look_ahead}
       required
     />
     <Field
