@@ -312,6 +312,15 @@ pub fn Plan.booked_jobs(self) -> List<Forecast> {
 
 pub fn Plan.booking_has_passed(self) -> Bool { @booking is some(booking) and booking.date < @today }
 
+// A booking is late by the most days that any of its jobs is.
+pub type BookingTrouble = passed | late(days: Int)
+
+pub fn Plan.booking_trouble(self) -> BookingTrouble? {
+  booking = try @booking
+  if @booking_has_passed() { return :passed }
+  :late(try @booked_jobs().filter_map(forecast => forecast.days_late(booking.date)).max())
+}
+
 // The earlier of the booked day and the proposed one.
 pub fn Plan.first_day(self) -> Date? {
   [@booking?.date, @proposal?.date].filter_map(date => date).min()

@@ -98,6 +98,15 @@ test "a booked job is late by so many days, or else gives up so many miles" {
   expect [9, 10, 11].map(it => planned.estimated_miles_given_up(oil, day(it))) == [100, 0, 0]
 }
 
+test "a booking is in trouble once its day has passed, or by the days of its latest job" {
+  trouble =
+    plan_around(booked_for(25, ["Tires", "Oil", "Belt"]), today: each(0, 25)).booking_trouble()
+  expect trouble is some(:late(15))
+  expect plan_around(booked_for(25, ["Oil"]), today: 26).booking_trouble() is some(:passed)
+  expect plan_around(booked_for(10, ["Oil", "Tires"])).booking_trouble() is none
+  expect plan_around(booked_for(25, [])).booking_trouble() is none
+}
+
 test "a job with no due date is never late" {
   planned = plan([due_in("Oil", 500)], driving(0), day(0), 21, booking: booked_for(365, ["Oil"]))
   oil = planned.forecasts[0]

@@ -5,7 +5,7 @@ import locale
 import time { Date }
 import widgets/dialog
 import ../../share/details { Booking }
-import ../../share/planning { Forecast, Plan }
+import ../../share/planning { BookingTrouble, Forecast, Plan }
 import ../../src/bookings
 import ../../src/fleet { VanSummary }
 import ./proposal_card { DateTile }
@@ -15,6 +15,7 @@ import ./wording
 pub view BookingCard(van: VanSummary, booking: Booking, may_manage: Bool, children: view()) {
   live decision = calls.deciding_on(van.plan.booking)
   live plan = van.plan
+  live trouble = van.plan.booking_trouble()
 
   fn cancel() {
     is_sure = await dialog.confirm(
@@ -33,12 +34,12 @@ pub view BookingCard(van: VanSummary, booking: Booking, may_manage: Bool, childr
       <DateTile
         date={booking.date}
         is_booked={true}
-        is_urgent={wording.booking_flag(@plan) is not none}
+        is_urgent={@trouble is not none}
       />
       <hgroup>
         <div class="row">
           <h2>"Booked visit {wording.from_today(booking.date, @plan.today)}"</h2>
-          <BookingFlag plan={@plan}/>
+          <BookingFlag trouble={@trouble}/>
         </div>
         <p>"Booked for {locale.date(booking.date, :full)}"</p>
       </hgroup>
@@ -49,7 +50,7 @@ pub view BookingCard(van: VanSummary, booking: Booking, may_manage: Bool, childr
         }
       </div>
     </div>
-    if @plan.booking_has_passed() {
+    if @trouble is some(:passed) {
       <p class="alert warning">
         "This booking no longer counts. A manager has to record it, move it or cancel it."
       </p>
@@ -110,8 +111,15 @@ pub view EarlyOrLate(plan: Plan, forecast: Forecast, date: Date, is_chosen: Bool
   }
 }
 
-pub view BookingFlag(plan: Plan) {
-  if wording.booking_flag(plan) is some(flag) { <span class="badge danger flag">{flag}</span> }
+pub view BookingFlag(trouble: BookingTrouble?) {
+  if trouble is some(found) {
+    <span class="badge danger flag">
+      match found {
+        :passed => "Booking has passed"
+        :late(days) => "Booked {wording.days(days)} late"
+      }
+    </span>
+  }
 }
 
 pub view BookingMessage(text: Str) {

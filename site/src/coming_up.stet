@@ -32,16 +32,15 @@ pub view ComingUp(plan: Plan, shows_message: Bool = false) {
 
 view Booked(plan: Plan, shows_message: Bool) {
   booking = plan.booking else return
-  is_flagged = wording.booking_flag(plan) is not none
-  is_late = is_flagged and not plan.booking_has_passed()
+  trouble = plan.booking_trouble()
 
   <div class="trip">
-    <DateTile date={booking.date} is_booked={true} is_urgent={is_flagged}/>
+    <DateTile date={booking.date} is_booked={true} is_urgent={trouble is not none}/>
     <div>
       <div class="row">
         // A late booking's flag begins with the same word.
-        if not is_late { <small class="kind">"Booked"</small> }
-        <BookingFlag plan={plan}/>
+        if trouble is not some(:late(_)) { <small class="kind">"Booked"</small> }
+        <BookingFlag trouble={trouble}/>
       </div>
       <p class="next">{wording.trip(booking.date, plan.booked_jobs(), plan.today)}</p>
       if shows_message { <BookingMessage text={booking.message}/> }

@@ -55,14 +55,6 @@ pub fn trip(day: Date, jobs: [Forecast], today: Date) -> Text {
   if jobs.is_empty() { when } else { "{when}: {jobs.map(it => Text(it.job.name)).join(", ")}" }
 }
 
-// What's wrong with a van's booking, if anything.
-pub fn booking_flag(plan: Plan) -> Text? {
-  booking = try plan.booking
-  if plan.booking_has_passed() { return "Booking has passed" }
-  worst = try plan.booked_jobs().filter_map(it => it.days_late(booking.date)).max()
-  "Booked {days(worst)} late"
-}
-
 pub fn newest_reading(plan: Plan) -> Text {
   "{miles(plan.trend.newest.miles)}, read {from_today(plan.trend.newest.date, plan.today)}"
 }
