@@ -1,7 +1,7 @@
 // Gathers a van's jobs into one visit, apart from those that its booking covers.
 import time { Date }
 import ./details { Booking, Name }
-import ./odometer { History, Mark, Trend, days_between }
+import ./odometer { History, Mark, Miles, Trend, days_between }
 import ./opening { ShutDays, is_shut, last_open_day }
 import ./schedule { Due, Schedule }
 
@@ -10,6 +10,19 @@ pub type LookAhead = Int where 0 <= it <= 90, "Enter a whole number of days, fro
 
 pub data Job { key id: Text, name: Name, schedule: Schedule }
 pub data Forecast { job: Job, due: Due? }
+
+// Where a job's `last_done` comes from.
+pub type Origin = as_entered | visit | lowered(entered: Miles)
+
+// src/fleet.stet starts from what the manager entered, and changes that in just two ways. Only a
+// newer visit can make it later or higher. Only fitting it to the readings can make it lower, and
+// that keeps its day.
+pub fn Job.origin(self, entered: Mark) -> Origin {
+  counted = @schedule.last_done
+  if counted.date > entered.date or counted.miles > entered.miles { return :visit }
+  if counted.date == entered.date and counted.miles < entered.miles { return :lowered(entered.miles) }
+  :as_entered
+}
 
 // What the garage's shut days have done to a proposal's day.
 pub type Placement =

@@ -7,6 +7,33 @@ import ./helpers {
 import ./main { play }
 import ./vans
 
+type FewDays = Int where 0 <= it <= 3
+type FewMiles = Int where 0 <= it <= 4
+
+test "the page can tell how the server chose when a job was last done" (
+  said: (FewDays, FewMiles),
+  visited: (FewDays, FewMiles)?,
+  readings: [(FewDays, FewMiles); 2],
+) {
+  entered = mark(said.0, said.1)
+  var marks = readings.map(it => mark(it.0, it.1)), visits = List<Visit>()
+  if visited is some((offset, miles)) {
+    work = state.Work { job_id: "1", name: "Oil", miles_given_up: none }
+    visits.push(Visit { mark: mark(offset, miles), work: [work] })
+    marks.push(mark(offset, miles))
+  }
+
+  counted = fitted_to(marks, job_after(visits, "1", job("Oil", 5_000, none, entered)))
+  expect counted.origin(entered)
+    == if visited is some(it) and (it.0, it.1) > (said.0, said.1) {
+      planning.Origin.visit
+    } else if odometer.lowered_to_fit(marks, entered) != entered {
+      :lowered(said.1)
+    } else {
+      :as_entered
+    }
+}
+
 test "a new fleet has no vans, and a visitor can't ask" with scenarios, test_tabs {
   play(() => {
     expect signed_in("admin").open_tab("/").is_visible("No vans yet")

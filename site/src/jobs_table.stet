@@ -7,8 +7,7 @@ import time { Date }
 import extra/data_table
 import widgets/dialog
 import widgets/menus
-import ../../share/odometer { Mark }
-import ../../share/planning { Forecast }
+import ../../share/planning { Forecast, Origin }
 import ../../src/fleet { VanSummary }
 import ../../src/jobs { ListedJob }
 import ./job_forms { EditJobDialog, NewJobDialog }
@@ -52,15 +51,11 @@ pub view JobsTable(van: VanSummary, saved_jobs: [ListedJob], may_manage: Bool) {
       view cell(row, field) {
         forecast = van.plan.forecasts.first_where(it => it.job.id == row.id) else return
         job = saved_jobs.first_where(it => it.id == row.id) else return
-        (entered, counted) = (job.details.last_done, forecast.job.schedule.last_done)
+        origin = forecast.job.origin(job.details.last_done)
         if field != "actions" {
-          <JobCell forecast={forecast} entered={entered} field={field} today={van.plan.today}/>
+          <JobCell forecast={forecast} origin={origin} field={field} today={van.plan.today}/>
         } else if may_manage {
-          <JobActions
-            van_id={van.id}
-            job={job}
-            counts_from_visit={counted.date > entered.date or counted.miles > entered.miles}
-          />
+          <JobActions van_id={van.id} job={job} counts_from_visit={origin is :visit}/>
         }
       }
     </data_table.Table>
@@ -69,7 +64,7 @@ pub view JobsTable(van: VanSummary, saved_jobs: [ListedJob], may_manage: Bool) {
   </section>
 }
 
-view JobCell(forecast: Forecast, entered: Mark, field: Str, today: Date) {
+view JobCell(forecast: Forecast, origin: Origin, field: Str, today: Date) {
   live schedule = forecast.job.schedule
 
   <div class="two-lines">
@@ -81,10 +76,8 @@ view JobCell(forecast: Forecast, entered: Mark, field: Str, today: Date) {
       "last_done" => {
         <span>{locale.date(@schedule.last_done.date)}</span>
         <small>"At {wording.miles(@schedule.last_done.miles)}"</small>
-        if entered.date == @schedule.last_done.date and entered.miles > @schedule.last_done.miles {
-          <span class="warning">
-            "Entered as {wording.miles(entered.miles)}, above the readings"
-          </span>
+        if origin is :lowered(entered) {
+          <span class="warning">"Entered as {wording.miles(entered)}, above the readings"</span>
         }
       }
       else => {
