@@ -20,17 +20,6 @@
 .reading-form fieldset { display: contents }
 input.odometer { height: 3.25rem; font: 600 1.6rem ui-monospace, monospace; letter-spacing: .12em }
 
-/* A plate is the same yellow in light and dark. */
-.plate {
-  padding: .1em .45em;
-  border: 1px solid #0003;
-  border-radius: .25rem;
-  background: #fbd534;
-  color: #1a1a1a;
-  font: 700 .75rem/1.4 ui-monospace, monospace;
-  text-transform: uppercase;
-}
-
 /* Signing in */
 .forecourt { max-width: 28rem; padding-top: 10vh }
 .pitch { display: grid; justify-items: center; gap: .5rem; text-align: center }

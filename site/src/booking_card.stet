@@ -5,10 +5,11 @@ import locale
 import time { Date }
 import widgets/dialog
 import ../../share/details { Booking }
-import ../../share/planning { BookingTrouble, Forecast, Plan }
+import ../../share/planning { Forecast }
 import ../../src/bookings
 import ../../src/fleet { VanSummary }
-import ./proposal_card { DateTile }
+import ./booking_parts { BookingFlag, BookingMessage, EarlyOrLate }
+import ./date_tile { DateTile }
 import ./wording
 
 // The children are its other buttons.
@@ -93,37 +94,4 @@ pub view BookingCard(van: VanSummary, booking: Booking, may_manage: Bool, childr
 
 view JobName(forecast: Forecast, today: Date) {
   <div><strong>{forecast.job.name}</strong><small>{wording.due(forecast, today)}</small></div>
-}
-
-// The estimate doesn't run backward, so a day that has passed gets no figure.
-pub view EarlyOrLate(plan: Plan, forecast: Forecast, date: Date, is_chosen: Bool = true) {
-  if date < plan.today { return }
-
-  match (forecast.days_late(date), is_chosen) {
-    (some(days), true) => <span class="figure badge danger">"{wording.days(days)} late"</span>
-    (some(days), false) => <small class="figure muted">"Would be {wording.days(days)} late"</small>
-    (none, true) => <span class="figure">
-      "Gives up {wording.miles(plan.estimated_miles_given_up(forecast, date))}"
-    </span>
-    (none, false) => <small class="figure muted">
-      "Would give up {wording.miles(plan.estimated_miles_given_up(forecast, date))}"
-    </small>
-  }
-}
-
-pub view BookingFlag(trouble: BookingTrouble?) {
-  if trouble is some(found) {
-    <span class="badge danger flag">
-      match found {
-        :passed => "Booking has passed"
-        :late(days) => "Booked {wording.days(days)} late"
-      }
-    </span>
-  }
-}
-
-pub view BookingMessage(text: Str) {
-  if not text.is_blank() {
-    <p class="message"><Icon name={icons.message_square} class="bubble"/>{text}</p>
-  }
 }

@@ -6,7 +6,7 @@ import ../../share/odometer { Day }
 import ../../share/planning { Plan }
 import ../../src/bookings
 import ../../src/fleet { VanSummary }
-import ./booking_card { EarlyOrLate }
+import ./booking_parts { EarlyOrLate }
 import ./forms { FormButtons, FormDialog }
 import ./layout { Field }
 

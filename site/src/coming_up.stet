@@ -1,7 +1,7 @@
 // A van's booked and proposed visits in brief, for the first screen.
 import ../../share/planning { Plan }
-import ./booking_card { BookingFlag, BookingMessage }
-import ./proposal_card { DateTile }
+import ./booking_parts { BookingFlag, BookingMessage }
+import ./date_tile { DateTile }
 import ./wording
 
 // The earlier one comes first.

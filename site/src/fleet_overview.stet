@@ -1,16 +1,15 @@
 // A manager's first screen: every van, in the order that they need the garage.
 import icons { Icon }
 import locale
-import ./zone_prompt { ZonePrompt }
-import ./van_header
 import ../../share/odometer { days_between }
 import ../../share/planning { Plan }
 import ../../src/fleet { VanSummary }
 import ./coming_up { ComingUp }
+import ./plate { Plate }
 import ./timeline { Timeline, TimelineAxis }
 import ./van_forms { NewVanDialog }
-import ./van_header { Plate }
 import ./wording
+import ./zone_prompt { ZonePrompt }
 
 pub view FleetOverview(vans: [VanSummary]) {
   var is_adding = false
@@ -108,7 +107,7 @@ view VanLane(van: VanSummary) {
           if @overdue > 0 { <span class="badge danger">"{@overdue} overdue"</span> }
           if @plan.needs_reading() { <span class="badge warning">"Needs a reading"</span> }
         </div>
-        <small class="muted">"{wording.newest_reading(@plan)} · {van_header.drivers(van)}"</small>
+        <small class="muted">"{wording.newest_reading(@plan)} · {wording.drivers(van)}"</small>
       </div>
       <ComingUp plan={@plan}/>
     </div>

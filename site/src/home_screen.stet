@@ -6,8 +6,8 @@ import ../../src/fleet { VanSummary }
 import ./coming_up { ComingUp }
 import ./fleet_overview { FleetOverview }
 import ./layout { Shell }
+import ./plate { Plate }
 import ./reading_form { ReadingForm }
-import ./van_header { Plate }
 import ./wording
 
 view Home() at "/" in Shell {

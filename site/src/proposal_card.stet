@@ -2,6 +2,7 @@
 import locale
 import time { Date }
 import ../../share/planning { Forecast, Plan, Proposal }
+import ./date_tile { DateTile }
 import ./wording
 
 // The children are its buttons.
@@ -82,11 +83,4 @@ view Wear(used: Int, given_up: Int) {
     <span class="bar"><span style.width="{percent}%"></span></span>
     "{percent}% used"
   </span>
-}
-
-pub view DateTile(date: Date, is_urgent: Bool, is_booked: Bool = false) {
-  <div class="date-tile" class.booked={is_booked} class.urgent={is_urgent}>
-    <span>{locale.date(date, :short_month)}</span>
-    <b>{date.day}</b>
-  </div>
 }

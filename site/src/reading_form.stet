@@ -1,12 +1,11 @@
 // Entering an odometer reading.
-import time { Date }
-import widgets/dialog
 import widgets/toasts
 import ../../share/odometer
 import ../../share/odometer { Day, Mark, Miles }
 import ../../src/fleet { VanSummary }
 import ../../src/readings
 import ./layout { Field }
+import ./mileage_check { is_meant, marks_around }
 import ./wording
 
 pub view ReadingForm(van: VanSummary) {
@@ -64,25 +63,4 @@ pub view ReadingForm(van: VanSummary) {
       </button>
     </div>
   </form>
-}
-
-// The marks to compare a new one with. Only a late reading needs more than the plan has.
-pub fn marks_around(van: VanSummary, date: Date) -> List<Mark> {
-  newest = van.plan.trend.newest
-  if date >= newest.date { return [newest] }
-  listed = await Server.readings.list(van.id)
-  listed.map(reading => reading.mark)
-}
-
-// A digit too many or too few could make every job overdue, so this asks first.
-pub fn is_meant(marks: [Mark], mark: Mark, today: Date) -> Bool {
-  other = odometer.distant_neighbor(marks, mark) else return true
-  gap = wording.miles((mark.miles - other.miles).abs())
-  side = if mark.miles > other.miles { "more" } else { "less" }
-  await dialog.confirm(
-    "Is {wording.miles(mark.miles)} right?",
-    detail: "That's {gap} {side} than was read {wording.from_today(other.date, today)}.",
-    accept: "Yes, save it",
-    decline: "Let me check",
-  )
 }

@@ -1,13 +1,14 @@
 // The top of a van's screen, with what a manager can do to the van itself.
 import icons { Icon }
-import locale
 import widgets/dialog
 import widgets/menus
-import ./visit_form { RecordVisitDialog }
 import ../../src/fleet { VanSummary }
 import ../../src/vans
 import ./booking_forms { NewBookingDialog }
+import ./plate { Plate }
 import ./van_forms { DriversDialog, EditVanDialog }
+import ./visit_form { RecordVisitDialog }
+import ./wording
 
 pub view VanHeader(van: VanSummary, may_manage: Bool) {
   <header>
@@ -15,7 +16,7 @@ pub view VanHeader(van: VanSummary, may_manage: Bool) {
       <div class="row"><h1>{van.details.name}</h1><Plate text={van.details.plate}/></div>
       <p>
         if not van.details.model.is_blank() { "{van.details.model} · " }
-        {drivers(van)}
+        {wording.drivers(van)}
       </p>
     </hgroup>
     if may_manage { <VanActions van={van}/> }
@@ -28,15 +29,6 @@ pub view VanHeader(van: VanSummary, may_manage: Bool) {
       </button>
     </div>
   }
-}
-
-pub view Plate(text: Str) {
-  if not text.is_blank() { <span class="plate">{text}</span> }
-}
-
-pub fn drivers(van: VanSummary) -> Text {
-  if van.drivers.is_empty() { return "No driver yet" }
-  locale.list(van.drivers.map(driver => driver.name))
 }
 
 view VanActions(van: VanSummary) {

@@ -9,7 +9,7 @@ import ../../src/fleet { VanSummary }
 import ../../src/visits { Report }
 import ./forms { FormButtons, FormDialog }
 import ./layout { Field }
-import ./reading_form
+import ./mileage_check { is_meant, marks_around }
 import ./wording
 
 // With a booking, this records the booked visit, and only its jobs start out ticked. Neither the
@@ -28,8 +28,8 @@ pub view RecordVisitDialog(van: VanSummary, booking: Booking? = none, on.close) 
   fn save(report: Report) {
     (seen, seen_booking) = (copy @decision.seen, copy @booking_decision.seen)
     mark = Mark { date: report.date, miles: report.miles }
-    marks = await reading_form.marks_around(van, mark.date)
-    if not await reading_form.is_meant(marks, mark, van.plan.today) { return }
+    marks = await marks_around(van, mark.date)
+    if not await is_meant(marks, mark, van.plan.today) { return }
 
     // The draft keeps the tick of a job that has since been deleted, though its box has gone.
     job_ids = report.job_ids.filter(id => seen.value.any(job => job.id == id))

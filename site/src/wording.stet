@@ -4,6 +4,7 @@ import time { Date }
 import ../../share/odometer { days_between }
 import ../../share/planning { Forecast, Plan }
 import ../../share/schedule { Schedule }
+import ../../src/fleet { VanSummary }
 
 pub fn miles(count: Int) -> Text { "{locale.number(count)} mi" }
 
@@ -57,4 +58,9 @@ pub fn trip(day: Date, jobs: [Forecast], today: Date) -> Text {
 
 pub fn newest_reading(plan: Plan) -> Text {
   "{miles(plan.trend.newest.miles)}, read {from_today(plan.trend.newest.date, plan.today)}"
+}
+
+pub fn drivers(van: VanSummary) -> Text {
+  if van.drivers.is_empty() { return "No driver yet" }
+  locale.list(van.drivers.map(driver => driver.name))
 }
