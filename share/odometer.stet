@@ -115,10 +115,10 @@ pub fn distant_neighbor(marks: [Mark], new: Mark) -> Mark? {
 }
 
 // Four whole weeks, so that weekends count as much as they should.
-pub const recent_days = 28
+const recent_days = 28
 
 // Over less than a week, one long day would set the pace.
-pub const least_days = 7
+const least_days = 7
 
 // A reading that's older than this only sets the pace if no newer one can, and the manager's guess
 // is no faster.

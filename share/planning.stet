@@ -20,7 +20,10 @@ pub type Origin = as_entered | visit | lowered(entered: Miles)
 pub fn Job.origin(self, entered: Mark) -> Origin {
   counted = @schedule.last_done
   if counted.date > entered.date or counted.miles > entered.miles { return :visit }
-  if counted.date == entered.date and counted.miles < entered.miles { return :lowered(entered.miles) }
+  if counted.date == entered.date and counted.miles < entered.miles {
+    return :lowered(entered.miles)
+  }
+
   :as_entered
 }
 

@@ -166,12 +166,15 @@ test "a visit stays on its shut day once the last open one has passed" {
   expect proposal.date == day(proposed_on) and proposal.placement is :stuck_on_shut_day
 }
 
-test "a visit can be planned on the calendar's first day, though that's shut" {
+test "the search for an open day stops at the calendar's first day" {
   first = Date { year: 0, month: 1, day: 1 }
-  proposal =
-    plan([due_in("Oil", -100)], driving(100), first, 21, shut_days: [:saturday]).proposal else never
-  expect proposal.date == day(-300)  // That's when the job was last done.
   expect last_open_day([:saturday], first, first) is none
+}
+
+test "no visit is proposed before its job was last done, even from the calendar's first day" {
+  first = Date { year: 0, month: 1, day: 1 }
+  planned = plan([due_in("Oil", -100)], driving(100), first, 21, shut_days: [:saturday])
+  expect planned.proposal?.date == day(-300)
 }
 
 test "in any week, a visit is on the nearest open day that hasn't passed and isn't late" {

@@ -1,13 +1,16 @@
 // Bookings, through the page.
+import calls
 import test_tabs { BrowserTab, css }
 import server/scenarios { wait }
 import ../share/samples { day, march, mark }
 import ./helpers {
-  add_job, book, booked, booked_blue, canceling, delete_job, depot_with_blue, invited, job, logged,
-  move_to, open_depot, proposed, report, saved_booking, signed_in, van_screen, with_new_van,
+  add_job, book, booked, booked_blue, canceling, delete_job, depot_with_blue, invited, job,
+  job_named, logged, move_to, open_depot, proposed, report, saved_booking, signed_in, van_screen,
+  with_new_van,
 }
 import ./main { play }
 import ./vans
+import ./bookings
 
 with scenarios, test_tabs
 
@@ -237,6 +240,20 @@ test "the booked visit's form starts with its jobs and its day, or today if that
     tab.click("Save visit")
     expect logged(blue).map(visit => visit.work.map(it => it.name)) == [["Oil", "Tires"]]
     expect booked(blue) == "nothing" and tab.count(css("dialog, .booking")) == 0
+  })
+}
+
+test "the booked visit's form follows the booking until it's touched, even past a deleted job" {
+  play(() => {
+    blue = booked_blue()
+    tab = van_screen(blue)
+    tab.click("Record booked visit")
+    delete_job(blue, "Oil")
+    wait(10s)
+    (seen, inspection) = (calls.Seen.of(blue.van().plan.booking), job_named(blue, "Inspection"))
+    blue.manager.send(Server.bookings.add_job(blue.van_id, seen, inspection.id))
+    wait(10s)
+    expect tab.texts(css("dialog label:has(:checked)")) == ["Tires", "Inspection"]
   })
 }
 

@@ -8,6 +8,7 @@ import ../../src/bookings
 import ../../src/fleet { VanSummary }
 import ./booking_parts { EarlyOrLate }
 import ./forms { FormButtons, FormDialog }
+import ./job_checklist { JobChecklist, without_deleted }
 import ./layout { Field }
 
 pub view NewBookingDialog(van: VanSummary, on.close) {
@@ -53,10 +54,11 @@ pub view EditBookingDialog(van: VanSummary, booking: Booking, on.close) {
 }
 
 view BookingFields(plan: Plan, edit booking: Draft<Booking>) {
+  live jobs = plan.forecasts.map(it => it.job)
   live ticked = @booking.job_ids.value() else []
-  live shown_ticks = @ticked.filter(id => plan.forecasts.any(it => it.job.id == id))
+  live shown_ticks = without_deleted(@ticked, @jobs)
 
-  // A deleted job's box has gone, so nobody could clear its tick, and the form couldn't be saved.
+  // The draft is sent as it is, and merged with other managers' changes, so the draft is mended.
   task untick_deleted_jobs {
     run while @shown_ticks != @ticked
 
@@ -64,25 +66,17 @@ view BookingFields(plan: Plan, edit booking: Draft<Booking>) {
   }
 
   <Field label="Day" type="date" value={edit @booking.date} required autofocus/>
-  <fieldset>
-    <legend>"Jobs"</legend>
-    for forecast in plan.forecasts key forecast.job.id {
-      <div class="row">
-        <label>
-          <input type="checkbox" value={forecast.job.id} checked={edit @booking.job_ids}/>
-          {forecast.job.name}
-        </label>
-        if @booking.date.value() is some(date) {
-          <EarlyOrLate
-            plan={plan}
-            forecast={forecast}
-            date={date}
-            is_chosen={@ticked.has(forecast.job.id)}
-          />
-        }
-      </div>
+  <JobChecklist
+    legend="Jobs"
+    hint="A repair can be booked with none."
+    forecasts={plan.forecasts}
+    job_ids={edit @booking.job_ids}
+  >
+    view figure(forecast, is_ticked) {
+      if @booking.date.value() is some(date) {
+        <EarlyOrLate plan={plan} forecast={forecast} date={date} is_chosen={is_ticked}/>
+      }
     }
-    <small class="muted">"A repair can be booked with none."</small>
-  </fieldset>
+  </JobChecklist>
   <Field label="Message for drivers" value={edit @booking.message} autocomplete="off"/>
 }

@@ -8,6 +8,7 @@ import ../../share/planning { Job, Plan }
 import ../../src/fleet { VanSummary }
 import ../../src/visits { Report }
 import ./forms { FormButtons, FormDialog }
+import ./job_checklist { JobChecklist, without_deleted }
 import ./layout { Field }
 import ./mileage_check { is_meant, marks_around }
 import ./wording
@@ -31,9 +32,8 @@ pub view RecordVisitDialog(van: VanSummary, booking: Booking? = none, on.close) 
     marks = await marks_around(van, mark.date)
     if not await is_meant(marks, mark, van.plan.today) { return }
 
-    // The draft keeps the tick of a job that has since been deleted, though its box has gone.
-    job_ids = report.job_ids.filter(id => seen.value.any(job => job.id == id))
-    done = Report { ..report, job_ids }
+    // Mending the draft would count as an edit, and stop an untouched form following its booking.
+    done = Report { ..report, job_ids: without_deleted(report.job_ids, seen.value) }
     if booking is none {
       _ = await Server.visits.record(van.id, seen, done)
     } else {
@@ -69,25 +69,13 @@ pub view RecordVisitDialog(van: VanSummary, booking: Booking? = none, on.close) 
           autofocus
         />
       </div>
-      <fieldset>
-        <legend>"What was done"</legend>
-        for forecast in van.plan.forecasts key forecast.job.id {
-          <div class="row">
-            <label>
-              <input type="checkbox" value={forecast.job.id} checked={edit @draft.job_ids}/>
-              {forecast.job.name}
-            </label>
-            if @draft.date.value() is some(date) and @draft.miles.value() is some(miles) {
-              <GivenUp
-                plan={van.plan}
-                job={forecast.job}
-                visit={Mark { date, miles }}
-                is_ticked={(@draft.job_ids.value() else []).has(forecast.job.id)}
-              />
-            }
-          </div>
+      <JobChecklist legend="What was done" forecasts={van.plan.forecasts} job_ids={edit @draft.job_ids}>
+        view figure(forecast, is_ticked) {
+          if @draft.date.value() is some(date) and @draft.miles.value() is some(miles) {
+            <GivenUp plan={van.plan} job={forecast.job} visit={Mark { date, miles }} is_ticked={is_ticked}/>
+          }
         }
-      </fieldset>
+      </JobChecklist>
       <Field label="Other work" value={edit @draft.other_work}/>
       <div class="pair">
         <Field label="Garage" value={edit @draft.garage}/>
