@@ -1,94 +1,83 @@
 # One Trip to the Garage
 
-A service log for a few vans. Drivers enter odometer readings, and the app estimates when each recurring job falls due. If it would have to go back over 56 days to measure a van's pace, it uses the manager's weekly guess where that's faster. It proposes one garage visit on the earliest date, adds the jobs that would follow soon after, and shows the manager how many miles each gives up. If the garage is shut on that day of the week, the visit moves back to the last open day. The manager then books a day with the garage, which the van's drivers see, and whatever the booking doesn't cover is still proposed. NOTES.md has the rules.
+This is a service log for a few vans. It predicts when each recurring job falls due, such as an oil change, and gathers the jobs that are close together into one trip to the garage.
 
-## Starting it
-It's written in Stet, and running or testing it here needs Node 22.15 or later.
+A manager gives each van its jobs, and drivers enter odometer readings. The app proposes a visit on the earliest due date, and adds the jobs that would follow within the *look-ahead*, which is 21 days at first. A job that's done early *gives up* the miles that it had left, and the app shows how many. The manager then books a day with the garage, and records what was done.
+
+The estimates come from each van's recent mileage. Until its readings span a week, the app uses the manager's guess at its weekly miles. If it would have to go back over 56 days to measure a van's pace, it uses that guess where it's faster. NOTES.md has the exact rules.
+
+## Trying it
+The app is written in Stet, and needs Node 22.15 or later. Start the server from this folder:
 
     ADMIN_EMAIL=you@example.com ADMIN_PASSWORD=a-long-password stet run --watch
 
-Sign in at http://127.0.0.1:8081, add a van and its jobs, and invite drivers under People. With no mail settings, each invitation's link is printed in the terminal. Admins give out roles, and can demote or disable each other.
+1. Open http://127.0.0.1:8081, and sign in with that address and password.
+2. Press **Add a van**. Enter `Red` for its name, `700` for the miles in a usual week and `50000` for the odometer today, and press **Add van**.
+3. Press **Add a job** for each row of this table, fill in the form, and press **Add job**. Leave the months blank.
 
+| Job name | Miles between | Last done on | Odometer then |
+|-|-|-|-|
+| Oil | 5000 | January 1, 2026 | 46000 |
+| Tires | 8000 | January 1, 2026 | 44000 |
+
+Whatever today's date is, Red's screen now says **Garage visit in 10 days**. Red does 100 miles a day, so Oil falls due in 10 days, at 51,000 miles, and is marked **Due that day**. Tires would last until 52,000, which is 10 days later. That's within the look-ahead, so it joins the visit, and is marked **Gives up 1,000 mi**.
+
+From there, **Book a visit** saves the day that you agree with the garage, and **Record booked visit** logs the work. You can invite drivers under **People**, and choose the days when the garage is shut under **Settings**. With no mail settings, each invitation's link is printed in the terminal. Admins give out roles, and can demote or disable each other.
+
+## What's proved
+Stet's prover has shown that these hold for every input. The claims in the files that are named give the exact terms.
+
+**Due dates** (share/odometer.stet, share/schedule.stet and share/schedule_proofs.stet)
+- A van's pace is its recent mileage or the manager's guess, as NOTES.md defines them. A long gap in the readings never makes it slower than the guess.
+- Until a reading reaches a job's miles, the job is due on the last day before it would pass them at that pace, or when its months run out if that's sooner. Once a reading has reached them, it's due today at the latest, unless a change of time zone has left it last done after today.
+- No job falls due before it was last done, and no due date contradicts a reading. Once a reading is past a job's miles, readings for later days don't move its date.
+
+**Proposals** (share/planning.stet, share/schedule.stet and src/fleet.stet)
+- A van's plan uses just its own readings, jobs and booking, and the fleet's settings. Each job counts from when it was last done, as NOTES.md defines that. A retired van gets no proposal.
+- Every job with a due date is covered by the booking, or has a visit proposed by that date. An overdue job is booked or proposed for today.
+- A proposal starts on the earliest date of the jobs that aren't covered, or today if that has passed. It has just those of them that fall due by the end of the look-ahead. A shut day only moves it back to the last open one. If there's none from today on, it stays, and is marked as stuck.
+- Until its day has passed, a booking is offered just the other jobs that fall due from then to the end of the look-ahead. A booked job is late by the days from its due date to the booked day.
+- An early job gives up the miles left until it falls due, and a job that's already due gives up none. Those miles agree with the days that it's early, to within a day's driving and a mile. At a recorded visit, no job gives up more than its interval in miles.
+
+**What's saved** (src/state.stet, and the mutations beside it)
+- Drivers enter and remove only their own readings, for their own vans. Only managers change the rest of the fleet.
+- A reading is accepted just if its van is in service and open to that person, its day has come, and it fits the van's other readings.
+- A reading and a new booking are saved as they were given. "Record a visit" saves the day, mileage and jobs that were reported.
+- No booking is made or moved onto a full day, a day that has passed, or one over 365 days ahead. Only changing, canceling or recording a booking moves or ends it. Canceling it, recording it or adding an offered job succeeds only if it's still as the manager saw it.
+- Every van has a reading, and every visit has its own, which is deleted with it. A visit's day, mileage, work and garage are never edited, and no visit is added with a job that the log already has at that day and mileage.
+- A van is never deleted, and a retired one's records don't change. A booked van is in service, and its booking has only its own jobs.
+- Changing the settings changes no van, job, reading, booking or visit, and always leaves one day of the week open.
+
+**What a driver is told** (src/privacy.stet and src/access.stet)
+- Nothing that the server tells a driver about vans, even in a refusal, depends on someone else's van, a retired van, or a visit's cost or note. That's proved for each of the seven calls about vans that a driver may make.
+
+### What the proofs leave out
+- They're about the server and its arithmetic, and not about what the page shows. They hold for calls that finish, and they trust Stet's libraries and its sign-in.
+- They take today's date as given, and whether a date falls on a shut day. No due date is later than the year 9999.
+- The miles given up aren't proved to agree with the days for a visit from before the newest reading or the job's last service, or for a job that isn't due before the end of 9999.
+- For "Record booked visit", it's only proved that a visit is saved and the booking ends. It isn't proved that a visit's cost and note are never edited.
+- They wouldn't notice new code that called one of the mutations that move or end a booking, or that changed bookings from inside src/state.stet. A new call for drivers needs its own proof of privacy.
+- They leave out clues about time: how long a reply takes, the time that's in a new reading's id or a booking's revision, and the signal that tells open pages that something has changed.
+- They don't cover rows that another release saved. So the rules in src/state.stet are also checked at every change, and a new release won't start if a van lacks a reading, a visit lacks its reading or its bill, or a booking has a retired van or another's job. It doesn't check that old readings are in order. The limit of six shut days is checked as each call is read.
+
+## What's only tested
+- Everything on the page is only tested, and so are accounts. That includes the example above, the fleet's order and totals, when a booking is flagged, the warnings about shut days, and that a visit's form sends only the jobs that were ticked or booked.
+- Today's date in the fleet's time zone is tested. Which dates are shut, and the exact day on which an overdue job passed its miles, are compared with slow models.
+- Tests check that each query shows all that it should, and that the settings, a changed booking, a booked visit and the rest of the log are saved as they were given.
+- Tests check that a good van, job, booking or visit is accepted, and the other reasons for refusing one, such as a name that's taken or a screen that's out of date.
+- Simulations check that a reading, a booking or a visit is saved once through lost replies, and lasts through a restart. They also try a sample of the orders in which two people can act at once.
+- src/access.tests checks that the remaining routes tell a driver nothing of other vans, costs or email addresses.
+- test/large_fleet.sh gives the built server ten years of readings, 500 jobs, and 120 vans that ask for one day at once.
+
+## Working on it
     stet test --scripts    # runs the tests, and tries the built server
     stet prove             # proves the claims
     stet accept            # records the saved types, after they change
 
-## What's proved
-The proofs are about the server and its arithmetic, and not about what the page shows. They hold for calls that finish, and they trust Stet's libraries and its sign-in. They also take two things as given: today's date, and whether a date falls on one of the shut days.
-
-**Due dates** (share/odometer.stet and share/schedule.stet)
-- An estimate starts from the van's newest reading, which is the latest day's highest. It runs on at the van's pace: the recent mileage that NOTES.md defines, or the manager's guess until the readings span a week. A job that was done on a later day than that reading runs on from that day, from the reading's miles.
-- The pace is measured from a reading over 56 days older than the newest only if newer readings don't span a week. The manager's guess then stands in if it's faster, so a long gap never makes a van slower than its guess.
-- Until a reading reaches its miles, a job is due on the last day before it would pass them at that pace, or when its months run out, whichever is sooner. No date is later than the year 9999.
-- Once a reading has reached a job's miles, it's due today at the latest, unless a change of time zone has left it last done after today.
-- A due date never contradicts a reading. If any reading is past a job's miles, the job fell due before that reading's day, or else on the day that it was last done. Its miles never run out before a day, up to today, when the van was read and hadn't passed them.
-- Once a reading is past a job's miles, readings for later days never change its due date, and nor does the van's pace.
-- No job falls due before the day that it was last done.
-
-**Proposals and bookings** (share/planning.stet)
-- A booking never hides a job. Each job with a due date is either covered by the booking, as NOTES.md defines it, or its van has a visit proposed by that date. An overdue job is booked for today or proposed for today.
-- A visit is proposed if any job that isn't covered has a due date. It's on the earliest of those dates, or today if that has passed. It has just the jobs that aren't covered and fall due by the end of the look-ahead from that day, each once.
-- If that day is shut, the visit moves to the last open day before it, and keeps a note of the day that it left. If every day from today to then is shut, it stays, and is marked as on a shut day. It's never on a day that has passed.
-- Shut days change no due date, proposed job, booking or offer, and a proposal that falls on an open day doesn't change at all.
-- A booking is offered just the other jobs that fall due from its day to the end of the look-ahead, and none once its day has passed.
-- A booked job is late by the days from its due date to the booked day. One with no due date is never late.
-
-**Miles given up** (share/schedule.stet and share/planning.stet)
-- A job that's proposed or booked early gives up the miles left until it falls due, by its miles or its months, counted from the same estimate as its due date. One that's already due by then gives up none.
-- Those miles agree with the days that it's early, to within a day's driving and a mile. That leaves out a visit from before the newest reading or the job's last service, and a job that isn't due before the end of 9999.
-- At a recorded visit, a job that's due every so many miles never gives up more than that many.
-
-**What each van's plan is made from** (src/fleet.stet)
-- It uses just that van's readings, all of its jobs, its booking, and the fleet's look-ahead and shut days. The fleet's screen and the van's are both sent this plan.
-- Each job counts from its latest visit, or from when the manager said it was last done if that's later. If the readings show that the van hadn't done those miles by then, it counts from the most that they allow.
-- A retired van gets no proposal.
-
-**Every change that the server can save** (src/state.stet)
-- Drivers enter and remove readings only for their own vans, and only in their own name.
-- No reading is added that's below an earlier day's, above a later day's, or for a day that hasn't come.
-- Only managers change vans, their drivers, jobs, bookings, visits, settings and other people's names.
-- No booking is made or moved onto a full day, a day that has passed, or one over 365 days ahead.
-- A booked van is in service, and its booking has only its own jobs.
-- Every van has a reading. Every visit has one of its own day and mileage, which is deleted with it, as are its cost and note.
-- A recorded visit is never edited. That's proved of its day, mileage, work and garage, but not of its cost and note.
-- No visit is added with a job that the log already has at that day and mileage.
-- A van is never deleted. A retired one takes no changes, except that it can be put back in service, and loses a driver whose invitation is withdrawn.
-
-**What's saved** (src/readings.stet, src/visits.stet, src/bookings.stet, src/fleet_settings.stet and src/main.stet)
-- A reading is accepted if its van is in service, it's from a manager or one of the van's drivers, its day has come, and it fits the van's other readings. Any other is refused. It's saved as it was given.
-- A visit is saved with the day, mileage and jobs that were reported. That's proved for "Record a visit". For "Record booked visit", it's only proved that a visit is saved and the booking ends.
-- A new booking is saved as it was given, and never replaces another.
-- Only "Change booking" moves a booking, and only canceling or recording it ends it. None of them touches another van's. The proof wouldn't notice new code that called one of those, or that changed bookings from inside src/state.stet.
-- Canceling a booking, recording it or adding an offered job succeeds only if the booking is still as the manager saw it.
-- Changing the settings leaves every van, booking, job, reading and visit as it was. With six shut days at most, one day of the week is always open (share/opening.stet).
-
-**What a driver is told** (src/privacy.stet and src/access.stet)
-- Nothing that the server tells a driver about vans, even in a refusal, depends on another's van or its booking, a retired van, or any visit's cost or note. That's proved for each of the seven calls about vans that a driver may make, and a new call needs its own proof.
-- Only one function can read a cost or a note, and it gives a driver nothing.
-- The proofs leave out clues about time: how long a reply takes, the time that's in a new reading's id or a booking's revision, and the signal that tells open pages that something has changed.
-
-## What's checked as it runs
-The rules in src/state.stet are also checked at every change. Their proofs don't cover rows that another release saved, so a new release won't start unless every van has a reading, every visit has its reading and the record of its cost and note, and every booking is for a van in service and its own jobs. It doesn't check that old readings are in order. The limit of six shut days is checked as each call is read.
-
-## What's only tested
-- Today's date in the fleet's time zone, which the proofs take as given.
-- Which day of the week a date is, and so whether it's shut. All 127 choices of shut days are compared with a slow model.
-- Just which day an overdue job passed its miles, between the readings on either side. That's compared with a slow model.
-- That each query shows all that it should, and that the log keeps the miles given up, the cost and the rest of a report.
-- That a visit's form sends only the jobs that the manager ticked or booked, and that each screen warns of a proposal on a shut day. Both are tried with drawn jobs and bookings.
-- That a booked visit is recorded with the day, mileage and jobs that were reported, and that the settings are saved as they were chosen.
-- That a good visit, booking, job or van is accepted, including a booking on any day that has room.
-- The other reasons for refusing one of those: a name that's taken, a job with no interval or a last service that doesn't fit the readings, other work that's already logged, or a screen that's out of date.
-- That a change to a booking is saved as it was typed, and is refused from an old screen. So is any call about a booking that was changed and changed back.
-- When a booking is flagged, and the fleet's order and totals.
-- That a reading, a booking or a visit is saved once through lost replies, and lasts through a restart, as the shut days do. Eight races between two people are each run some 200 times by `stet test --thorough`, which is a sample of their orders. A script has 120 vans ask the built server for one day at once.
-- That the remaining routes tell a driver nothing of other vans, costs or email addresses. src/access.tests compares the whole server's replies with and without each secret.
-- Accounts, and everything on the page.
-
-## Finding your way
 - share/ has the arithmetic, as pure functions. Read odometer, schedule, opening and planning, in that order.
 - src/ is the server. state.stet has the data and its rules, access.stet says who may see what, privacy.stet proves what drivers aren't told, and the rest export what the page calls.
 - site/ is the page, which starts in site/src/app.stet.
+- The tests share the helpers in src/helpers.tests and share/samples.tests.
 
 The page uses Stet's look, data tables, dialogs, toasts, tabs, menus, tooltips, comboboxes and icons. The fleet's timeline, a visit's jobs and the service log leave out extra/data_table, since each is read in one order, and holds drawings, buttons or nested lists rather than columns. People is the starter's list. Stet has no part for charts, so the mileage chart is drawn by hand.
 

@@ -41,6 +41,30 @@ test "a new fleet has no vans, and a visitor can't ask" with scenarios, test_tab
   })
 }
 
+test "the example in README.md gives the same visit on any date" with scenarios, test_tabs {
+  play(() => {
+    wait(24h * each(0, 5, 305, 365))
+    tab = signed_in("admin").open_tab("/")
+    tab.click("Add a van")
+    tab.type("Name", "Red")
+    tab.type("Miles in a usual week", "700")
+    tab.type("Odometer today", "50000")
+    tab.click("Add van")
+    for (name, interval, miles) in [("Oil", "5000", "46000"), ("Tires", "8000", "44000")] {
+      tab.click("Add a job")
+      tab.type("Job name", name)
+      tab.type("Miles between", interval)
+      tab.type("Last done on", "2026-01-01")
+      tab.type("Odometer then", miles)
+      tab.click("Add job")
+    }
+
+    expect tab.is_visible("Garage visit in 10 days")
+    expect tab.texts(css(".proposal li div strong, .timing"))
+      == ["Oil", "Due that day", "Tires", "Gives up 1,000 mi"]
+  })
+}
+
 test "a van's screen shows the visit, and what each early job gives up" with scenarios, test_tabs {
   play(() => {
     depot = depot_with_jobs()
