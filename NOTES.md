@@ -38,8 +38,8 @@ Recorded visits:
 
 ## Other rules
 Readings and pace:
-- A van's pace is measured from its newest reading back to the last one that's 28 to 56 days older. If there's none, it's from the oldest that's 7 to 27 days older, and failing that from the last one before the gap. Until the readings span 7 days, the manager's guess at the weekly miles stands in, even if they already show far more.
-- If the pace would be measured from a reading over 56 days older than the newest, the guess stands in if it's faster. So a van that's parked and read less often than that is taken to be moving, unless its guess is 0. The van's screen says when a guess is used, and why.
+- A van's pace is measured from its newest reading back to the last one that's 28 to 56 days older. If there's none, it's from the oldest that's 7 to 27 days older, and failing that from the last one before the gap.
+- README.md says when the manager's guess stands in, and so does the van's screen. In the first week it does even if the readings already show far more. A van that's parked and read less often than every 56 days is taken to be moving, unless its guess is 0.
 - A reading may be below one from the same day, since two drivers may report out of order. The day's highest counts, so one that's too high has to be removed.
 - A van is flagged once its newest reading is over 7 days old.
 - The page asks before it saves a reading or a visit that means over 1,000 miles a day, from the reading before it or to the one after.
@@ -53,7 +53,7 @@ Due dates and miles given up:
 - A job whose months run out before its miles gives up the miles that the van is expected to cover between the visit and that date. Less than a day's driving counts as none. A visit from before a job was last done, by its day or its mileage, gets no figure for it.
 
 Settings, which a manager chooses for the whole fleet:
-- The look-ahead is 0 to 90 days, and 21 at first.
+- The look-ahead can be 0 to 90 days.
 - No day of the week is shut at first, and shut days apply only to proposals. A moved proposal's new day counts everywhere but in its look-ahead, and the van's screen names the day that it left. Each screen that shows a proposal warns if it stays on a shut day.
 - A day is full once it has as many bookings as the fleet allows: 1 to 99, and 1 at first. The refusal names the vans. Lowering the limit keeps existing bookings, and a full day can be proposed.
 - "Today" is the fleet's, and its time zone is UTC at first. Changing that doesn't change saved dates, so a reading can then be dated tomorrow, and a higher one is refused until midnight.
@@ -62,8 +62,7 @@ Settings, which a manager chooses for the whole fleet:
 Bookings:
 - A booking's form starts from the proposal. Its message for drivers is optional, and has up to 200 characters.
 - Each booked job shows the miles that it would give up, counted as for a proposal, or how many days late it would be. A late booking is allowed, and flagged with the most days that any of its jobs is late, even if it's for today. A proposed job that's also booked says so.
-- A job outside a booking is offered for adding if it falls due from the booked day to the end of the look-ahead after it.
-- A booking whose day has passed offers nothing, shows no miles given up, and is flagged until it's recorded, moved or canceled.
+- A booking whose day has passed shows no miles given up, and is flagged until it's recorded, moved or canceled.
 - A day is only checked when it's chosen, so a booking's jobs and message can be changed on a day that's full or has passed.
 - Changing, canceling or recording a booking is refused if it has changed since the manager saw it, even if it has been changed back.
 - Deleting a job takes it out of the booking, which stays.

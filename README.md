@@ -28,7 +28,7 @@ From there, **Book a visit** saves the day that you agree with the garage, and *
 Stet's prover has shown that these hold for every input. The claims in the files that are named give the exact terms.
 
 **Due dates** (share/odometer.stet, share/schedule.stet and share/schedule_proofs.stet)
-- A van's pace is its recent mileage or the manager's guess, as NOTES.md defines them. A long gap in the readings never makes it slower than the guess.
+- A van's pace is its recent mileage, as NOTES.md defines it, or the manager's guess as described above. A long gap in the readings never makes it slower than the guess.
 - Until a reading reaches a job's miles, the job is due on the last day before it would pass them at that pace, or when its months run out if that's sooner. Once a reading has reached them, it's due today at the latest, unless a change of time zone has left it last done after today.
 - No job falls due before it was last done, and no due date contradicts a reading. Once a reading is past a job's miles, readings for later days don't move its date.
 
