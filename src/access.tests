@@ -5,7 +5,10 @@ import ../share/details { Booking, VanDetails }
 import ../share/samples { march, mark }
 import ./bookings
 import ./fleet
-import ./helpers { Depot, add_job, add_van, book, booked_blue, canceling, depot_with_jobs, id_of, invited, job, joined, open_depot, recording, recording_booked, report, saved_booking, signed_in, with_new_van }
+import ./helpers {
+  Depot, add_job, add_van, book, booked_blue, canceling, depot_with_jobs, id_of, invited, job,
+  joined, open_depot, recording, recording_booked, report, saved_booking, signed_in, with_new_van,
+}
 import ./jobs
 import ./main { play }
 import ./people

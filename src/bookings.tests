@@ -3,7 +3,11 @@ import ../share/details { Message }
 import ../share/samples { day, march, mark }
 import ./fleet
 import ./fleet_settings { Settings }
-import ./helpers { Depot, book, booked, booked_blue, canceling, change_settings, delete_job, depot_with_blue, figures, invited, job_named, logged, move_to, moving, proposed, recording, recording_booked, report, saved_booking, with_new_van }
+import ./helpers {
+  Depot, book, booked, booked_blue, canceling, change_settings, delete_job, depot_with_blue,
+  figures, invited, job_named, logged, move_to, moving, proposed, recording, recording_booked,
+  report, saved_booking, with_new_van,
+}
 import ./main { play }
 import ./readings
 import ./vans

@@ -7,7 +7,10 @@ import ../share/details { Booking }
 import ../share/samples { march, mark }
 import ./bookings
 import ./fleet_settings { Settings }
-import ./helpers { book, canceling, depot_with_jobs, invited, logged, moving, open_depot, recording, saved_booking, saved_marks, signed_in, with_new_van }
+import ./helpers {
+  book, canceling, depot_with_jobs, invited, logged, moving, open_depot, recording, saved_booking,
+  saved_marks, signed_in, with_new_van,
+}
 import ./main { play }
 import ./readings
 import ./vans

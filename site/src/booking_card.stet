@@ -32,11 +32,7 @@ pub view BookingCard(van: VanSummary, booking: Booking, may_manage: Bool, childr
 
   <article class="card stack booking" aria-label="Booked visit">
     <div class="row">
-      <DateTile
-        date={booking.date}
-        is_booked={true}
-        is_urgent={@trouble is not none}
-      />
+      <DateTile date={booking.date} is_booked={true} is_urgent={@trouble is not none}/>
       <hgroup>
         <div class="row">
           <h2>"Booked visit {wording.from_today(booking.date, @plan.today)}"</h2>

@@ -7,7 +7,8 @@ import ./wording
 
 // The children are its buttons.
 pub view ProposalCard(plan: Plan, proposal: Proposal, children: view()) {
-  live given_up = proposal.jobs.sum(forecast => plan.estimated_miles_given_up(forecast, proposal.date))
+  live given_up =
+    proposal.jobs.sum(forecast => plan.estimated_miles_given_up(forecast, proposal.date))
 
   <article class="card stack proposal" aria-label="Proposed visit">
     <div class="row">

@@ -43,7 +43,9 @@ pub view Timeline(plan: Plan) {
       label = forecasts.map(it => "{it.job.name}: {wording.due(it, plan.today)}").join(". ")
       <span
         class="dot"
-        class.gathered={plan.proposal is some(proposal) and forecasts.any(it => proposal.jobs.has(it))}
+        class.gathered={
+          plan.proposal is some(proposal) and forecasts.any(it => proposal.jobs.has(it))
+        }
         class.covered={forecasts.all(it => it.is_covered(plan.booking, plan.today))}
         style.left="{position(date, plan.today)}%"
         role="img"

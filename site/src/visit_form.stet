@@ -69,10 +69,19 @@ pub view RecordVisitDialog(van: VanSummary, booking: Booking? = none, on.close) 
           autofocus
         />
       </div>
-      <JobChecklist legend="What was done" forecasts={van.plan.forecasts} job_ids={edit @draft.job_ids}>
+      <JobChecklist
+        legend="What was done"
+        forecasts={van.plan.forecasts}
+        job_ids={edit @draft.job_ids}
+      >
         view figure(forecast, is_ticked) {
           if @draft.date.value() is some(date) and @draft.miles.value() is some(miles) {
-            <GivenUp plan={van.plan} job={forecast.job} visit={Mark { date, miles }} is_ticked={is_ticked}/>
+            <GivenUp
+              plan={van.plan}
+              job={forecast.job}
+              visit={Mark { date, miles }}
+              is_ticked={is_ticked}
+            />
           }
         }
       </JobChecklist>
